@@ -1,0 +1,19 @@
+# Notes
+
+## Open questions about the spec
+- **Are partial logs impossible?** The spec doesn't say. Each log has to start at its process's
+  first event and have no gaps, and the send of every receipt has to be in a log. Otherwise the logs
+  are rejected, since an answer could depend on an event that nobody can see. A log may stop early
+  if nothing that it leaves out was received.
+- **What does "nearest" mean?** It's taken as inclusion: the largest consistent cut inside the
+  proposed one, and the smallest that contains it. There's always exactly one of each, and both are
+  the proposed cut if that's consistent.
+
+## Rules that must always hold
+1. I'm told that one event precedes another exactly when a chain of local steps and messages links
+   them.
+2. A cut that I'm given, or told is consistent, never includes a receipt without its send.
+3. No consistent cut is nearer to the one that I proposed than the two that I'm given.
+4. Logs whose stamps are impossible are rejected, and the event that's named really is at fault.
+5. Logs that this package's clocks wrote are accepted, however their messages were delayed or lost.
+6. A clock never forgets what it has heard, and a message that it refuses changes nothing.
