@@ -1,0 +1,76 @@
+// A counter for each process. Stamps and cuts are both made of these.
+
+pub type Count = Int where it >= 0
+
+// How the first of two things is placed relative to the second.
+pub type Order = before | after | same | concurrent
+
+// Zeros aren't stored, so `==` can't tell a process that's at 0 from one that was never mentioned.
+pub type Counters { pub readonly counts: Map<Text, Count> }
+  claim every _, count in @counts { count > 0 }
+
+pub fn Counters.zero() -> Counters {
+  claim every process: Text { result.get(process) == 0 }
+
+  Counters { counts: Map() }
+}
+
+// A process that's left out is at 0. If one is listed twice, its last count is used.
+pub fn Counters.of(pairs: [(Str, Count)]) -> Counters {
+  var counters = Counters.zero()
+  for (process, count) in pairs { counters.set(process, count) }
+  counters
+}
+
+pub fn Counters.get(self, process: Str) -> Count { @counts.get(process) else 0 }
+
+pub fn Counters.set(edit self, process: Str, count: Count) {
+  claim every other: Text {
+    @get(other) == if other == process { count } else { (old self).get(other) }
+  }
+
+  if count == 0 { _ = @counts.swap_remove(process) } else { @counts[process] = count }
+}
+
+// Raises each counter to the other's, where that's higher.
+pub fn Counters.merge(edit self, other: Counters) {
+  claim every process: Text {
+    @get(process) == max((old self).get(process), other.get(process))
+  }
+
+  for process, count in other.counts {
+    if count > @get(process) { @counts[process] = count }
+  }
+}
+
+// Whether no counter is higher than the other's.
+pub fn Counters.is_within(self, other: Counters) -> Bool {
+  claim result == at_most(self, other)
+
+  @counts.all((process, count) => count <= other.get(process))
+}
+
+// For two stamps from one run, this is the causal order of their events.
+pub fn Counters.compare(self, other: Counters) -> Order {
+  claim (result is :before | :same) == at_most(self, other)
+  claim (result is :after | :same) == at_most(other, self)
+
+  match (@is_within(other), other.is_within(self)) {
+    (true, true) => :same
+    (true, false) => :before
+    (false, true) => :after
+    (false, false) => :concurrent
+  }
+}
+
+pub spec fn at_most(low: Counters, high: Counters) -> Bool {
+  every process: Text { low.get(process) <= high.get(process) }
+}
+
+// The names are sorted, so that equal counters print alike, as in {alice: 2, bob: 1}.
+pub Counters is Shown {
+  fn text(self) -> Text {
+    entries = @counts.keys().sorted().map(process => "{process}: {@get(process)}")
+    "\{{entries.join(", ")}}"
+  }
+}
