@@ -1,0 +1,41 @@
+// What a log records, and the ways in which a record can be impossible.
+
+import ./counters { Counters }
+
+// An event's place in its process's log. The first is number 1.
+pub data EventId { process: Text, number: Int }
+
+// A receipt names the send whose message it got, so messages need no ids of their own.
+pub type Kind = local | send | receive(EventId)
+
+pub data Event { process: Text, kind: Kind, stamp: Counters }
+
+// What's wrong with an event. Each EventId here is the one that a receipt names as its send.
+pub type Fault =
+  | wrong_stamp(found: Counters, expected: Counters)
+  | missing_send(EventId)
+  | not_a_send(EventId)
+  | received_before_sent(EventId)
+
+// An event that no run could have had.
+pub data Impossible { event: EventId, fault: Fault }
+
+pub fn EventId.new(process: Str, number: Int) -> EventId { EventId { process, number } }
+
+// The place that this event's stamp gives it.
+pub fn Event.id(self) -> EventId { EventId(@process, @stamp.get(@process)) }
+
+pub EventId is Shown {
+  fn text(self) -> Text { "{@process}#{@number}" }
+}
+
+pub Impossible is Shown {
+  fn text(self) -> Text {
+    match @fault {
+      :wrong_stamp(found, expected) => "{@event} is stamped {found}, but should be {expected}"
+      :missing_send(send) => "{@event} receives from {send}, which isn't in any log"
+      :not_a_send(send) => "{@event} receives from {send}, which isn't a send"
+      :received_before_sent(send) => "{@event} receives from {send}, which is stamped as after it"
+    }
+  }
+}

@@ -1,0 +1,71 @@
+// The clock that a running process stamps its events with.
+
+import ./counters { Counters }
+import ./events { Event, EventId, Impossible, Kind }
+
+// Each process needs one clock, under a name that no other process has. Log every event that it
+// returns, in order.
+pub type VectorClock { pub readonly process: Text, pub readonly stamp: Counters }
+
+pub fn VectorClock.new(process: Str) -> VectorClock {
+  claim result.process == process and every other: Text { result.stamp.get(other) == 0 }
+
+  VectorClock { process, stamp: Counters.zero() }
+}
+
+// Stamps an event that involves no message.
+pub fn VectorClock.step(edit self) -> Event {
+  claim @has_stamped(result, :local) and @has_ticked(old self, Counters.zero())
+
+  @tick(:local)
+}
+
+// Stamps a send. Attach the event to the message, which may go to any number of processes.
+pub fn VectorClock.send(edit self) -> Event {
+  claim @has_stamped(result, :send) and @has_ticked(old self, Counters.zero())
+
+  @tick(:send)
+}
+
+// Stamps the receipt of a message, given the event that was attached to it.
+pub fn VectorClock.receive(edit self, sent: Event) -> Event fails Impossible {
+  claim succeeds
+    == (sent.kind == :send
+      and sent.stamp.get(sent.process) > 0
+      and sent.stamp.get(@process) <= old @stamp.get(@process))
+  claim if succeeds {
+    @has_stamped(result, :receive(sent.id())) and @has_ticked(old self, sent.stamp)
+  } else {
+    identical(self, old self)
+  }
+
+  send = sent.id()
+  event = EventId(@process, @stamp.get(@process) + 1)
+  if sent.kind != :send or send.number == 0 { fail Impossible { event, fault: :not_a_send(send) } }
+
+  // Merging such a stamp would make this process's own counter skip. It usually means that two
+  // clocks have had the same name.
+  if sent.stamp.get(@process) >= event.number {
+    fail Impossible { event, fault: :received_before_sent(send) }
+  }
+
+  @stamp.merge(sent.stamp)
+  @tick(:receive(send))
+}
+
+fn VectorClock.tick(edit self, kind: Kind) -> Event {
+  @stamp.set(@process, @stamp.get(@process) + 1)
+  Event { process: @process, kind, stamp: @stamp }
+}
+
+pub spec fn VectorClock.has_stamped(self, event: Event, kind: Kind) -> Bool {
+  event.process == @process and event.kind == kind and identical(event.stamp, @stamp)
+}
+
+// The clock has counted one more event of its own, learned all that it heard, and lost nothing.
+pub spec fn VectorClock.has_ticked(self, before: VectorClock, heard: Counters) -> Bool {
+  @process == before.process and every other: Text {
+    known = before.stamp.get(other)
+    @stamp.get(other) == if other == @process { known + 1 } else { max(known, heard.get(other)) }
+  }
+}

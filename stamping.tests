@@ -1,0 +1,45 @@
+test "a clock counts its own events, and learns from messages" {
+  var alice = VectorClock("alice"), bob = VectorClock("bob"), carol = VectorClock("carol")
+  expect alice.step()
+    == Event { process: "alice", kind: :local, stamp: Counters.of([("alice", 1)]) }
+
+  request = alice.send()
+  expect request.kind == :send and request.id() == EventId("alice", 2)
+
+  receipt = bob.receive(request)
+  expect receipt.kind == :receive(EventId("alice", 2))
+  expect receipt.stamp == Counters.of([("alice", 2), ("bob", 1)])
+  expect carol.receive(bob.send()).stamp == Counters.of([("alice", 2), ("bob", 2), ("carol", 1)])
+}
+
+test "a late or repeated message takes nothing away" {
+  var alice = VectorClock("alice"), bob = VectorClock("bob")
+  first = alice.send()
+  second = alice.send()
+  _ = bob.receive(second)
+  expect bob.receive(first).stamp == Counters.of([("alice", 2), ("bob", 2)])
+  expect bob.receive(first).stamp == Counters.of([("alice", 2), ("bob", 3)])
+}
+
+test "a process can send to itself" {
+  var alice = VectorClock("alice")
+  note = alice.send()
+  expect alice.receive(note).stamp == Counters.of([("alice", 2)])
+}
+
+test "only a send can be received" {
+  var alice = VectorClock("alice"), bob = VectorClock("bob")
+  unstamped = Event { process: "alice", kind: :send, stamp: Counters.zero() }
+  event = each(alice.step(), unstamped)
+  expect bob.receive(event) fails Impossible { fault: :not_a_send(_), .. }
+  expect bob == VectorClock("bob")
+}
+
+test "a message that has heard of the receiver's future is refused" {
+  var alice = VectorClock("alice"), bob = VectorClock("bob"), impostor = VectorClock("alice")
+  _ = bob.receive(alice.send())
+  reply = bob.send()
+  message = "{impostor.receive(reply).id()}" catch e { "{e}" }
+  expect message == "alice#1 receives from bob#2, which is stamped as after it"
+  expect impostor == VectorClock("alice")
+}
