@@ -5,6 +5,7 @@ pub module
 
 import ./counters
 import ./events
+import ./history
 import ./stamping
 
 pub type Count = counters.Count
@@ -19,3 +20,5 @@ pub type EventId = events.EventId
 pub type Kind = events.Kind
 pub type Impossible = events.Impossible
 pub type Fault = events.Fault
+
+pub type History = history.History

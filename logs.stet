@@ -1,0 +1,106 @@
+// Logs as they were given, and the check of each event in them.
+
+import ./counters { Counters }
+import ./events { Event, EventId, Fault, Impossible }
+
+pub data Logs { by_process: Map<Text, List<Event>> }
+
+pub fn Logs.of(events: [Event]) -> Logs {
+  claim every process: Text {
+    identical(result.log(process), events.filter(event => event.process == process))
+  }
+
+  Logs { by_process: events.group_by(event => event.process) }
+}
+
+pub fn Logs.log(self, process: Str) -> [Event] {
+  from self
+
+  if @by_process.get(process) is some(log) { log } else { [] }
+}
+
+pub fn Logs.has(self, id: EventId) -> Bool { 1 <= id.number <= @log(id.process).size }
+
+pub fn Logs.event(self, id: EventId) -> read Event {
+  from self
+  require @has(id)
+
+  @log(id.process)[id.number - 1]
+}
+
+// Finds an event that its process's clock couldn't have stamped as it is.
+pub fn Logs.find_impossible(self) -> Impossible? {
+  claim (result is none) == @is_possible()
+  claim if result is some(found) { @has(found.event) and not @is_well_stamped(found.event) }
+
+  for process, log in @by_process {
+    invariant every id: EventId {
+      if @has(id) and not _rest.has(id.process) { @is_well_stamped(id) }
+    }
+
+    for number in 1..log.size + 1 {
+      invariant every id: EventId {
+        if id.process == process and 1 <= id.number < number { @is_well_stamped(id) }
+      }
+
+      event = EventId(process, number)
+      if @fault_of(event) is some(fault) { return Impossible { event, fault } }
+    }
+  }
+
+  none
+}
+
+// Checks one event, taking the one before it and the send that it names on trust.
+pub fn Logs.fault_of(self, id: EventId) -> Fault? {
+  require @has(id)
+  claim (result is none) == @is_well_stamped(id)
+
+  log = @log(id.process)
+  event = log[id.number - 1]
+  var expected = if id.number == 1 { Counters.zero() } else { log[id.number - 2].stamp }
+  if event.kind is :receive(send) {
+    if not @has(send) { return :missing_send(send) }
+    sent = @event(send)
+    if sent.kind != :send { return :not_a_send(send) }
+    if sent.stamp.get(id.process) >= id.number { return :received_before_sent(send) }
+    expected.merge(sent.stamp)
+  }
+
+  expected.set(id.process, id.number)
+  if event.stamp.compare(expected) == :same { none } else { :wrong_stamp(event.stamp, expected) }
+}
+
+pub spec fn Logs.is_possible(self) -> Bool {
+  every id: EventId {
+    if @has(id) { @is_well_stamped(id) }
+  }
+}
+
+// The rule of vector clocks. An event counts itself, and knows just what its process knew before
+// and what its message told it. That message comes from a send that hadn't heard of the receipt.
+pub spec fn Logs.is_well_stamped(self, id: EventId) -> Bool {
+  if not @has(id) { return false }
+  previous = EventId { ..id, number: id.number - 1 }
+  send = @send_of(id) else previous
+  has_real_send = @send_of(id) is none
+    or (@has(send) and @event(send).kind == :send and @heard(send, id.process) < id.number)
+  has_real_send and every other: Text {
+    @heard(id, other)
+      == if other == id.process {
+        id.number
+      } else {
+        max(@heard(previous, other), @heard(send, other))
+      }
+  }
+}
+
+// The send that a receipt names. Any other event has none.
+pub spec fn Logs.send_of(self, id: EventId) -> EventId? {
+  if @has(id) and @event(id).kind is :receive(send) { send } else { none }
+}
+
+// An event's counter for a process. Before a log starts, nothing has been heard.
+pub spec fn Logs.heard(self, id: EventId, process: Text) -> Int {
+  if @has(id) { @event(id).stamp.get(process) } else { 0 }
+}
