@@ -1,10 +1,18 @@
 // The checked logs of one run, and the questions that they answer.
 
+import ./counters { Order }
 import ./events { Event, EventId, Impossible }
 import ./logs { Logs }
 
 pub type History { logs: Logs }
   claim @logs.is_possible()
+
+// A question named an event that isn't in the logs.
+pub data NoSuchEvent { event: EventId }
+
+pub NoSuchEvent is Shown {
+  fn text(self) -> Text { "{@event} isn't in any log" }
+}
 
 // Checks the events of all the logs. Each process's events have to be in the order that it logged
 // them, but the logs can be joined or interleaved in any way.
@@ -38,4 +46,24 @@ pub fn History.event(self, id: EventId) -> read Event? {
   from self
 
   if @logs.has(id) { @logs.event(id) } else { none }
+}
+
+// Whether the first event could have influenced the second. No event precedes itself.
+pub fn History.precedes(self, first: EventId, second: EventId) -> Bool fails NoSuchEvent {
+  claim succeeds == (@logs.has(first) and @logs.has(second))
+
+  if not @logs.has(first) { fail NoSuchEvent { event: first } }
+  if not @logs.has(second) { fail NoSuchEvent { event: second } }
+
+  // The stamps have been checked, so this one counter decides it.
+  first != second and first.number <= @logs.event(second).stamp.get(first.process)
+}
+
+// Places the first event relative to the second.
+pub fn History.compare(self, first: EventId, second: EventId) -> Order fails NoSuchEvent {
+  claim succeeds == (@logs.has(first) and @logs.has(second))
+
+  if @precedes(first, second) { return :before }
+  if @precedes(second, first) { return :after }
+  if first == second { :same } else { :concurrent }
 }

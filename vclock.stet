@@ -22,3 +22,4 @@ pub type Impossible = events.Impossible
 pub type Fault = events.Fault
 
 pub type History = history.History
+pub type NoSuchEvent = history.NoSuchEvent

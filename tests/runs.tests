@@ -1,0 +1,61 @@
+// Plays out a run with real clocks. Beside the logs it keeps a model of what happened, which is
+// made from the steps alone, and never looks at a stamp.
+
+import vclock { Event, EventId, VectorClock }
+
+pub type Process = a | b | c | d
+
+// A receipt's number picks any message so far, so messages are lost, repeated and reordered.
+pub type Step = work(Process) | send(Process) | receive(Process, u8)
+
+// The events are in the order that they happened, and `ids` and `links` use the same indexes.
+pub data Run {
+  events: List<Event> = [],
+  ids: List<EventId> = [],
+
+  // For each event, the one before it in its process and the send that it received.
+  links: List<List<Int>> = [],
+}
+
+pub fn Run.of(steps: [Step]) -> Run {
+  var run = Run {}, sends = List<Int>()
+  var clocks = Process.all.map(process => VectorClock(process.name))
+  for step in steps {
+    match step {
+      :work(process) => run.record(process, clocks[Int(process)].step(), [])
+      :send(process) => {
+        sends.push(run.events.size)
+        run.record(process, clocks[Int(process)].send(), [])
+      }
+      :receive(process, pick) => if not sends.is_empty() {
+        send = sends[sends.size - 1 - Int(pick) % sends.size]
+        run.record(process, clocks[Int(process)].receive(run.events[send]), [send])
+      }
+    }
+  }
+
+  run
+}
+
+fn Run.record(edit self, process: Process, event: Event, take links: List<Int>) {
+  if @ids.find_last_where(id => id.process == process.name) is some(last) { links.push(last) }
+  @ids.push(EventId(process.name, @ids.count(id => id.process == process.name) + 1))
+  @events.push(event)
+  @links.push(links)
+}
+
+// The separate logs, one after another, so that a receipt may come before its send.
+pub fn Run.joined_logs(self) -> List<Event> { @events.sorted_by(event => event.process[..]) }
+
+// The events from which a chain of local steps and messages leads to this one.
+pub fn Run.causes_of(self, index: Int) -> Set<Int> {
+  var causes = Set<Int>(), waiting = copy @links[index]
+  while waiting.pop() is some(cause) {
+    if not causes.has(cause) {
+      causes.add(cause)
+      waiting.extend(@links[cause])
+    }
+  }
+
+  causes
+}
