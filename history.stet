@@ -1,5 +1,6 @@
 // The checked logs of one run, and the questions that they answer.
 
+import ./chains { is_linked, stamps_match_chains }
 import ./counters { Order }
 import ./events { Event, EventId, Impossible }
 import ./logs { Logs }
@@ -51,19 +52,42 @@ pub fn History.event(self, id: EventId) -> read Event? {
 // Whether the first event could have influenced the second. No event precedes itself.
 pub fn History.precedes(self, first: EventId, second: EventId) -> Bool fails NoSuchEvent {
   claim succeeds == (@logs.has(first) and @logs.has(second))
+  claim if succeeds { result == is_linked(@logs, first, second) }
 
   if not @logs.has(first) { fail NoSuchEvent { event: first } }
   if not @logs.has(second) { fail NoSuchEvent { event: second } }
 
   // The stamps have been checked, so this one counter decides it.
+  proof stamps_match_chains(@logs, first, second)
   first != second and first.number <= @logs.event(second).stamp.get(first.process)
 }
 
 // Places the first event relative to the second.
 pub fn History.compare(self, first: EventId, second: EventId) -> Order fails NoSuchEvent {
   claim succeeds == (@logs.has(first) and @logs.has(second))
+  claim if succeeds {
+    (result == :before) == is_linked(@logs, first, second)
+      and (result == :after) == is_linked(@logs, second, first)
+      and (result == :same) == (first == second)
+  }
 
-  if @precedes(first, second) { return :before }
+  // Comparing the two stamps alone gives the same answer.
+  claim if succeeds {
+    result == @logs.event(first).stamp.compare(@logs.event(second).stamp)
+  }
+
+  is_before = @precedes(first, second)
+  proof stamps_match_chains(@logs, first, second)
+  proof stamps_match_chains(@logs, second, first)
+  if is_before { return :before }
   if @precedes(second, first) { return :after }
   if first == second { :same } else { :concurrent }
+}
+
+// Logs in which an event is its own cause are never accepted.
+pub proof fn no_event_causes_itself(history: History, event: EventId) {
+  require history.logs.has(event)
+  claim not is_linked(history.logs, event, event)
+
+  stamps_match_chains(history.logs, event, event)
 }

@@ -1,0 +1,129 @@
+// What it means for a chain to link two events, and the proof that possible stamps say just that.
+// Nothing here is compiled.
+
+import ./events { EventId }
+import ./logs { Logs }
+
+// One local step, or one message.
+pub spec fn is_link(logs: Logs, first: EventId, second: EventId) -> Bool {
+  is_step = first.process == second.process and first.number + 1 == second.number
+  logs.has(first) and logs.has(second) and (is_step or logs.send_of(second) == first)
+}
+
+pub spec fn is_chain(logs: Logs, events: [EventId], first: EventId, last: EventId) -> Bool {
+  events.size >= 2
+    and events[0] == first
+    and events[events.size - 1] == last
+    and every i in 1..events.size { is_link(logs, events[i - 1], events[i]) }
+}
+
+pub spec data Chain { events: List<EventId> }
+
+pub spec fn is_linked(logs: Logs, first: EventId, last: EventId) -> Bool {
+  opaque
+
+  any chain: Chain { is_chain(logs, chain.events, first, last) }
+}
+
+// The second event has heard all that the first has, and the first hasn't heard of the second.
+pub spec fn is_stamped_before(logs: Logs, first: EventId, second: EventId) -> Bool {
+  logs.heard(first, second.process) < second.number
+    and every process: Text { logs.heard(first, process) <= logs.heard(second, process) }
+}
+
+// The theorem of vector clocks, both for one counter and for whole stamps.
+pub proof fn stamps_match_chains(logs: Logs, first: EventId, last: EventId) {
+  require logs.is_possible() and logs.has(first) and logs.has(last)
+  claim is_linked(logs, first, last)
+    == (first != last and first.number <= logs.heard(last, first.process))
+  claim is_linked(logs, first, last) == is_stamped_before(logs, first, last)
+
+  prove logs.is_well_stamped(first) and logs.is_well_stamped(last)
+
+  if first != last and first.number <= logs.heard(last, first.process) {
+    has_chain(logs, chain_between(logs, first, last), first, last)
+  }
+
+  prove every chain: Chain {
+    if is_chain(logs, chain.events, first, last) { is_stamped_before(logs, first, last) }
+  } by {
+    stamps_rise_along_chain(logs, chain.events, first, last)
+  }
+}
+
+proof fn has_chain(logs: Logs, events: [EventId], first: EventId, last: EventId) {
+  require is_chain(logs, events, first, last)
+  claim is_linked(logs, first, last)
+
+  chain = Chain { events }
+  prove is_chain(logs, chain.events, first, last)
+}
+
+pub proof fn stamps_rise_along_link(logs: Logs, first: EventId, second: EventId) {
+  require logs.is_possible() and is_link(logs, first, second)
+  claim is_stamped_before(logs, first, second)
+
+  prove logs.is_well_stamped(first) and logs.is_well_stamped(second)
+}
+
+proof fn stamps_rise_along_chain(logs: Logs, events: [EventId], first: EventId, last: EventId) {
+  require logs.is_possible() and is_chain(logs, events, first, last)
+  claim is_stamped_before(logs, first, last)
+  decreases events.size
+
+  previous = events[events.size - 2]
+  stamps_rise_along_link(logs, previous, last)
+  if events.size > 2 {
+    stamps_rise_along_chain(logs, events[..events.size - 1], first, previous)
+  }
+}
+
+// Walks back from the last event, always to one that has still heard of the first.
+spec fn chain_between(logs: Logs, first: EventId, last: EventId) -> [EventId] {
+  require logs.is_possible() and logs.has(first) and logs.has(last)
+  require first != last and first.number <= logs.heard(last, first.process)
+  claim is_chain(logs, result, first, last)
+  decreases total_heard(logs, last, logs.by_process.keys())
+
+  source = informant(logs, last, first)
+  proof total_rises(logs, source, last, logs.by_process.keys())
+  if source == first { [first, last] } else { chain_between(logs, first, source) + [last] }
+}
+
+// The event, one link back, from which an event heard of another.
+spec fn informant(logs: Logs, event: EventId, news: EventId) -> EventId {
+  require logs.is_possible() and logs.has(event)
+  require news != event and 1 <= news.number <= logs.heard(event, news.process)
+  claim is_link(logs, result, event) and is_stamped_before(logs, result, event)
+  claim news.number <= logs.heard(result, news.process)
+
+  previous = EventId { ..event, number: event.number - 1 }
+  prove logs.is_well_stamped(event)
+  prove if logs.has(previous) { logs.is_well_stamped(previous) }
+  source = if news.number <= logs.heard(previous, news.process) {
+    previous
+  } else {
+    logs.send_of(event) else previous
+  }
+
+  proof stamps_rise_along_link(logs, source, event)
+  source
+}
+
+// The sum of an event's counters. It falls with each link back, so a walk back has to end.
+spec fn total_heard(logs: Logs, event: EventId, processes: [Text]) -> Int {
+  claim result >= 0
+
+  process = processes.first() else return 0
+  logs.heard(event, process) + total_heard(logs, event, processes[1..])
+}
+
+proof fn total_rises(logs: Logs, first: EventId, second: EventId, processes: [Text]) {
+  require logs.is_well_stamped(second) and is_stamped_before(logs, first, second)
+  claim total_heard(logs, first, processes) <= total_heard(logs, second, processes)
+  claim if processes.has(second.process) {
+    total_heard(logs, first, processes) < total_heard(logs, second, processes)
+  }
+
+  if not processes.is_empty() { total_rises(logs, first, second, processes[1..]) }
+}
