@@ -1,12 +1,16 @@
 // The checked logs of one run, and the questions that they answer.
 
 import ./chains { is_linked, stamps_match_chains }
-import ./counters { Order }
+import ./counters { Counters, Order }
+import ./cuts { cut_after, cut_before }
 import ./events { Event, EventId, Impossible }
 import ./logs { Logs }
 
 pub type History { logs: Logs }
   claim @logs.is_possible()
+
+// The largest consistent cut inside a proposed one, and the smallest that contains it.
+pub data NearestCuts { before: Counters, after: Counters }
 
 // A question named an event that isn't in the logs.
 pub data NoSuchEvent { event: EventId }
@@ -82,6 +86,32 @@ pub fn History.compare(self, first: EventId, second: EventId) -> Order fails NoS
   if is_before { return :before }
   if @precedes(second, first) { return :after }
   if first == second { :same } else { :concurrent }
+}
+
+// The cut that includes every event. Lower some of its counts to stop just those logs early.
+pub fn History.full_cut(self) -> Counters {
+  var cut = Counters.zero()
+  for process, log in @logs.by_process { cut.set(process, log.size) }
+  cut
+}
+
+// Whether the cut includes the send of every receipt that it includes.
+pub fn History.is_consistent(self, cut: Counters) -> Bool fails NoSuchEvent {
+  @check_fits(cut)
+  cut_after(@logs, cut).is_within(cut)
+}
+
+// If the cut is already consistent, both answers are that cut.
+pub fn History.nearest_cuts(self, cut: Counters) -> NearestCuts fails NoSuchEvent {
+  @check_fits(cut)
+  NearestCuts { before: cut_before(@logs, cut), after: cut_after(@logs, cut) }
+}
+
+// A cut that runs past a log's end has no cut after it, and probably has a misspelled name.
+fn History.check_fits(self, cut: Counters) fails NoSuchEvent {
+  for process, count in cut.counts {
+    if count > @log(process).size { fail NoSuchEvent { event: EventId(process, count) } }
+  }
 }
 
 // Logs in which an event is its own cause are never accepted.

@@ -14,6 +14,10 @@ pub type Order = counters.Order
 // How many events of each process an event has heard of, counting itself.
 pub type Stamp = counters.Counters
 
+// How many events are included from the start of each log. A log that's left out has none. An
+// event's stamp is also a cut: the one that holds it and all that could have influenced it.
+pub type Cut = counters.Counters
+
 pub type VectorClock = stamping.VectorClock
 pub type Event = events.Event
 pub type EventId = events.EventId
@@ -22,4 +26,5 @@ pub type Impossible = events.Impossible
 pub type Fault = events.Fault
 
 pub type History = history.History
+pub type NearestCuts = history.NearestCuts
 pub type NoSuchEvent = history.NoSuchEvent
