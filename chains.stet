@@ -51,6 +51,18 @@ pub proof fn stamps_match_chains(logs: Logs, first: EventId, last: EventId) {
   }
 }
 
+// A stamp never counts an event that isn't in the logs.
+pub proof fn heard_is_logged(logs: Logs, event: EventId, process: Text) {
+  require logs.is_possible() and logs.has(event)
+  claim logs.heard(event, process) <= logs.log(process).size
+
+  news = EventId { process, number: logs.event(event).stamp.get(process) }
+  if news.number > 0 and news != event {
+    chain = chain_between(logs, news, event)
+    prove is_link(logs, chain[0], chain[1])
+  }
+}
+
 proof fn has_chain(logs: Logs, events: [EventId], first: EventId, last: EventId) {
   require is_chain(logs, events, first, last)
   claim is_linked(logs, first, last)
@@ -79,9 +91,9 @@ proof fn stamps_rise_along_chain(logs: Logs, events: [EventId], first: EventId, 
 }
 
 // Walks back from the last event, always to one that has still heard of the first.
-spec fn chain_between(logs: Logs, first: EventId, last: EventId) -> [EventId] {
-  require logs.is_possible() and logs.has(first) and logs.has(last)
-  require first != last and first.number <= logs.heard(last, first.process)
+pub spec fn chain_between(logs: Logs, first: EventId, last: EventId) -> [EventId] {
+  require logs.is_possible() and logs.has(last)
+  require first != last and 1 <= first.number <= logs.heard(last, first.process)
   claim is_chain(logs, result, first, last)
   decreases total_heard(logs, last, logs.by_process.keys())
 

@@ -1,25 +1,92 @@
 // Finds the consistent cuts on each side of a proposed one. A cut counts the events that it
 // includes from the start of each log.
 
-import ./counters { Counters }
+part cut_lemmas
+
+import ./chains { chain_between, heard_is_logged, is_chain, is_link, stamps_match_chains }
+import ./counters { Counters, at_most }
 import ./events { EventId }
 import ./logs { Logs }
 
 // Keeps the events that have heard of nothing outside the cut.
 pub fn cut_before(logs: Logs, cut: Counters) -> Counters {
+  proved require logs.is_possible() and fits(logs, cut)
+  claim is_nearest_before(logs, cut, result)
+
   var before = Counters.zero()
-  for process, count in cut.counts {
-    // Stamps only rise along a log, so those events come first.
-    included = logs.log(process)[..count]
-    before.set(process, included.partition_point(event => event.stamp.is_within(cut)))
+  for process, _ in cut.counts {
+    invariant at_most(before, cut)
+    invariant every id: EventId {
+      if logs.has(id) and cut.get(id.process) > 0 and not _rest.has(id.process) {
+        includes(before, id) == at_most(logs.event(id).stamp, cut)
+      }
+    }
+
+    before.set(process, count_within(logs, process, cut))
   }
 
+  proof is_largest_inside(logs, cut, before)
   before
+}
+
+// Stamps only rise along a log, so the ones that are within the cut come first.
+fn count_within(logs: Logs, process: Str, cut: Counters) -> Size {
+  proved require logs.is_possible()
+  claim result <= cut.get(process)
+  claim every id: EventId {
+    if logs.has(id) and id.process == process {
+      (id.number <= result) == at_most(logs.event(id).stamp, cut)
+    }
+  }
+
+  count = logs.log(process).partition_point(event => event.stamp.is_within(cut))
+  proof splits_log(logs, process, cut, count)
+  count
 }
 
 // Adds all that the cut's events have heard of. The last one in each log has heard the most.
 pub fn cut_after(logs: Logs, cut: Counters) -> Counters {
+  proved require logs.is_possible() and fits(logs, cut)
+  claim is_nearest_after(logs, cut, result)
+
   var after = Counters.zero()
-  for process, count in cut.counts { after.merge(logs.event(EventId(process, count)).stamp) }
+  for process, count in cut.counts {
+    invariant is_consistent(logs, after)
+    invariant every done: Text { _rest.has(done) or cut.get(done) <= after.get(done) }
+    invariant every other: Counters {
+      if is_consistent(logs, other) and at_most(cut, other) { at_most(after, other) }
+    }
+
+    last = EventId(process, count)
+    proof stamp_is_least_cut(logs, last)
+    after.merge(logs.event(last).stamp)
+  }
+
   after
+}
+
+// The cut doesn't run past the end of any log.
+pub spec fn fits(logs: Logs, cut: Counters) -> Bool {
+  every process: Text { cut.get(process) <= logs.log(process).size }
+}
+
+spec fn includes(cut: Counters, id: EventId) -> Bool { id.number <= cut.get(id.process) }
+
+// The cut never includes a receipt without its send. This says nothing about stamps.
+pub spec fn is_consistent(logs: Logs, cut: Counters) -> Bool {
+  fits(logs, cut) and every id: EventId {
+    if includes(cut, id) and logs.send_of(id) is some(send) { includes(cut, send) }
+  }
+}
+
+pub spec fn is_nearest_before(logs: Logs, cut: Counters, before: Counters) -> Bool {
+  is_consistent(logs, before) and at_most(before, cut) and every other: Counters {
+    if is_consistent(logs, other) and at_most(other, cut) { at_most(other, before) }
+  }
+}
+
+pub spec fn is_nearest_after(logs: Logs, cut: Counters, after: Counters) -> Bool {
+  is_consistent(logs, after) and at_most(cut, after) and every other: Counters {
+    if is_consistent(logs, other) and at_most(cut, other) { at_most(after, other) }
+  }
 }

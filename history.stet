@@ -2,7 +2,7 @@
 
 import ./chains { is_linked, stamps_match_chains }
 import ./counters { Counters, Order }
-import ./cuts { cut_after, cut_before }
+import ./cuts { cut_after, cut_before, fits, is_consistent, is_nearest_after, is_nearest_before }
 import ./events { Event, EventId, Impossible }
 import ./logs { Logs }
 
@@ -90,6 +90,8 @@ pub fn History.compare(self, first: EventId, second: EventId) -> Order fails NoS
 
 // The cut that includes every event. Lower some of its counts to stop just those logs early.
 pub fn History.full_cut(self) -> Counters {
+  claim every process: Text { result.get(process) == @log(process).size }
+
   var cut = Counters.zero()
   for process, log in @logs.by_process { cut.set(process, log.size) }
   cut
@@ -97,18 +99,28 @@ pub fn History.full_cut(self) -> Counters {
 
 // Whether the cut includes the send of every receipt that it includes.
 pub fn History.is_consistent(self, cut: Counters) -> Bool fails NoSuchEvent {
+  claim succeeds == fits(@logs, cut)
+  claim if succeeds { result == is_consistent(@logs, cut) }
+
   @check_fits(cut)
   cut_after(@logs, cut).is_within(cut)
 }
 
 // If the cut is already consistent, both answers are that cut.
 pub fn History.nearest_cuts(self, cut: Counters) -> NearestCuts fails NoSuchEvent {
+  claim succeeds == fits(@logs, cut)
+  claim if succeeds {
+    is_nearest_before(@logs, cut, result.before) and is_nearest_after(@logs, cut, result.after)
+  }
+
   @check_fits(cut)
   NearestCuts { before: cut_before(@logs, cut), after: cut_after(@logs, cut) }
 }
 
 // A cut that runs past a log's end has no cut after it, and probably has a misspelled name.
 fn History.check_fits(self, cut: Counters) fails NoSuchEvent {
+  claim succeeds == fits(@logs, cut)
+
   for process, count in cut.counts {
     if count > @log(process).size { fail NoSuchEvent { event: EventId(process, count) } }
   }
