@@ -1,6 +1,6 @@
 // Logs as they were given, and the check of each event in them.
 
-import ./counters { Counters }
+import ./counters { Counters, at_most }
 import ./events { Event, EventId, Fault, Impossible }
 
 pub data Logs { by_process: Map<Text, List<Event>> }
@@ -28,23 +28,37 @@ pub fn Logs.event(self, id: EventId) -> read Event {
   @log(id.process)[id.number - 1]
 }
 
-// Finds an event that its process's clock couldn't have stamped as it is.
+// Finds an event that its process's clock couldn't have stamped as it is. One wrong stamp makes the
+// events that follow from it look wrong too, so each event is checked after its causes.
 pub fn Logs.find_impossible(self) -> Impossible? {
   claim (result is none) == @is_possible()
   claim if result is some(found) { @has(found.event) and not @is_well_stamped(found.event) }
 
+  // How far each log has been checked, and the last receipt in it whose send has been made a goal.
+  var checked = Counters.zero(), followed = Counters.zero()
+
   for process, log in @by_process {
-    invariant every id: EventId {
-      if @has(id) and not _rest.has(id.process) { @is_well_stamped(id) }
-    }
+    invariant @is_well_stamped_up_to(checked)
+    invariant every done: Text { _rest.has(done) or checked.get(done) >= @log(done).size }
 
-    for number in 1..log.size + 1 {
-      invariant every id: EventId {
-        if id.process == process and 1 <= id.number < number { @is_well_stamped(id) }
+    // A log has to be checked as far as each of these, starting with the last.
+    var goals: List<EventId> = [EventId(process, log.size)]
+    spec at_start = checked
+    while goals.last() is some(goal) {
+      invariant @is_well_stamped_up_to(checked) and at_most(at_start, checked)
+      invariant checked.get(process) >= log.size or goals.first() == EventId(process, log.size)
+
+      next = EventId(goal.process, checked.get(goal.process) + 1)
+      if next.number > goal.number or not @has(next) {
+        _ = goals.pop()
+      } else if @event(next).kind is :receive(send) and followed.get(next.process) < next.number {
+        // A receipt is only put off once, so messages that form a cycle can't keep this going.
+        followed.set(next.process, next.number)
+        goals.push(send)
+      } else {
+        if @fault_of(next) is some(fault) { return Impossible { event: next, fault } }
+        checked.set(next.process, next.number)
       }
-
-      event = EventId(process, number)
-      if @fault_of(event) is some(fault) { return Impossible { event, fault } }
     }
   }
 
@@ -52,7 +66,7 @@ pub fn Logs.find_impossible(self) -> Impossible? {
 }
 
 // Checks one event, taking the one before it and the send that it names on trust.
-pub fn Logs.fault_of(self, id: EventId) -> Fault? {
+fn Logs.fault_of(self, id: EventId) -> Fault? {
   require @has(id)
   claim (result is none) == @is_well_stamped(id)
 
@@ -74,6 +88,12 @@ pub fn Logs.fault_of(self, id: EventId) -> Fault? {
 pub spec fn Logs.is_possible(self) -> Bool {
   every id: EventId {
     if @has(id) { @is_well_stamped(id) }
+  }
+}
+
+spec fn Logs.is_well_stamped_up_to(self, cut: Counters) -> Bool {
+  every id: EventId {
+    if 1 <= id.number <= cut.get(id.process) { @is_well_stamped(id) }
   }
 }
 
