@@ -1,5 +1,7 @@
 // A counter for each process. Stamps and cuts are both made of these.
 
+import json { Json }
+
 pub type Count = Int where it >= 0
 
 // How the first of two things is placed relative to the second.
@@ -72,5 +74,17 @@ pub Counters is Shown {
   fn text(self) -> Text {
     entries = @counts.keys().sorted().map(process => "{process}: {@get(process)}")
     "\{{entries.join(", ")}}"
+  }
+}
+
+// In JSON it's an object such as {"alice":2,"bob":1}. A 0 is read as if it had been left out.
+pub Counters is Json
+
+pub Counters is StandIn {
+  fn stand_in(self) -> Map<Text, Count> { copy @counts }
+
+  fn from_stand_in(take counts: Map<Text, Count>) -> Counters? {
+    counts.retain((_, count) => count > 0)
+    Counters { counts }
   }
 }

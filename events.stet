@@ -1,14 +1,15 @@
 // What a log records, and the ways in which a record can be impossible.
 
+import json { Json }
 import ./counters { Counters }
 
 // An event's place in its process's log. The first is number 1.
-pub data EventId { process: Text, number: Int }
+pub data EventId is Json { process: Text, number: Int }
 
 // A receipt names the send whose message it got, so messages need no ids of their own.
 pub type Kind = local | send | receive(EventId)
 
-pub data Event { process: Text, kind: Kind, stamp: Counters }
+pub data Event is Json { process: Text, kind: Kind, stamp: Counters }
 
 // What's wrong with an event. Each EventId here is the one that a receipt names as its send.
 pub type Fault =

@@ -1,0 +1,33 @@
+import json
+import vclock { Event, History, Stamp }
+import ./runs { Run, Step }
+import ./samples { event, receipt_of }
+
+test "an event is one line of JSON" {
+  expect json.encode(event("a", :send, 1, 0, 0)) == `{"process":"a","kind":"send","stamp":{"a":1}}`
+  expect json.encode(event("b", receipt_of("a", 1), 1, 2, 0))
+    == `{"process":"b","kind":{"receive":{"process":"a","number":1}},"stamp":{"a":1,"b":2}}`
+}
+
+test "a line may have zeros, and fields of the program's own" {
+  line = `{"text":"started","process":"b","kind":"local","stamp":{"a":0,"b":1}}`
+  expect json.decode<Event>(line) == event("b", :local, 0, 1, 0)
+}
+
+test "a counter has to be one whole number that isn't negative" {
+  text = each(`{"a":-1}`, `{"a":1.5}`, `{"a":"1"}`, `{"a":9223372036854775808}`, `{"a":1,"a":2}`)
+  expect json.decode<Stamp>(text) fails json.Error { .. }
+}
+
+test "any name and any count reads back" (process: Text, count: Int) {
+  stamp = Stamp.of([(process, max(count, 0))])
+  written = Event { process, kind: receipt_of(process, count), stamp }
+  expect json.decode<Event>(json.encode(written)) == written
+}
+
+test "logs that were written out and read back are accepted" (steps: List<Step>) {
+  events = Run.of(steps).joined_logs()
+  read_back = events.map(logged => json.decode<Event>(json.encode(logged)))
+  expect read_back == events
+  _ = History.of(read_back)
+}
