@@ -7,10 +7,30 @@ import ./events { Event, EventId, Impossible, Kind }
 // returns, in order.
 pub type VectorClock { pub readonly process: Text, pub readonly stamp: Counters }
 
+// An event's stamp gives it a number that no log could have.
+pub data CannotResume { event: EventId }
+
+pub CannotResume is Shown {
+  fn text(self) -> Text { "can't resume from {@event}, since no log has that number" }
+}
+
 pub fn VectorClock.new(process: Str) -> VectorClock {
   claim result.process == process and every other: Text { result.stamp.get(other) == 0 }
 
   VectorClock { process, stamp: Counters.zero() }
+}
+
+// Carries on after a restart, from the last event that the process logged.
+pub fn VectorClock.resume(last: Event) -> VectorClock fails CannotResume {
+  claim succeeds == (1 <= last.stamp.get(last.process) <= 1 << 56)
+  claim if succeeds {
+    result.process == last.process and identical(result.stamp, last.stamp)
+  }
+
+  // The upper limit keeps a damaged log from making the next event's number overflow.
+  event = last.id()
+  if event.number < 1 or event.number > Size.largest() { fail CannotResume { event } }
+  VectorClock { process: last.process, stamp: last.stamp }
 }
 
 // Stamps an event that involves no message.

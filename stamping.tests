@@ -43,3 +43,16 @@ test "a message that has heard of the receiver's future is refused" {
   expect message == "alice#1 receives from bob#2, which is stamped as after it"
   expect impostor == VectorClock("alice")
 }
+
+test "a clock that's resumed carries on where it stopped" {
+  var alice = VectorClock("alice"), bob = VectorClock("bob")
+  last = bob.receive(alice.send())
+  var restarted = VectorClock.resume(last)
+  expect restarted.step() == bob.step()
+}
+
+test "a clock can't be resumed from a number that no log has" {
+  number = each(0, Size.largest() + 1, Int.max_value())
+  last = Event { process: "bob", kind: :local, stamp: Counters.of([("bob", number)]) }
+  expect VectorClock.resume(last) fails CannotResume { event: EventId("bob", number) }
+}

@@ -19,6 +19,8 @@ pub type Stamp = counters.Counters
 pub type Cut = counters.Counters
 
 pub type VectorClock = stamping.VectorClock
+pub type CannotResume = stamping.CannotResume
+
 pub type Event = events.Event
 pub type EventId = events.EventId
 pub type Kind = events.Kind
