@@ -21,14 +21,14 @@ pub NoSuchEvent is Shown {
 
 // Checks the events of all the logs. Each process's events have to be in the order that it logged
 // them, but the logs can be joined or interleaved in any way.
-pub fn History.of(events: [Event]) -> History fails Impossible {
-  spec given = Logs.of(events)
+pub fn History.of(take events: List<Event>) -> History fails Impossible {
+  spec given = Logs.of(old events)
 
   claim succeeds == given.is_possible()
   claim if fails Impossible { event, .. } { given.has(event) and not given.is_well_stamped(event) }
   claim if succeeds {
     every process: Text {
-      identical(result.log(process), events.filter(event => event.process == process))
+      identical(result.log(process), (old events).filter(event => event.process == process))
     }
   }
 

@@ -5,12 +5,22 @@ import ./events { Event, EventId, Fault, Impossible }
 
 pub data Logs { by_process: Map<Text, List<Event>> }
 
-pub fn Logs.of(events: [Event]) -> Logs {
+pub fn Logs.of(take events: List<Event>) -> Logs {
   claim every process: Text {
-    identical(result.log(process), events.filter(event => event.process == process))
+    identical(result.log(process), (old events).filter(event => event.process == process))
   }
 
-  Logs { by_process: events.group_by(event => event.process) }
+  // This moves the events, where group_by would copy every stamp and double the memory.
+  var logs = Logs { by_process: Map() }
+  for at, event in take events {
+    invariant every process: Text {
+      identical(logs.log(process), (old events)[..at].filter(done => done.process == process))
+    }
+
+    logs.by_process.get_or_insert(event.process, []).push(event)
+  }
+
+  logs
 }
 
 pub fn Logs.log(self, process: Str) -> [Event] {
