@@ -17,3 +17,13 @@
 4. Logs whose stamps are impossible are rejected, and the event that's named really is at fault.
 5. Logs that this package's clocks wrote are accepted, however their messages were delayed or lost.
 6. A clock never forgets what it has heard, and a message that it refuses changes nothing.
+
+## Other rules
+- Process names are compared byte for byte, and any text is a name, even an empty one.
+- A process with no events needs no log, and a cut may give it 0.
+- An event is one step, one send or one receipt. To forward a message, receive it and then send.
+- If the logs have several unrelated faults, only one is reported, and which may depend on the order
+  of the logs.
+- If a name is listed twice in `Cut.of` or `Stamp.of`, its last count is used. In JSON that's refused.
+- A negative count is refused in JSON. In code it's the caller's mistake, and panics.
+- `resume` fails with `CannotResume` unless the event's own counter is from 1 to 2^56.
