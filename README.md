@@ -84,7 +84,7 @@ bytes. In bench/main.stet, a million events from 8 processes take under a second
 that, comparing two events takes constant time, and a cut needs a binary search of each log.
 
 ## What's proved
-These hold for every call that returns, on any input.
+These hold on any input, for every call that doesn't panic.
 - One event precedes another exactly when a chain of local steps and messages links them. Comparing
   their stamps alone gives the same order, and in accepted logs no event is its own cause.
 - A cut is called consistent exactly when it includes no receipt without its send.
@@ -94,6 +94,7 @@ These hold for every call that returns, on any input.
 - Logs are accepted exactly when every receipt names a logged send that hadn't heard of it, and every
   stamp is the one that the rule of vector clocks gives. If they're rejected, the event that's named
   breaks one of those. If they're accepted, no event is lost or moved within its log.
+- Checking the logs always ends, even if their messages form a cycle.
 - Each event raises a clock's own counter by one, and raises the others just as far as its message
   says. A message that's refused changes nothing.
 
@@ -101,5 +102,5 @@ These hold for every call that returns, on any input.
 - That the logs which the clocks write are accepted, on generated runs. The same runs check the order
   and the cuts against a model that never looks at a stamp.
 - That the event that's named is where the damage began, and what its fault says.
-- That checking the logs ends, even if their messages form a cycle, and that no call panics.
+- That no call panics. Overflow of an event's number is checked at run time.
 - JSON, printing, `Cut.of`, `event.id()`, `history.event` and `history.processes`.

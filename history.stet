@@ -24,6 +24,7 @@ pub NoSuchEvent is Shown {
 pub fn History.of(take events: List<Event>) -> History fails Impossible {
   spec given = Logs.of(old events)
 
+  claim terminates
   claim succeeds == given.is_possible()
   claim if fails Impossible { event, .. } { given.has(event) and not given.is_well_stamped(event) }
   claim if succeeds {

@@ -41,6 +41,7 @@ pub fn Logs.event(self, id: EventId) -> read Event {
 // Finds an event that its process's clock couldn't have stamped as it is. One wrong stamp makes the
 // events that follow from it look wrong too, so each event is checked after its causes.
 pub fn Logs.find_impossible(self) -> Impossible? {
+  claim terminates
   claim (result is none) == @is_possible()
   claim if result is some(found) { @has(found.event) and not @is_well_stamped(found.event) }
 
@@ -57,17 +58,22 @@ pub fn Logs.find_impossible(self) -> Impossible? {
     while goals.last() is some(goal) {
       invariant @is_well_stamped_up_to(checked) and at_most(at_start, checked)
       invariant checked.get(process) >= log.size or goals.first() == EventId(process, log.size)
+      decreases (@events_past(checked), @events_past(followed), goals.size)
 
       next = EventId(goal.process, checked.get(goal.process) + 1)
       if next.number > goal.number or not @has(next) {
         _ = goals.pop()
       } else if @event(next).kind is :receive(send) and followed.get(next.process) < next.number {
         // A receipt is only put off once, so messages that form a cycle can't keep this going.
+        spec was_followed = followed
         followed.set(next.process, next.number)
+        proof leaves_fewer(self, was_followed, followed, next)
         goals.push(send)
       } else {
         if @fault_of(next) is some(fault) { return Impossible { event: next, fault } }
+        spec was_checked = checked
         checked.set(next.process, next.number)
+        proof leaves_fewer(self, was_checked, checked, next)
       }
     }
   }
@@ -133,4 +139,17 @@ pub spec fn Logs.send_of(self, id: EventId) -> EventId? {
 // An event's counter for a process. Before a log starts, nothing has been heard.
 pub spec fn Logs.heard(self, id: EventId, process: Text) -> Int {
   if @has(id) { @event(id).stamp.get(process) } else { 0 }
+}
+
+// How many events a cut leaves out. The check of the logs ends because this keeps falling.
+spec fn Logs.events_past(self, cut: Counters) -> Int {
+  claim result >= 0
+
+  @by_process.keys().sum(process => max(@log(process).size - cut.get(process), 0))
+}
+
+proof fn leaves_fewer(logs: Logs, cut: Counters, longer: Counters, added: EventId) {
+  require logs.has(added) and at_most(cut, longer)
+  require cut.get(added.process) < added.number <= longer.get(added.process)
+  claim logs.events_past(longer) < logs.events_past(cut)
 }
