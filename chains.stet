@@ -38,8 +38,6 @@ pub proof fn stamps_match_chains(logs: Logs, first: EventId, last: EventId) {
     == (first != last and first.number <= logs.heard(last, first.process))
   claim is_linked(logs, first, last) == is_stamped_before(logs, first, last)
 
-  prove logs.is_well_stamped(first) and logs.is_well_stamped(last)
-
   if first != last and first.number <= logs.heard(last, first.process) {
     has_chain(logs, chain_between(logs, first, last), first, last)
   }
@@ -66,16 +64,11 @@ pub proof fn heard_is_logged(logs: Logs, event: EventId, process: Text) {
 proof fn has_chain(logs: Logs, events: [EventId], first: EventId, last: EventId) {
   require is_chain(logs, events, first, last)
   claim is_linked(logs, first, last)
-
-  chain = Chain { events }
-  prove is_chain(logs, chain.events, first, last)
 }
 
-pub proof fn stamps_rise_along_link(logs: Logs, first: EventId, second: EventId) {
+proof fn stamps_rise_along_link(logs: Logs, first: EventId, second: EventId) {
   require logs.is_possible() and is_link(logs, first, second)
   claim is_stamped_before(logs, first, second)
-
-  prove logs.is_well_stamped(first) and logs.is_well_stamped(second)
 }
 
 proof fn stamps_rise_along_chain(logs: Logs, events: [EventId], first: EventId, last: EventId) {
@@ -83,6 +76,7 @@ proof fn stamps_rise_along_chain(logs: Logs, events: [EventId], first: EventId, 
   claim is_stamped_before(logs, first, last)
   decreases events.size
 
+  // Stamps rise over the last link, and by induction over the ones before it.
   previous = events[events.size - 2]
   stamps_rise_along_link(logs, previous, last)
   if events.size > 2 {

@@ -12,7 +12,6 @@ proof fn stamp_is_least_cut(logs: Logs, event: EventId) {
     if is_consistent(logs, cut) and includes(cut, event) { at_most(stamp, cut) }
   }
 
-  prove logs.is_well_stamped(event)
   stamp_is_consistent(logs, event)
   prove every cut: Counters {
     if is_consistent(logs, cut) and includes(cut, event) { at_most(stamp, cut) }
@@ -34,7 +33,6 @@ proof fn stamp_is_consistent(logs: Logs, event: EventId) {
     if includes(stamp, id) and logs.send_of(id) is some(send) { includes(stamp, send) }
   } by {
     stamps_match_chains(logs, id, event)
-    has_heard_of_send(logs, id)
   }
 }
 
@@ -44,12 +42,6 @@ proof fn has_heard_of_send(logs: Logs, receipt: EventId) {
     logs.has(send)
       and includes(logs.event(receipt).stamp, send)
       and at_most(logs.event(send).stamp, logs.event(receipt).stamp)
-  }
-
-  if logs.send_of(receipt) is some(send) {
-    prove logs.is_well_stamped(receipt)
-    prove logs.is_well_stamped(send)
-    prove every process: Text { logs.heard(send, process) <= logs.heard(receipt, process) }
   }
 }
 
@@ -79,7 +71,6 @@ proof fn includes_chain(
   decreases events.size
 
   previous = events[events.size - 2]
-  prove is_link(logs, previous, last)
   if events.size > 2 {
     includes_chain(logs, cut, events[..events.size - 1], first, previous)
   }
@@ -106,6 +97,7 @@ proof fn splits_log(logs: Logs, process: Text, cut: Counters, count: Size) {
       (id.number <= count) == at_most(logs.event(id).stamp, cut)
     }
   } by {
+    // Stamps rise along a log, so each event is settled by the one on its side of the split.
     if id.number <= count {
       stamps_rise_along_log(logs, id, EventId { process, number: count })
     } else {
@@ -119,10 +111,7 @@ proof fn stamps_rise_along_log(logs: Logs, first: EventId, last: EventId) {
   require first.process == last.process and first.number <= last.number
   claim at_most(logs.event(first).stamp, logs.event(last).stamp)
 
-  prove logs.is_well_stamped(last)
-
   stamps_match_chains(logs, first, last)
-  prove every process: Text { logs.heard(first, process) <= logs.heard(last, process) }
 }
 
 // The events whose stamps are within a cut make up the largest consistent cut inside it.

@@ -15,7 +15,6 @@ pub fn cut_before(logs: Logs, cut: Counters) -> Counters {
 
   var before = Counters.zero()
   for process, _ in cut.counts {
-    invariant at_most(before, cut)
     invariant every id: EventId {
       if logs.has(id) and cut.get(id.process) > 0 and not _rest.has(id.process) {
         includes(before, id) == at_most(logs.event(id).stamp, cut)
