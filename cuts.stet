@@ -69,6 +69,11 @@ pub spec fn fits(logs: Logs, cut: Counters) -> Bool {
   every process: Text { cut.get(process) <= logs.log(process).size }
 }
 
+// The cut stops one of the logs at this event, which is past that log's end.
+pub spec fn stops_past_end(logs: Logs, cut: Counters, id: EventId) -> Bool {
+  id.number == cut.get(id.process) and id.number > logs.log(id.process).size
+}
+
 spec fn includes(cut: Counters, id: EventId) -> Bool { id.number <= cut.get(id.process) }
 
 // The cut never includes a receipt without its send. This says nothing about stamps.

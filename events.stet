@@ -24,7 +24,11 @@ pub data Impossible { event: EventId, fault: Fault }
 pub fn EventId.new(process: Str, number: Int) -> EventId { EventId { process, number } }
 
 // The place that this event's stamp gives it.
-pub fn Event.id(self) -> EventId { EventId(@process, @stamp.get(@process)) }
+pub fn Event.id(self) -> EventId {
+  claim result.process == @process and result.number == @stamp.get(@process)
+
+  EventId(@process, @stamp.get(@process))
+}
 
 pub EventId is Shown {
   fn text(self) -> Text { "{@process}#{@number}" }

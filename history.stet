@@ -2,7 +2,9 @@
 
 import ./chains { is_linked, stamps_match_chains }
 import ./counters { Counters, Order }
-import ./cuts { cut_after, cut_before, fits, is_consistent, is_nearest_after, is_nearest_before }
+import ./cuts {
+  cut_after, cut_before, fits, is_consistent, is_nearest_after, is_nearest_before, stops_past_end,
+}
 import ./events { Event, EventId, Impossible }
 import ./logs { Logs }
 
@@ -57,6 +59,10 @@ pub fn History.event(self, id: EventId) -> read Event? {
 // Whether the first event could have influenced the second. No event precedes itself.
 pub fn History.precedes(self, first: EventId, second: EventId) -> Bool fails NoSuchEvent {
   claim succeeds == (@logs.has(first) and @logs.has(second))
+  claim if fails NoSuchEvent { event } {
+    event == if @logs.has(first) { second } else { first }
+  }
+
   claim if succeeds { result == is_linked(@logs, first, second) }
 
   if not @logs.has(first) { fail NoSuchEvent { event: first } }
@@ -70,6 +76,10 @@ pub fn History.precedes(self, first: EventId, second: EventId) -> Bool fails NoS
 // Places the first event relative to the second.
 pub fn History.compare(self, first: EventId, second: EventId) -> Order fails NoSuchEvent {
   claim succeeds == (@logs.has(first) and @logs.has(second))
+  claim if fails NoSuchEvent { event } {
+    event == if @logs.has(first) { second } else { first }
+  }
+
   claim if succeeds {
     (result == :before) == is_linked(@logs, first, second)
       and (result == :after) == is_linked(@logs, second, first)
@@ -101,6 +111,7 @@ pub fn History.full_cut(self) -> Counters {
 // Whether the cut includes the send of every receipt that it includes.
 pub fn History.is_consistent(self, cut: Counters) -> Bool fails NoSuchEvent {
   claim succeeds == fits(@logs, cut)
+  claim if fails NoSuchEvent { event } { stops_past_end(@logs, cut, event) }
   claim if succeeds { result == is_consistent(@logs, cut) }
 
   @check_fits(cut)
@@ -110,6 +121,7 @@ pub fn History.is_consistent(self, cut: Counters) -> Bool fails NoSuchEvent {
 // If the cut is already consistent, both answers are that cut.
 pub fn History.nearest_cuts(self, cut: Counters) -> NearestCuts fails NoSuchEvent {
   claim succeeds == fits(@logs, cut)
+  claim if fails NoSuchEvent { event } { stops_past_end(@logs, cut, event) }
   claim if succeeds {
     is_nearest_before(@logs, cut, result.before) and is_nearest_after(@logs, cut, result.after)
   }
@@ -121,6 +133,7 @@ pub fn History.nearest_cuts(self, cut: Counters) -> NearestCuts fails NoSuchEven
 // A cut that runs past a log's end has no cut after it, and probably has a misspelled name.
 fn History.check_fits(self, cut: Counters) fails NoSuchEvent {
   claim succeeds == fits(@logs, cut)
+  claim if fails NoSuchEvent { event } { stops_past_end(@logs, cut, event) }
 
   for process, count in cut.counts {
     if count > @log(process).size { fail NoSuchEvent { event: EventId(process, count) } }

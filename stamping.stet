@@ -27,6 +27,8 @@ pub fn VectorClock.resume(last: Event) -> VectorClock fails CannotResume {
     result.process == last.process and identical(result.stamp, last.stamp)
   }
 
+  claim if fails CannotResume { event } { event == last.id() }
+
   // The upper limit keeps a damaged log from making the next event's number overflow.
   event = last.id()
   if event.number < 1 or event.number > Size.largest() { fail CannotResume { event } }
@@ -57,6 +59,17 @@ pub fn VectorClock.receive(edit self, sent: Event) -> Event fails Impossible {
     @has_stamped(result, :receive(sent.id())) and @has_ticked(old self, sent.stamp)
   } else {
     identical(self, old self)
+  }
+
+  // A refusal names the receipt that would have been next, and the send that the message gave.
+  claim if fails Impossible { event, fault } {
+    event.process == @process
+      and event.number == @stamp.get(@process) + 1
+      and if sent.kind == :send and sent.stamp.get(sent.process) > 0 {
+        fault == :received_before_sent(sent.id())
+      } else {
+        fault == :not_a_send(sent.id())
+      }
   }
 
   send = sent.id()

@@ -31,7 +31,11 @@ test "only a send can be received" {
   var alice = VectorClock("alice"), bob = VectorClock("bob")
   unstamped = Event { process: "alice", kind: :send, stamp: Counters.zero() }
   event = each(alice.step(), unstamped)
-  expect bob.receive(event) fails Impossible { fault: :not_a_send(_), .. }
+  expect bob.receive(event) fails Impossible {
+    event: EventId("bob", 1),
+    fault: :not_a_send(event.id()),
+  }
+
   expect bob == VectorClock("bob")
 }
 
@@ -56,3 +60,6 @@ test "a clock can't be resumed from a number that no log has" {
   last = Event { process: "bob", kind: :local, stamp: Counters.of([("bob", number)]) }
   expect VectorClock.resume(last) fails CannotResume { event: EventId("bob", number) }
 }
+
+expect "{CannotResume { event: EventId("bob", 0) }}"
+  == "can't resume from bob#0, since no log has that number"

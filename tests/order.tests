@@ -17,7 +17,10 @@ test "a question about an event that isn't there is refused" {
   expect history.precedes(event, EventId("a", 1)) fails NoSuchEvent { event }
   expect history.compare(EventId("a", 1), event) fails NoSuchEvent { event }
   expect history.compare(event, event) fails NoSuchEvent { event }
+  expect history.compare(event, EventId("y", 1)) fails NoSuchEvent { event }
 }
+
+expect "{NoSuchEvent { event: EventId("a", 4) }}" == "a#4 isn't in any log"
 
 test "one event precedes another exactly when a chain links them" (steps: List<Step>) {
   run = Run.of(steps)
