@@ -1,4 +1,5 @@
-import vclock { Event, EventId, History, Impossible, Stamp }
+import vclock { Event, EventId, History, Impossible, Stamp, VectorClock }
+import ./runs { Run, Step }
 import ./samples { event, receipt_of, relay, stamp }
 
 fn verdict(events: [Event]) -> Text {
@@ -72,4 +73,21 @@ test "two messages can't each be the cause of the other" {
 
 test "a log that's given twice is rejected" {
   expect verdict(relay() + relay()[3..6]) == `b#4 is stamped {b: 1}, but should be {a: 1, b: 4}`
+}
+
+test "a restart leaves no trace in the logs" (steps: List<Step>) {
+  unbroken = steps.map(step => Step { ..step, restarts_first: false })
+  expect Run.of(steps).events == Run.of(unbroken).events
+}
+
+test "a process that restarts with a new clock is caught" {
+  var forgetful = VectorClock("b")
+  expect verdict(relay() + [forgetful.step()])
+    == `b#4 is stamped {b: 1}, but should be {a: 1, b: 4}`
+}
+
+test "a process that resumes from an earlier line than its last is caught" {
+  var behind = VectorClock.resume(relay()[4])
+  expect verdict(relay() + [behind.step()])
+    == `b#4 is stamped {a: 1, b: 3}, but should be {a: 1, b: 4}`
 }

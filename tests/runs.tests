@@ -1,12 +1,15 @@
 // Plays out a run with real clocks. Beside the logs it keeps a model of what happened, which is
 // made from the steps alone, and never looks at a stamp.
 
+import json
 import vclock { Event, EventId, VectorClock }
 
 pub type Process = a | b | c | d
 
 // A receipt's number picks any message so far, so messages are lost, repeated and reordered.
-pub type Step = work(Process) | send(Process) | receive(Process, u8)
+pub type Action = work | send | receive(u8)
+
+pub data Step { process: Process, action: Action, restarts_first: Bool }
 
 // The events are in the order that they happened, and `ids` and `links` use the same indexes.
 pub data Run {
@@ -20,21 +23,30 @@ pub data Run {
 pub fn Run.of(steps: [Step]) -> Run {
   var run = Run {}, sends = List<Int>()
   var clocks = Process.all.map(process => VectorClock(process.name))
-  for step in steps {
-    match step {
-      :work(process) => run.record(process, clocks[Int(process)].step(), [])
-      :send(process) => {
+  for Step { process, action, restarts_first } in steps {
+    edit clock = clocks[Int(process)]
+    if restarts_first { clock = run.restarted(process) }
+    match action {
+      :work => run.record(process, clock.step(), [])
+      :send => {
         sends.push(run.events.size)
-        run.record(process, clocks[Int(process)].send(), [])
+        run.record(process, clock.send(), [])
       }
-      :receive(process, pick) => if not sends.is_empty() {
+      :receive(pick) => if not sends.is_empty() {
         send = sends[sends.size - 1 - Int(pick) % sends.size]
-        run.record(process, clocks[Int(process)].receive(run.events[send]), [send])
+        run.record(process, clock.receive(run.events[send]), [send])
       }
     }
   }
 
   run
+}
+
+// All that survives a restart is the last line of the process's log file.
+fn Run.restarted(self, process: Process) -> VectorClock {
+  last =
+    @events.last_where(event => event.process == process.name) else return VectorClock(process.name)
+  VectorClock.resume(json.decode<Event>(json.encode(last)))
 }
 
 fn Run.record(edit self, process: Process, event: Event, take links: List<Int>) {
