@@ -24,6 +24,10 @@
 - An event is one step, one send or one receipt. To forward a message, receive it and then send.
 - If the logs have several unrelated faults, only one is reported, and which may depend on the order
   of the logs.
+- A lost line is named by the place where it should have been. If it was the last in its log, or if a
+  send was changed to a step, a receipt of it is named instead, and the fault names the send.
+- If messages form a cycle, a line that contradicts itself is named ahead of any other. That's one whose
+  own counter isn't its place in its log, or a receipt whose stamp hasn't heard of its send.
 - If a name is listed twice in `Cut.of` or `Stamp.of`, its last count is used. In JSON that's refused.
 - A negative count is refused in JSON. In code it's the caller's mistake, and panics.
 - `resume` fails with `CannotResume` unless the event's own counter is from 1 to 2^56.

@@ -47,6 +47,7 @@ pub fn Logs.find_impossible(self) -> Impossible? {
 
   // How far each log has been checked, and the last receipt in it whose send has been made a goal.
   var checked = Counters.zero(), followed = Counters.zero()
+  var has_met_cycle = false
 
   for process, log in @by_process {
     invariant @is_well_stamped_up_to(checked)
@@ -70,7 +71,16 @@ pub fn Logs.find_impossible(self) -> Impossible? {
         proof leaves_fewer(self, was_followed, followed, next)
         goals.push(send)
       } else {
-        if @fault_of(next) is some(fault) { return Impossible { event: next, fault } }
+        // A receipt only comes up again before its send if that send is waiting for it.
+        if @event(next).kind is :receive(send) and not @reaches(checked, send) {
+          has_met_cycle = true
+        }
+
+        if @fault_of(next) is some(fault) {
+          if has_met_cycle and @find_contradiction() is some(found) { return found }
+          return Impossible { event: next, fault }
+        }
+
         spec was_checked = checked
         checked.set(next.process, next.number)
         proof leaves_fewer(self, was_checked, checked, next)
@@ -79,6 +89,38 @@ pub fn Logs.find_impossible(self) -> Impossible? {
   }
 
   none
+}
+
+// Whether the cut gets as far as the event, or to the end of a log that stops short of it.
+pub fn Logs.reaches(self, cut: Counters, id: EventId) -> Bool {
+  cut.get(id.process) >= min(id.number, @log(id.process).size)
+}
+
+// In a cycle no event can be checked after its causes, so an intact one may look wrong first. It
+// only takes a lost line to make a cycle, since receipts then name later events than they should.
+// So this looks for a line that's wrong whatever the others say.
+fn Logs.find_contradiction(self) -> Impossible? {
+  claim if result is some(found) { @has(found.event) and not @is_well_stamped(found.event) }
+
+  for process, log in @by_process {
+    for index in 0..log.size {
+      id = EventId(process, index + 1)
+      if @contradicts_itself(id) and @fault_of(id) is some(fault) {
+        return Impossible { event: id, fault }
+      }
+    }
+  }
+
+  none
+}
+
+// The event's stamp gives it another place in its log, or hasn't heard of the send that it names.
+fn Logs.contradicts_itself(self, id: EventId) -> Bool {
+  require @has(id)
+
+  event = @event(id)
+  if event.stamp.get(id.process) != id.number { return true }
+  event.kind is :receive(send) and (send == id or event.stamp.get(send.process) < send.number)
 }
 
 // Checks one event, taking the one before it and the send that it names on trust.

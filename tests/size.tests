@@ -1,4 +1,4 @@
-import vclock { Cut, Event, EventId, History, NearestCuts, VectorClock }
+import vclock { Cut, Event, EventId, History, Impossible, NearestCuts, VectorClock }
 
 test "a long exchange is checked and cut" {
   var ping = VectorClock("ping"), pong = VectorClock("pong")
@@ -29,4 +29,17 @@ test "a message can pass through many processes, whose logs are given last first
   history = History.of(events.sorted_by(event => -event.stamp.counts.size))
   expect history.nearest_cuts(Cut.of([("299", 2)]))
     == NearestCuts { before: Cut.zero(), after: history.full_cut() }
+}
+
+test "a lost line is found in a cycle through many processes" {
+  var first = VectorClock("0")
+  var events: List<Event> = [first.send()]
+  for index in 1..300 {
+    var clock = VectorClock("{index}")
+    events.push(clock.receive(events[events.size - 1]))
+    events.push(clock.send())
+  }
+
+  events.push(first.receive(events[events.size - 1]))
+  expect History.of(events[1..]) fails Impossible { event: EventId("0", 1), .. }
 }
