@@ -1,5 +1,6 @@
 // Logs as they were given, and the check of each event in them.
 
+import ./blame { is_true_of }
 import ./counters { Counters, at_most }
 import ./events { Event, EventId, Fault, Impossible }
 
@@ -44,6 +45,7 @@ pub fn Logs.find_impossible(self) -> Impossible? {
   claim terminates
   claim (result is none) == @is_possible()
   claim if result is some(found) { @has(found.event) and not @is_well_stamped(found.event) }
+  claim if result is some(found) { is_true_of(self, found.fault, found.event) }
 
   // How far each log has been checked, and the last receipt in it whose send has been made a goal.
   var checked = Counters.zero(), followed = Counters.zero()
@@ -101,6 +103,7 @@ pub fn Logs.reaches(self, cut: Counters, id: EventId) -> Bool {
 // So this looks for a line that's wrong whatever the others say.
 fn Logs.find_contradiction(self) -> Impossible? {
   claim if result is some(found) { @has(found.event) and not @is_well_stamped(found.event) }
+  claim if result is some(found) { is_true_of(self, found.fault, found.event) }
 
   for process, log in @by_process {
     for index in 0..log.size {
@@ -127,6 +130,7 @@ fn Logs.contradicts_itself(self, id: EventId) -> Bool {
 fn Logs.fault_of(self, id: EventId) -> Fault? {
   require @has(id)
   claim (result is none) == @is_well_stamped(id)
+  claim if result is some(fault) { is_true_of(self, fault, id) }
 
   log = @log(id.process)
   event = log[id.number - 1]
@@ -158,18 +162,25 @@ spec fn Logs.is_well_stamped_up_to(self, cut: Counters) -> Bool {
 // The rule of vector clocks. An event counts itself, and knows just what its process knew before
 // and what its message told it. That message comes from a send that hadn't heard of the receipt.
 pub spec fn Logs.is_well_stamped(self, id: EventId) -> Bool {
-  if not @has(id) { return false }
+  @has(id)
+    and @has_real_send(id)
+    and every process: Text { @heard(id, process) == @should_have_heard(id, process) }
+}
+
+pub spec fn Logs.has_real_send(self, id: EventId) -> Bool {
+  send = @send_of(id) else return true
+  @has(send) and @event(send).kind == :send and @heard(send, id.process) < id.number
+}
+
+pub spec fn Logs.should_have_heard(self, id: EventId, process: Text) -> Int {
+  require @has(id)
+
   previous = EventId { ..id, number: id.number - 1 }
   send = @send_of(id) else previous
-  has_real_send = @send_of(id) is none
-    or (@has(send) and @event(send).kind == :send and @heard(send, id.process) < id.number)
-  has_real_send and every other: Text {
-    @heard(id, other)
-      == if other == id.process {
-        id.number
-      } else {
-        max(@heard(previous, other), @heard(send, other))
-      }
+  if process == id.process {
+    id.number
+  } else {
+    max(@heard(previous, process), @heard(send, process))
   }
 }
 
