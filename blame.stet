@@ -1,5 +1,7 @@
 // What it means for the right event and fault to be named. Nothing here is compiled.
 
+import ./chains { Chain, is_chain, is_link, is_linked }
+import ./counters { Counters }
 import ./events { EventId, Fault }
 import ./logs { Logs }
 
@@ -18,4 +20,130 @@ pub spec fn is_true_of(logs: Logs, fault: Fault, id: EventId) -> Bool {
         and expected.get(process) == logs.should_have_heard(id, process)
     }
   }
+}
+
+// The event didn't inherit its damage, since all of its causes are well stamped. A cycle has no
+// first event, so there it's a line that contradicts itself, if the logs have one.
+pub spec fn is_origin(logs: Logs, id: EventId) -> Bool {
+  has_sound_causes(logs, id)
+    or (has_cycle(logs) and (is_first_contradiction(logs, id) or has_no_contradiction(logs)))
+}
+
+pub spec fn has_sound_causes(logs: Logs, id: EventId) -> Bool {
+  opaque
+
+  any cut: Counters { is_sound(logs, cut) and has_causes(logs, cut, id) }
+}
+
+// Each event in the cut is well stamped, and has its send in the cut too.
+pub spec fn is_sound(logs: Logs, cut: Counters) -> Bool {
+  every id: EventId {
+    if 1 <= id.number <= cut.get(id.process) {
+      logs.is_well_stamped(id)
+        and if logs.send_of(id) is some(send) { send.number <= cut.get(send.process) }
+    }
+  }
+}
+
+// The cut has the events before this one in its log, and the send's log as far as the send. If the
+// send is missing, it has all of that log, so that a lost line there would have been found.
+pub spec fn has_causes(logs: Logs, cut: Counters, id: EventId) -> Bool {
+  cut.get(id.process) == id.number - 1
+    and if logs.send_of(id) is some(send) { is_reached(logs, cut, send) }
+}
+
+pub spec fn is_reached(logs: Logs, cut: Counters, id: EventId) -> Bool {
+  cut.get(id.process) >= min(id.number, logs.log(id.process).size)
+}
+
+pub spec data Cycle { events: List<EventId> }
+
+pub spec fn has_cycle(logs: Logs) -> Bool {
+  opaque
+
+  any cycle: Cycle { is_deadlock(logs, cycle.events) }
+}
+
+// None of these events could have happened until another of them had.
+pub spec fn is_deadlock(logs: Logs, events: [EventId]) -> Bool {
+  events.size > 0 and every id in events {
+    any receipt: EventId { is_waiting(logs, id, receipt, events) }
+  }
+}
+
+// The receipt is the event or comes before it in its log, and names one of the sends.
+pub spec fn is_waiting(logs: Logs, id: EventId, receipt: EventId, sends: [EventId]) -> Bool {
+  receipt.process == id.process
+    and receipt.number <= id.number
+    and logs.send_of(receipt) is some(send)
+    and sends.has(send)
+}
+
+// The line is wrong, whatever the other lines say.
+pub spec fn is_contradiction(logs: Logs, id: EventId) -> Bool {
+  is_misnumbered(logs, id)
+    or (logs.send_of(id) is some(send)
+      and (send == id or logs.heard(id, send.process) < send.number))
+}
+
+pub spec fn is_misnumbered(logs: Logs, id: EventId) -> Bool {
+  logs.has(id) and logs.heard(id, id.process) != id.number
+}
+
+// A lost line makes all the later ones misnumbered too, and they aren't the ones to name.
+pub spec fn is_first_contradiction(logs: Logs, id: EventId) -> Bool {
+  is_contradiction(logs, id) and every earlier: EventId {
+    if earlier.process == id.process and earlier.number < id.number {
+      not is_misnumbered(logs, earlier)
+    }
+  }
+}
+
+pub spec fn has_no_contradiction(logs: Logs) -> Bool {
+  every id: EventId { not is_contradiction(logs, id) }
+}
+
+// If an event's causes are sound, no chain leads to it from a badly stamped one.
+pub proof fn nothing_was_inherited(logs: Logs, cause: EventId, id: EventId) {
+  require has_sound_causes(logs, id) and is_linked(logs, cause, id)
+  claim logs.is_well_stamped(cause)
+
+  prove every cut: Counters {
+    if is_sound(logs, cut) and has_causes(logs, cut, id) { logs.is_well_stamped(cause) }
+  } by {
+    prove every chain: Chain {
+      if is_chain(logs, chain.events, cause, id) { logs.is_well_stamped(cause) }
+    } by {
+      chain_is_sound(logs, cut, chain.events, cause, id)
+    }
+  }
+}
+
+proof fn chain_is_sound(
+  logs: Logs,
+  cut: Counters,
+  events: [EventId],
+  first: EventId,
+  last: EventId,
+) {
+  require is_sound(logs, cut) and is_chain(logs, events, first, last)
+  require has_causes(logs, cut, last) or last.number <= cut.get(last.process)
+  claim logs.is_well_stamped(first)
+  decreases events.size
+
+  previous = events[events.size - 2]
+  prove is_link(logs, previous, last)
+  if events.size > 2 {
+    chain_is_sound(logs, cut, events[..events.size - 1], first, previous)
+  }
+}
+
+pub proof fn shows_sound_causes(logs: Logs, cut: Counters, id: EventId) {
+  require is_sound(logs, cut) and has_causes(logs, cut, id)
+  claim has_sound_causes(logs, id)
+}
+
+pub proof fn shows_cycle(logs: Logs, events: [EventId]) {
+  require is_deadlock(logs, events)
+  claim has_cycle(logs)
 }

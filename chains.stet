@@ -116,6 +116,22 @@ spec fn informant(logs: Logs, event: EventId, news: EventId) -> EventId {
   source
 }
 
+// A number that's lower for each of an event's causes, to do induction on.
+pub spec fn depth(logs: Logs, event: EventId) -> Int {
+  claim result >= 0
+
+  total_heard(logs, event, logs.by_process.keys())
+}
+
+pub proof fn depth_rises(logs: Logs, first: EventId, last: EventId) {
+  require logs.is_possible() and logs.has(first) and logs.has(last)
+  require first != last and first.number <= logs.heard(last, first.process)
+  claim depth(logs, first) < depth(logs, last)
+
+  stamps_match_chains(logs, first, last)
+  total_rises(logs, first, last, logs.by_process.keys())
+}
+
 // The sum of an event's counters. It falls with each link back, so a walk back has to end.
 spec fn total_heard(logs: Logs, event: EventId, processes: [Text]) -> Int {
   claim result >= 0

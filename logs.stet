@@ -1,6 +1,12 @@
 // Logs as they were given, and the check of each event in them.
 
-import ./blame { is_true_of }
+part search_lemmas
+
+import ./blame {
+  has_cycle, has_no_contradiction, is_contradiction, is_deadlock, is_first_contradiction,
+  is_misnumbered, is_origin, is_reached, is_sound, is_true_of, is_waiting, shows_cycle,
+  shows_sound_causes,
+}
 import ./counters { Counters, at_most }
 import ./events { Event, EventId, Fault, Impossible }
 
@@ -46,6 +52,7 @@ pub fn Logs.find_impossible(self) -> Impossible? {
   claim (result is none) == @is_possible()
   claim if result is some(found) { @has(found.event) and not @is_well_stamped(found.event) }
   claim if result is some(found) { is_true_of(self, found.fault, found.event) }
+  claim if result is some(found) { is_origin(self, found.event) }
 
   // How far each log has been checked, and the last receipt in it whose send has been made a goal.
   var checked = Counters.zero(), followed = Counters.zero()
@@ -54,6 +61,11 @@ pub fn Logs.find_impossible(self) -> Impossible? {
   for process, log in @by_process {
     invariant @is_well_stamped_up_to(checked)
     invariant every done: Text { _rest.has(done) or checked.get(done) >= @log(done).size }
+    invariant if has_met_cycle {
+      has_cycle(self)
+    } else {
+      is_sound(self, checked) and @are_followed(checked, followed, [])
+    }
 
     // A log has to be checked as far as each of these, starting with the last.
     var goals: List<EventId> = [EventId(process, log.size)]
@@ -61,6 +73,10 @@ pub fn Logs.find_impossible(self) -> Impossible? {
     while goals.last() is some(goal) {
       invariant @is_well_stamped_up_to(checked) and at_most(at_start, checked)
       invariant checked.get(process) >= log.size or goals.first() == EventId(process, log.size)
+      invariant if has_met_cycle { has_cycle(self) }
+      invariant has_met_cycle or is_sound(self, checked)
+      invariant has_met_cycle or @are_followed(checked, followed, goals)
+      invariant has_met_cycle or @are_waiting(checked, goals)
       decreases (@events_past(checked), @events_past(followed), goals.size)
 
       next = EventId(goal.process, checked.get(goal.process) + 1)
@@ -75,8 +91,11 @@ pub fn Logs.find_impossible(self) -> Impossible? {
       } else {
         // A receipt only comes up again before its send if that send is waiting for it.
         if @event(next).kind is :receive(send) and not @reaches(checked, send) {
+          proof if not has_met_cycle { closes_cycle(self, checked, goals, next) }
           has_met_cycle = true
         }
+
+        proof if not has_met_cycle { shows_sound_causes(self, checked, next) }
 
         if @fault_of(next) is some(fault) {
           if has_met_cycle and @find_contradiction() is some(found) { return found }
@@ -94,7 +113,7 @@ pub fn Logs.find_impossible(self) -> Impossible? {
 }
 
 // Whether the cut gets as far as the event, or to the end of a log that stops short of it.
-pub fn Logs.reaches(self, cut: Counters, id: EventId) -> Bool {
+fn Logs.reaches(self, cut: Counters, id: EventId) -> Bool {
   cut.get(id.process) >= min(id.number, @log(id.process).size)
 }
 
@@ -104,9 +123,24 @@ pub fn Logs.reaches(self, cut: Counters, id: EventId) -> Bool {
 fn Logs.find_contradiction(self) -> Impossible? {
   claim if result is some(found) { @has(found.event) and not @is_well_stamped(found.event) }
   claim if result is some(found) { is_true_of(self, found.fault, found.event) }
+  claim if result is some(found) {
+    is_first_contradiction(self, found.event)
+  } else {
+    has_no_contradiction(self)
+  }
 
   for process, log in @by_process {
+    invariant every id: EventId {
+      if not _rest.has(id.process) { not is_contradiction(self, id) or @is_well_stamped(id) }
+    }
+
     for index in 0..log.size {
+      invariant every id: EventId {
+        if id.process == process and id.number <= index {
+          not is_contradiction(self, id) or @is_well_stamped(id)
+        }
+      }
+
       id = EventId(process, index + 1)
       if @contradicts_itself(id) and @fault_of(id) is some(fault) {
         return Impossible { event: id, fault }
@@ -120,6 +154,7 @@ fn Logs.find_contradiction(self) -> Impossible? {
 // The event's stamp gives it another place in its log, or hasn't heard of the send that it names.
 fn Logs.contradicts_itself(self, id: EventId) -> Bool {
   require @has(id)
+  claim result == is_contradiction(self, id)
 
   event = @event(id)
   if event.stamp.get(id.process) != id.number { return true }
@@ -192,17 +227,4 @@ pub spec fn Logs.send_of(self, id: EventId) -> EventId? {
 // An event's counter for a process. Before a log starts, nothing has been heard.
 pub spec fn Logs.heard(self, id: EventId, process: Text) -> Int {
   if @has(id) { @event(id).stamp.get(process) } else { 0 }
-}
-
-// How many events a cut leaves out. The check of the logs ends because this keeps falling.
-spec fn Logs.events_past(self, cut: Counters) -> Int {
-  claim result >= 0
-
-  @by_process.keys().sum(process => max(@log(process).size - cut.get(process), 0))
-}
-
-proof fn leaves_fewer(logs: Logs, cut: Counters, longer: Counters, added: EventId) {
-  require logs.has(added) and at_most(cut, longer)
-  require cut.get(added.process) < added.number <= longer.get(added.process)
-  claim logs.events_past(longer) < logs.events_past(cut)
 }

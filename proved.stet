@@ -1,6 +1,7 @@
 // Laws about several calls. This file is only here for its proofs, and users can't import it.
 
 import ./chains { heard_is_logged }
+import ./damage { is_unforged, origin_is_damaged, points_to_damage }
 import ./events { Event, EventId, Impossible }
 import ./history { History }
 import ./logs { Logs }
@@ -20,6 +21,22 @@ pub fn accepts_what_clocks_write(steps: [Step], joined: [Event]) -> ProofOnly<Bo
   logs = play(steps)
   was_accepted = is_accepted(joined)
   proof_only(was_accepted or not is_interleaving(joined, logs))
+}
+
+// Whatever was done to possible logs, short of forging a line, a rejection points to the damage.
+pub fn blames_only_damage(original: Logs, events: [Event]) -> Impossible? {
+  spec damaged = Logs.of(events)
+
+  proved require original.is_possible() and is_unforged(original, damaged)
+  claim (result is none) == damaged.is_possible()
+  claim if result is some(found) { points_to_damage(original, damaged, found) }
+
+  _ = History.of(events) catch found {
+    proof origin_is_damaged(original, damaged, found)
+    return found
+  }
+
+  none
 }
 
 spec fn is_interleaving(events: [Event], logs: Logs) -> Bool {

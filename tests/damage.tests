@@ -53,6 +53,14 @@ test "a wrong number that came in a message is blamed on the send" {
   expect rejection(events, each(Process.a, :b))?.event == EventId("b", 1)
 }
 
+// This is where the proof stops. Nothing tells this line from a real step.
+test "a line whose kind and stamp were both forged gets the next one blamed" {
+  var events = relay()
+  events[4] = event("b", :local, 0, 2, 0)
+  expect rejection(events, each(Process.a, :b, :c))
+    == Impossible { event: EventId("b", 3), fault: :wrong_stamp(stamp(1, 3, 0), stamp(0, 3, 0)) }
+}
+
 test "the event whose stamp was changed is the one that's named" (
   steps: [Step; 16],
   process: Process,
