@@ -58,7 +58,9 @@ pub fn cut_after(logs: Logs, cut: Counters) -> Counters {
 
     last = EventId(process, count)
     proof stamp_is_least_cut(logs, last)
-    after.merge(logs.event(last).stamp)
+
+    // The cut fits, so this is always true. Testing it leaves no guard for an importer to prove.
+    if logs.has(last) { after.merge(logs.event(last).stamp) }
   }
 
   after

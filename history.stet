@@ -27,6 +27,7 @@ pub NoSuchEvent is Shown {
 pub fn History.of(take events: List<Event>) -> History fails Impossible {
   spec given = Logs.of(old events)
 
+  claim never panics
   claim terminates
   claim succeeds == given.is_possible()
   claim if fails Impossible { event, .. } { given.has(event) and not given.is_well_stamped(event) }
@@ -61,6 +62,7 @@ pub fn History.event(self, id: EventId) -> read Event? {
 
 // Whether the first event could have influenced the second. No event precedes itself.
 pub fn History.precedes(self, first: EventId, second: EventId) -> Bool fails NoSuchEvent {
+  claim never panics
   claim succeeds == (@logs.has(first) and @logs.has(second))
   claim if fails NoSuchEvent { event } {
     event == if @logs.has(first) { second } else { first }
@@ -78,6 +80,7 @@ pub fn History.precedes(self, first: EventId, second: EventId) -> Bool fails NoS
 
 // Places the first event relative to the second.
 pub fn History.compare(self, first: EventId, second: EventId) -> Order fails NoSuchEvent {
+  claim never panics
   claim succeeds == (@logs.has(first) and @logs.has(second))
   claim if fails NoSuchEvent { event } {
     event == if @logs.has(first) { second } else { first }
@@ -104,6 +107,7 @@ pub fn History.compare(self, first: EventId, second: EventId) -> Order fails NoS
 
 // The cut that includes every event. Lower some of its counts to stop just those logs early.
 pub fn History.full_cut(self) -> Counters {
+  claim never panics
   claim every process: Text { result.get(process) == @log(process).size }
 
   var cut = Counters.zero()
@@ -113,6 +117,7 @@ pub fn History.full_cut(self) -> Counters {
 
 // Whether the cut includes the send of every receipt that it includes.
 pub fn History.is_consistent(self, cut: Counters) -> Bool fails NoSuchEvent {
+  claim never panics
   claim succeeds == fits(@logs, cut)
   claim if fails NoSuchEvent { event } { stops_past_end(@logs, cut, event) }
   claim if succeeds { result == is_consistent(@logs, cut) }
@@ -123,6 +128,7 @@ pub fn History.is_consistent(self, cut: Counters) -> Bool fails NoSuchEvent {
 
 // If the cut is already consistent, both answers are that cut.
 pub fn History.nearest_cuts(self, cut: Counters) -> NearestCuts fails NoSuchEvent {
+  claim never panics
   claim succeeds == fits(@logs, cut)
   claim if fails NoSuchEvent { event } { stops_past_end(@logs, cut, event) }
   claim if succeeds {

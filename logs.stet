@@ -79,10 +79,13 @@ pub fn Logs.find_impossible(self) -> Impossible? {
       invariant has_met_cycle or @are_waiting(checked, goals)
       decreases (@events_past(checked), @events_past(followed), goals.size)
 
-      next = EventId(goal.process, checked.get(goal.process) + 1)
-      if next.number > goal.number or not @has(next) {
+      if @reaches(checked, goal) {
         _ = goals.pop()
-      } else if @event(next).kind is :receive(send) and followed.get(next.process) < next.number {
+        continue
+      }
+
+      next = EventId(goal.process, checked.get(goal.process) + 1)
+      if @event(next).kind is :receive(send) and followed.get(next.process) < next.number {
         // A receipt is only put off once, so messages that form a cycle can't keep this going.
         spec was_followed = followed
         followed.set(next.process, next.number)

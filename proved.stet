@@ -23,6 +23,28 @@ pub fn accepts_what_clocks_write(steps: [Step], joined: [Event]) -> ProofOnly<Bo
   proof_only(was_accepted or not is_interleaving(joined, logs))
 }
 
+pub type Call = step | send | receive(Event)
+
+// No line that a clock resumes from, and no run of forged messages, can make it panic.
+pub fn survives_any_message(process: Str, last: Event?, calls: [Call]) {
+  claim never panics
+
+  var clock = VectorClock(process)
+  if last is some(line) {
+    clock = VectorClock.resume(line) catch _ { return }
+  }
+
+  for done, call in calls {
+    invariant clock.stamp.get(clock.process) <= (1 << 56) + done
+
+    match call {
+      :step => _ = clock.step()
+      :send => _ = clock.send()
+      :receive(sent) => _ = clock.receive(sent) catch _ { continue }
+    }
+  }
+}
+
 // Whatever was done to possible logs, short of forging a line, a rejection points to the damage.
 pub fn blames_only_damage(original: Logs, events: [Event]) -> Impossible? {
   spec damaged = Logs.of(events)

@@ -1,6 +1,6 @@
 // The clock that a running process stamps its events with.
 
-import ./counters { Counters }
+import ./counters { Count, Counters }
 import ./events { Event, EventId, Impossible, Kind }
 
 // Each process needs one clock, under a name that no other process has. Log every event that it
@@ -15,6 +15,7 @@ pub CannotResume is Shown {
 }
 
 pub fn VectorClock.new(process: Str) -> VectorClock {
+  claim never panics
   claim result.process == process and every other: Text { result.stamp.get(other) == 0 }
 
   VectorClock { process, stamp: Counters.zero() }
@@ -22,6 +23,7 @@ pub fn VectorClock.new(process: Str) -> VectorClock {
 
 // Carries on after a restart, from the last event that the process logged.
 pub fn VectorClock.resume(last: Event) -> VectorClock fails CannotResume {
+  claim never panics
   claim succeeds == (1 <= last.stamp.get(last.process) <= 1 << 56)
   claim if succeeds {
     result.process == last.process and identical(result.stamp, last.stamp)
@@ -37,6 +39,7 @@ pub fn VectorClock.resume(last: Event) -> VectorClock fails CannotResume {
 
 // Stamps an event that involves no message.
 pub fn VectorClock.step(edit self) -> Event {
+  claim never panics except [out_of_numbers]
   claim @has_stamped(result, :local) and @has_ticked(old self, Counters.zero())
 
   @tick(:local)
@@ -44,6 +47,7 @@ pub fn VectorClock.step(edit self) -> Event {
 
 // Stamps a send. Attach the event to the message, which may go to any number of processes.
 pub fn VectorClock.send(edit self) -> Event {
+  claim never panics except [out_of_numbers]
   claim @has_stamped(result, :send) and @has_ticked(old self, Counters.zero())
 
   @tick(:send)
@@ -51,6 +55,7 @@ pub fn VectorClock.send(edit self) -> Event {
 
 // Stamps the receipt of a message, given the event that was attached to it.
 pub fn VectorClock.receive(edit self, sent: Event) -> Event fails Impossible {
+  claim never panics except [out_of_numbers]
   claim succeeds
     == (sent.kind == :send
       and sent.stamp.get(sent.process) > 0
@@ -73,7 +78,7 @@ pub fn VectorClock.receive(edit self, sent: Event) -> Event fails Impossible {
   }
 
   send = sent.id()
-  event = EventId(@process, @stamp.get(@process) + 1)
+  event = EventId(@process, @next_number())
   if sent.kind != :send or send.number == 0 { fail Impossible { event, fault: :not_a_send(send) } }
 
   // Merging such a stamp would make this process's own counter skip. It usually means that two
@@ -87,8 +92,17 @@ pub fn VectorClock.receive(edit self, sent: Event) -> Event fails Impossible {
 }
 
 fn VectorClock.tick(edit self, kind: Kind) -> Event {
-  @stamp.set(@process, @stamp.get(@process) + 1)
+  @stamp.set(@process, @next_number())
   Event { process: @process, kind, stamp: @stamp }
+}
+
+fn VectorClock.next_number(self) -> Count {
+  @stamp.get(@process).checked_add(1) else out_of_numbers()
+}
+
+// This takes over 2^62 calls, since no message and no log can raise a clock's own counter that far.
+fn out_of_numbers() -> never {
+  panic("the clock has stamped more events than an Int can count")
 }
 
 pub spec fn VectorClock.has_stamped(self, event: Event, kind: Kind) -> Bool {

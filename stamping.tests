@@ -63,3 +63,14 @@ test "a clock can't be resumed from a number that no log has" {
 
 expect "{CannotResume { event: EventId("bob", 0) }}"
   == "can't resume from bob#0, since no log has that number"
+
+test "the largest counters in a forged message don't stop a clock" {
+  last = Event { process: "bob", kind: :local, stamp: Counters.of([("bob", Size.largest())]) }
+  var bob = VectorClock.resume(last)
+  var forged = Event { process: "eve", kind: :send, stamp: Counters.of([("eve", Int.max_value())]) }
+  expect bob.receive(forged).stamp
+    == Counters.of([("bob", Size.largest() + 1), ("eve", Int.max_value())])
+  forged.stamp.set("bob", Int.max_value())
+  expect bob.receive(forged) fails Impossible { fault: :received_before_sent(_), .. }
+  expect bob.step().id() == EventId("bob", Size.largest() + 2)
+}

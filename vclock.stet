@@ -3,6 +3,10 @@
 
 pub module
 
+// Every guard is proved. The one panic that's left is `out_of_numbers`, in stamping.stet.
+must only panic explicitly
+must terminate
+
 import ./counters
 import ./events
 import ./history
