@@ -19,9 +19,22 @@ pub fn Counters.zero() -> Counters {
 
 // A process that's left out is at 0. If one is listed twice, its last count is used.
 pub fn Counters.of(pairs: [(Str, Count)]) -> Counters {
+  claim never panics
+  claim every process: Text { result.get(process) == last_count(pairs, process) }
+
   var counters = Counters.zero()
-  for (process, count) in pairs { counters.set(process, count) }
+  for at, (process, count) in pairs {
+    invariant every name: Text { counters.get(name) == last_count(pairs[..at], name) }
+
+    counters.set(process, count)
+  }
+
   counters
+}
+
+spec fn last_count(pairs: [(Str, Count)], process: Text) -> Int {
+  (name, count) = pairs.last() else return 0
+  if name == process { count } else { last_count(pairs[..pairs.size - 1], process) }
 }
 
 pub fn Counters.get(self, process: Str) -> Count { @counts.get(process) else 0 }
@@ -84,6 +97,9 @@ pub Counters is StandIn {
   fn stand_in(self) -> Map<Text, Count> { copy @counts }
 
   fn from_stand_in(take counts: Map<Text, Count>) -> Counters? {
+    claim result is some(counters)
+      and every process: Text { counters.get(process) == ((old counts).get(process) else 0) }
+
     counts.retain((_, count) => count > 0)
     Counters { counts }
   }

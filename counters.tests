@@ -5,6 +5,8 @@ test "a process that was never mentioned is at 0" {
   expect counters == Counters.of([("a", 2)])
 }
 
+expect Counters.of([("a", 2), ("b", 1), ("a", 1), ("b", 0)]) == Counters.of([("a", 1)])
+
 test "a merge keeps the higher of each pair" {
   var counters = Counters.of([("a", 2), ("b", 1)])
   counters.merge(Counters.of([("b", 3), ("a", 1), ("c", 4)]))

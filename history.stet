@@ -56,6 +56,12 @@ pub fn History.log(self, process: Str) -> [Event] {
 
 pub fn History.event(self, id: EventId) -> read Event? {
   from self
+  claim never panics
+  claim if 1 <= id.number <= @log(id.process).size {
+    result is some(event) and identical(event, @log(id.process)[id.number - 1])
+  } else {
+    result is none
+  }
 
   if @logs.has(id) { @logs.event(id) } else { none }
 }

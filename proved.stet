@@ -1,5 +1,6 @@
 // Laws about several calls. This file is only here for its proofs, and users can't import it.
 
+import json
 import ./chains { heard_is_logged }
 import ./damage { is_unforged, origin_is_damaged, points_to_damage }
 import ./events { Event, EventId, Impossible }
@@ -21,6 +22,20 @@ pub fn accepts_what_clocks_write(steps: [Step], joined: [Event]) -> ProofOnly<Bo
   logs = play(steps)
   was_accepted = is_accepted(joined)
   proof_only(was_accepted or not is_interleaving(joined, logs))
+}
+
+// No text in a message or a log file can make its reader panic.
+pub fn reads_any_line(line: Str) -> Event? {
+  claim never panics
+
+  json.try_decode<Event>(line)
+}
+
+// Nor can printing what's wrong with it.
+pub fn prints_any_fault(impossible: Impossible) -> Text {
+  claim never panics
+
+  "{impossible}"
 }
 
 pub type Call = step | send | receive(Event)

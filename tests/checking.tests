@@ -16,6 +16,7 @@ test "possible logs are kept as they were given" {
 }
 
 expect History.of([]).processes().is_empty()
+expect History.of(relay()[6..] + relay()[..6]).processes() == ["c", "a", "b"]
 
 test "an event has to count itself" {
   count = each(0, 1, 3, Int.max_value())

@@ -25,6 +25,10 @@ test "any name and any count reads back" (process: Text, count: Int) {
   expect json.decode<Event>(json.encode(written)) == written
 }
 
+test "any event reads back" (written: Event) {
+  expect json.decode<Event>(json.encode(written)) == written
+}
+
 test "logs that were written out and read back are accepted" (steps: List<Step>) {
   events = Run.of(steps).joined_logs()
   read_back = events.map(logged => json.decode<Event>(json.encode(logged)))
