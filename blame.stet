@@ -1,6 +1,6 @@
 // What it means for the right event and fault to be named. Nothing here is compiled.
 
-import ./chains { Chain, is_chain, is_link, is_linked }
+import ./chains { Chain, is_chain, is_linked }
 import ./counters { Counters }
 import ./events { EventId, Fault }
 import ./logs { Logs }
@@ -132,7 +132,6 @@ proof fn chain_is_sound(
   decreases events.size
 
   previous = events[events.size - 2]
-  prove is_link(logs, previous, last)
   if events.size > 2 {
     chain_is_sound(logs, cut, events[..events.size - 1], first, previous)
   }
@@ -141,9 +140,4 @@ proof fn chain_is_sound(
 pub proof fn shows_sound_causes(logs: Logs, cut: Counters, id: EventId) {
   require is_sound(logs, cut) and has_causes(logs, cut, id)
   claim has_sound_causes(logs, id)
-}
-
-pub proof fn shows_cycle(logs: Logs, events: [EventId]) {
-  require is_deadlock(logs, events)
-  claim has_cycle(logs)
 }

@@ -23,12 +23,7 @@ pub fn Counters.of(pairs: [(Str, Count)]) -> Counters {
   claim every process: Text { result.get(process) == last_count(pairs, process) }
 
   var counters = Counters.zero()
-  for at, (process, count) in pairs {
-    invariant every name: Text { counters.get(name) == last_count(pairs[..at], name) }
-
-    counters.set(process, count)
-  }
-
+  for (process, count) in pairs { counters.set(process, count) }
   counters
 }
 

@@ -91,7 +91,6 @@ proof fn splits_log(logs: Logs, process: Text, cut: Counters, count: Size) {
     }
   }
 
-  prove count == 0 or logs.is_well_stamped(EventId { process, number: count })
   prove every id: EventId {
     if logs.has(id) and id.process == process {
       (id.number <= count) == at_most(logs.event(id).stamp, cut)

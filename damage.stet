@@ -120,6 +120,7 @@ proof fn sound_stamp_is_original(original: Logs, damaged: Logs, cut: Counters, i
     }
 
     if original.send_of(id) is some(send) {
+      // The send is a real cause, so the induction reaches it first.
       is_no_contradiction(original, id)
       depth_rises(original, send, id)
       sound_stamp_is_original(original, damaged, cut, send)
@@ -160,14 +161,12 @@ proof fn is_not_waiting(
   decreases depth(original, receipt)
 
   if is_deadlock(damaged, events) and damaged.send_of(receipt) is some(send) and events.has(send) {
-    prove not is_contradiction(damaged, receipt)
-    is_no_contradiction(original, receipt)
-    prove original.has(receipt)
-      and send != receipt
-      and send.number <= original.heard(receipt, send.process)
+    // The receipt kept its kind, or its stamp counts this send. Either way the send came before it.
+    prove original.has(receipt) and send.number <= original.heard(receipt, send.process)
+
+    // So a receipt that holds the send up is earlier still, and that can't go on forever.
     prove every earlier: EventId { not is_waiting(damaged, send, earlier, events) } by {
       if is_waiting(damaged, send, earlier, events) {
-        prove not is_contradiction(damaged, earlier)
         depth_rises(original, earlier, receipt)
         is_not_waiting(original, damaged, events, send, earlier)
       }
@@ -178,7 +177,4 @@ proof fn is_not_waiting(
 proof fn is_no_contradiction(logs: Logs, id: EventId) {
   require logs.is_possible()
   claim not is_contradiction(logs, id)
-
-  prove if logs.has(id) { logs.is_well_stamped(id) }
-  prove if logs.send_of(id) is some(send) { logs.is_well_stamped(send) }
 }

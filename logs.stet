@@ -3,9 +3,8 @@
 part search_lemmas
 
 import ./blame {
-  has_cycle, has_no_contradiction, is_contradiction, is_deadlock, is_first_contradiction,
-  is_misnumbered, is_origin, is_reached, is_sound, is_true_of, is_waiting, shows_cycle,
-  shows_sound_causes,
+  has_cycle, has_no_contradiction, is_contradiction, is_first_contradiction, is_origin, is_reached,
+  is_sound, is_true_of, is_waiting, shows_sound_causes,
 }
 import ./counters { Counters, at_most }
 import ./events { Event, EventId, Fault, Impossible }

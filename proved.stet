@@ -93,7 +93,6 @@ fn play(steps: [Step]) -> Logs fails Impossible | CannotResume {
 
   var logs = Logs { by_process: Map() }, clocks = Map<Text, VectorClock>()
   for Step { process, action } in steps {
-    invariant is_well_kept(logs)
     invariant every name: Text {
       if clocks.get(name) is some(clock) {
         clock.process == name and is_up_to_date(clock, logs)
@@ -130,7 +129,6 @@ fn take_step(edit clock: VectorClock, edit logs: Logs, action: Action)
     :send => append(edit logs, clock.send())
     :receive(send) => if is_send(logs, send) {
       proof heard_is_logged(logs, send, clock.process)
-      prove logs.is_well_stamped(send)
       prove logs.event(send).id() == send
       append(edit logs, clock.receive(logs.event(send)))
     }

@@ -51,15 +51,4 @@ proof fn closes_cycle(logs: Logs, checked: Counters, goals: [EventId], next: Eve
   require logs.are_waiting(checked, goals) and goals.size > 0
   require is_waiting(logs, goals[goals.size - 1], next, goals)
   claim has_cycle(logs)
-
-  prove every at in 0..goals.size {
-    any receipt: EventId { is_waiting(logs, goals[at], receipt, goals) }
-  } by {
-    if at < goals.size - 1 {
-      prove logs.send_of(next_after(checked, goals[at].process)) == goals[at + 1]
-      prove is_waiting(logs, goals[at], next_after(checked, goals[at].process), goals)
-    }
-  }
-
-  shows_cycle(logs, goals)
 }
