@@ -62,6 +62,7 @@ pub fn Counters.is_within(self, other: Counters) -> Bool {
 
 // For two stamps from one run, this is the causal order of their events.
 pub fn Counters.compare(self, other: Counters) -> Order {
+  claim never panics
   claim (result is :before | :same) == at_most(self, other)
   claim (result is :after | :same) == at_most(other, self)
 

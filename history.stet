@@ -45,11 +45,16 @@ pub fn History.of(take events: List<Event>) -> History fails Impossible {
 }
 
 // The processes that logged anything, in the order of their first events in the input.
-pub fn History.processes(self) -> List<Text> { @logs.by_process.keys() }
+pub fn History.processes(self) -> List<Text> {
+  claim never panics
+
+  @logs.by_process.keys()
+}
 
 // A process's events in order, so that event number n is at index n - 1.
 pub fn History.log(self, process: Str) -> [Event] {
   from self
+  claim never panics
 
   @logs.log(process)
 }
