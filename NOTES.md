@@ -14,9 +14,12 @@
    them.
 2. A cut that I'm given, or told is consistent, never includes a receipt without its send.
 3. No consistent cut is nearer to the one that I proposed than the two that I'm given.
-4. Logs whose stamps are impossible are rejected, and the event that's named really is at fault.
-5. Logs that this package's clocks wrote are accepted, however their messages were delayed or lost.
+4. Logs whose stamps are impossible are rejected, and the event that's named really is at fault. It
+   isn't one that only inherited the damage.
+5. Logs that this package's clocks wrote are accepted, however their messages were delayed or lost,
+   and however often their processes were resumed.
 6. A clock never forgets what it has heard, and a message that it refuses changes nothing.
+7. No damaged log, forged message or question makes the package panic or hang.
 
 ## Other rules
 - Process names are compared byte for byte, and any text is a name, even an empty one.
@@ -24,10 +27,12 @@
 - An event is one step, one send or one receipt. To forward a message, receive it and then send.
 - If the logs have several unrelated faults, only one is reported, and which may depend on the order
   of the logs.
-- A lost line is named by the place where it should have been. If it was the last in its log, or if a
-  send was changed to a step, a receipt of it is named instead, and the fault names the send.
-- If messages form a cycle, a line that contradicts itself is named ahead of any other. That's one whose
-  own counter isn't its place in its log, or a receipt whose stamp hasn't heard of its send.
-- If a name is listed twice in `Cut.of` or `Stamp.of`, its last count is used. In JSON that's refused.
+- If messages form a cycle, a line that contradicts itself is named ahead of any other in or after
+  the cycle. That's a line whose own counter isn't its place in its log, or a receipt that names
+  itself or a send that its stamp hasn't heard of.
+- If a send was changed to a step, or lost from the end of its log, a receipt of it is named.
+- Damage that leaves the logs possible isn't noticed, such as a step that was changed to a send.
+- If a name is listed twice in `Cut.of` or `Stamp.of`, its last count is used. In JSON that's
+  refused.
 - A negative count is refused in JSON. In code it's the caller's mistake, and panics.
 - `resume` fails with `CannotResume` unless the event's own counter is from 1 to 2^56.

@@ -77,30 +77,68 @@ A question about an event that isn't there, or a cut past the end of a log, fail
 | `:received_before_sent(send)` | `bob#2 receives from alice#3, which is stamped as after it` |
 
 One wrong stamp makes later events look wrong too, so each event is checked after its causes, and the
-one that's named is where the damage began.
+one that's named is where the damage began. For a lost line, that's the line which took its place.
+If the fault names a send, look at that too, since it may be the send that was lost or changed.
 
 Checking takes time in proportion to the number of counters in the stamps, and each takes about 80
 bytes. In bench/main.stet, a million events from 8 processes take under a second and 700 MB. After
 that, comparing two events takes constant time, and a cut needs a binary search of each log.
 
 ## What's proved
-These hold on any input, for every call that doesn't panic.
+These hold on any input, unless memory runs out.
+
+**Order and cuts**
 - One event precedes another exactly when a chain of local steps and messages links them. Comparing
   their stamps alone gives the same order, and in accepted logs no event is its own cause.
 - A cut is called consistent exactly when it includes no receipt without its send.
 - Both nearest cuts are consistent. Every consistent cut inside the proposed one is inside `before`,
   and every one that contains it contains `after`.
-- A question is refused only if its events, or its cut, aren't in the logs.
-- Logs are accepted exactly when every receipt names a logged send that hadn't heard of it, and every
-  stamp is the one that the rule of vector clocks gives. If they're rejected, the event that's named
-  breaks one of those. If they're accepted, no event is lost or moved within its log.
-- Checking the logs always ends, even if their messages form a cycle.
+- A question is refused exactly when its events, or its cut, aren't in the logs. The refusal names
+  the first of the two events that's missing, or a stopping point that's past the end of its log.
+
+**Clocks**
 - Each event raises a clock's own counter by one, and raises the others just as far as its message
-  says. A message that's refused changes nothing.
+  says.
+- A message is refused exactly when it isn't a stamped send, or has heard of events that the
+  receiver hasn't had. The refusal says which, names the send and the receipt, and changes nothing.
+- The clocks never refuse each other's messages, and the logs that they write are accepted. That's
+  for any processes, any lost, late or repeated messages, any restarts, and any interleaving of the
+  logs. It supposes that each process has its own name, logs every event, and resumes from its last
+  one.
+
+**Checking the logs**
+- Logs are accepted exactly when every receipt names a logged send that hadn't heard of it, and
+  every stamp is the one that the rule of vector clocks gives. No event is lost or moved within its
+  log.
+- If they're rejected, the event that's named breaks one of those, and what its fault says is true.
+- That event didn't inherit its damage: every event that could have influenced it obeys the rule.
+  The exception is logs whose messages form a cycle, which has no first event. There it may instead
+  be a line that contradicts itself, or if there's none, any event that breaks the rule.
+- If possible logs are damaged and then rejected, the rejection points to the damage, cycle or not.
+  Either it names a line that's changed or out of place, with none out of place before it in its
+  log. Or it names an intact receipt, and the fault names a send whose kind was changed or that was
+  lost from the end of its log. That's for any number of lost, repeated and moved lines, changed
+  stamps and changed kinds. It stops at a line that has both a new kind and a new stamp, but still
+  the right own counter, since that can pass for real and get an intact line blamed.
+
+**Panics and endless loops**
+- No log, message or question can cause a panic, and nor can reading an event from any text or
+  printing an `Impossible`. Every call ends, even if the messages form a cycle.
+- `stet add` still reports 1 call of `panic` and 1 loop that may not terminate, since it doesn't use
+  the proofs. The loop is the check of the logs, which is proved to end. The panic is for a clock
+  whose own counter would pass the largest Int. A clock starts at 2^56 at most and only counts by
+  one, so no input can bring that about.
+
+The laws that span several calls are in proved.stet. blame.stet and damage.stet define the right
+event to name.
 
 ## What's only tested
-- That the logs which the clocks write are accepted, on generated runs. The same runs check the order
-  and the cuts against a model that never looks at a stamp.
-- That the event that's named is where the damage began, and what its fault says.
-- That no call panics. Overflow of an event's number is checked at run time.
-- JSON, printing, `Cut.of`, `event.id()`, `history.event` and `history.processes`.
+- That an event reads back from JSON as it was written, and the form of that JSON. The proofs about
+  clocks and logs are about the events themselves.
+- The wording of what's printed, and `history.processes`.
+- Generated runs, with restarts, also check the order and the cuts against a model that never looks
+  at a stamp, and check which event is named after one or two faults.
+
+## What's checked at run time
+- That a clock's own counter doesn't overflow.
+- That a count which your code passes isn't negative, unless your own build proves it.
