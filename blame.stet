@@ -29,6 +29,27 @@ pub spec fn is_origin(logs: Logs, id: EventId) -> Bool {
     or (has_cycle(logs) and (is_first_contradiction(logs, id) or has_no_contradiction(logs)))
 }
 
+// The event is just what a working clock would stamp, after the line before it, on receiving one of
+// the logged sends.
+pub spec fn is_faithful_receipt(logs: Logs, id: EventId) -> Bool {
+  any message: EventId { is_receipt_of(logs, id, message) }
+}
+
+// A clock names a send by the number in its stamp, wherever in its log that send ends up.
+spec fn is_receipt_of(logs: Logs, id: EventId, message: EventId) -> Bool {
+  if not logs.has(id) { return false }
+
+  previous = EventId { ..id, number: id.number - 1 }
+  logs.has(message)
+    and logs.event(message).kind == :send
+    and logs.send_of(id) == logs.event(message).id()
+    and logs.heard(message, id.process) < id.number
+    and every process: Text {
+      known = max(logs.heard(previous, process), logs.heard(message, process))
+      logs.heard(id, process) == if process == id.process { id.number } else { known }
+    }
+}
+
 pub spec fn has_sound_causes(logs: Logs, id: EventId) -> Bool {
   opaque
 

@@ -1,6 +1,6 @@
 // The checked logs of one run, and the questions that they answer.
 
-import ./blame { is_origin, is_true_of }
+import ./blame { is_faithful_receipt, is_origin, is_true_of }
 import ./chains { is_linked, stamps_match_chains }
 import ./counters { Counters, Order }
 import ./cuts {
@@ -33,6 +33,7 @@ pub fn History.of(take events: List<Event>) -> History fails Impossible {
   claim if fails Impossible { event, .. } { given.has(event) and not given.is_well_stamped(event) }
   claim if fails Impossible { event, fault } { is_true_of(given, fault, event) }
   claim if fails Impossible { event, .. } { is_origin(given, event) }
+  claim if fails Impossible { event, .. } { not is_faithful_receipt(given, event) }
   claim if succeeds {
     every process: Text {
       identical(result.log(process), (old events).filter(event => event.process == process))

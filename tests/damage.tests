@@ -1,7 +1,7 @@
 // One wrong record makes later ones look wrong too, so these check which event gets the blame.
 
 import vclock { Event, EventId, Fault, History, Impossible, Kind }
-import ./runs { Process, Run, Step }
+import ./runs { Process, Run, Step, rejection }
 import ./samples { event, receipt_of, relay, stamp }
 
 test "a wrong send is blamed, and not a receipt in a log that's given earlier" {
@@ -92,13 +92,6 @@ test "a receipt that names a send from its own future is the one that's named" (
       }
     }
   }
-}
-
-// What's wrong with the logs, if they're given with this process's log first.
-fn rejection(events: [Event], first: Process) -> Impossible? {
-  joined = events.sorted_by(line => (line.process != first.name, line.process[..]))
-  _ = History.of(joined) catch impossible { return impossible }
-  none
 }
 
 fn Run.next_in_log(self, index: Int) -> Int? {

@@ -1,7 +1,8 @@
 // A clock that goes back gives its sends numbers that earlier lines already have. The processes
 // that receive those messages did nothing wrong, so these check that they aren't blamed.
 
-import vclock { EventId, History, Impossible, Stamp, VectorClock }
+import vclock { Event, EventId, History, Impossible, Stamp, VectorClock }
+import ./runs { Process, Step, rejection }
 
 test "a restart with a new clock is blamed, and not a receipt of its next message" {
   var alice = VectorClock("alice"), bob = VectorClock("bob"), restarted = VectorClock("bob")
@@ -35,5 +36,63 @@ test "a restart is blamed, even if the log stops before the send that was receiv
   expect History.of([alice.receive(restarted.send())] + logged) fails Impossible {
     event: EventId("bob", 3),
     ..,
+  }
+}
+
+// Before one of the steps, its process swaps its clock for a new one, or for one that's resumed
+// from any of its lines.
+data Restart { step: u8, line: u8 }
+
+// Returns the events, and the first line that each process wrote after its clock went back.
+fn play(steps: [Step], restarts: [Restart]) -> (List<Event>, List<EventId>) {
+  var events = List<Event>(), culprits = List<EventId>(), gone_back = Set<Process>()
+  var clocks = Process.all.map(process => VectorClock(process.name))
+  for at, step in steps {
+    name = step.process.name
+    log = events.filter(event => event.process == name)
+    edit clock = clocks[Int(step.process)]
+    if restarts.first_where(restart => Int(restart.step) % steps.size == at) is some(restart) {
+      kept = Int(restart.line) % (log.size + 1)
+      clock = if kept == 0 { VectorClock(name) } else { VectorClock.resume(log[kept - 1]) }
+      if kept < log.size {
+        gone_back.add(step.process)
+      } else {
+        _ = gone_back.swap_remove(step.process)
+      }
+    }
+
+    sends = events.filter(event => event.kind == :send)
+    match step.action {
+      :work => events.push(clock.step())
+      :send => events.push(clock.send())
+      :receive(pick) => {
+        if sends.is_empty() { continue }
+
+        // A clock that went back refuses a message that has heard of what it forgot.
+        sent = sends[sends.size - 1 - Int(pick) % sends.size]
+        if sent.stamp.get(name) > clock.stamp.get(name) { continue }
+        events.push(clock.receive(sent))
+      }
+    }
+
+    if gone_back.has(step.process) and not culprits.any(id => id.process == name) {
+      culprits.push(EventId(name, log.size + 1))
+    }
+  }
+
+  (events, culprits)
+}
+
+test "whichever clocks go back, the first line that one of them wrote is named" (
+  steps: [Step; 32],
+  restarts: [Restart; 3],
+) {
+  (events, culprits) = play(steps, restarts)
+  for first in Process.all {
+    if rejection(events, first) is some(found) {
+      expect culprits.has(found.event)
+    } else {
+      expect culprits.is_empty()
+    }
   }
 }

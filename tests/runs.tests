@@ -2,7 +2,7 @@
 // made from the steps alone, and never looks at a stamp.
 
 import json
-import vclock { Event, EventId, VectorClock }
+import vclock { Event, EventId, History, Impossible, VectorClock }
 
 pub type Process = a | b | c | d
 
@@ -70,4 +70,11 @@ pub fn Run.causes_of(self, index: Int) -> Set<Int> {
   }
 
   causes
+}
+
+// What's wrong with the logs, if they're given with this process's log first.
+pub fn rejection(events: [Event], first: Process) -> Impossible? {
+  joined = events.sorted_by(line => (line.process != first.name, line.process[..]))
+  _ = History.of(joined) catch impossible { return impossible }
+  none
 }
