@@ -30,6 +30,8 @@
 - If messages form a cycle, a line that contradicts itself is named ahead of any other in or after
   the cycle. That's a line whose own counter isn't its place in its log, or a receipt that names
   itself or a send that its stamp hasn't heard of.
+- If a receipt looks wrong, but its sender's clock later went back to the send's number or below,
+  the sender's log is blamed. That's so even if the receipt is damaged too.
 - If a send was changed to a step, or lost from the end of its log, a receipt of it is named.
 - Damage that leaves the logs possible isn't noticed, such as a step that was changed to a send.
 - If a name is listed twice in `Cut.of` or `Stamp.of`, its last count is used. In JSON that's

@@ -78,6 +78,7 @@ A question about an event that isn't there, or a cut past the end of a log, fail
 
 One wrong stamp makes later events look wrong too, so each event is checked after its causes, and the
 one that's named is where the damage began. For a lost line, that's the line which took its place.
+If a clock went back, as after a restart without `resume`, it's the first line that it then wrote.
 If the fault names a send, look at that too, since it may be the send that was lost or changed.
 
 Checking takes time in proportion to the number of counters in the stamps, and each takes about 80
@@ -112,8 +113,12 @@ These hold on any input, unless memory runs out.
   log.
 - If they're rejected, the event that's named breaks one of those, and what its fault says is true.
 - That event didn't inherit its damage: every event that could have influenced it obeys the rule.
-  The exception is logs whose messages form a cycle, which has no first event. There it may instead
-  be a line that contradicts itself, or if there's none, any event that breaks the rule.
+  There are two exceptions. Logs whose messages form a cycle have no first event, so it may instead
+  be a line that contradicts itself, or if there's none, any event that breaks the rule. And if a
+  receipt looks wrong, but its sender's clock later went back to the send's number or below, it may
+  be a line of the sender's log that contradicts itself, with none out of place before it.
+- A receipt is never named if it's right for the line before it and for a logged send, wherever that
+  send is in its log. So a bad restart doesn't get the receiver of a logged message blamed.
 - If possible logs are damaged and then rejected, the rejection points to the damage, cycle or not.
   Either it names a line that's changed or out of place, with none out of place before it in its
   log. Or it names an intact receipt, and the fault names a send whose kind was changed or that was
@@ -138,6 +143,7 @@ event to name.
 - The wording of what's printed, and `history.processes`.
 - Generated runs, with restarts, also check the order and the cuts against a model that never looks
   at a stamp, and check which event is named after one or two faults.
+- That after bad restarts, the line that's named is the first that a clock wrote once it went back.
 
 ## What's checked at run time
 - That a clock's own counter doesn't overflow.

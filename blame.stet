@@ -23,15 +23,37 @@ pub spec fn is_true_of(logs: Logs, fault: Fault, id: EventId) -> Bool {
 }
 
 // The event didn't inherit its damage, since all of its causes are well stamped. A cycle has no
-// first event, so there it's a line that contradicts itself, if the logs have one.
+// first event, so there it's a line that contradicts itself, if the logs have one. It's such a line
+// too if it's in a log whose reused numbers have made a receipt look wrong.
 pub spec fn is_origin(logs: Logs, id: EventId) -> Bool {
   has_sound_causes(logs, id)
     or (has_cycle(logs) and (is_first_contradiction(logs, id) or has_no_contradiction(logs)))
+    or (has_misled_a_receipt(logs, id.process) and is_first_contradiction(logs, id))
+}
+
+spec fn has_misled_a_receipt(logs: Logs, process: Text) -> Bool {
+  any receipt: EventId {
+    logs.send_of(receipt) is some(send)
+      and send.process == process
+      and is_reused(logs, send)
+      and not logs.is_well_stamped(receipt)
+  }
+}
+
+// Further on in the log, its clock has gone back to this number or to one before it.
+pub spec fn is_reused(logs: Logs, id: EventId) -> Bool {
+  any later: EventId {
+    logs.has(later)
+      and later.process == id.process
+      and logs.heard(later, id.process) <= id.number < later.number
+  }
 }
 
 // The event is just what a working clock would stamp, after the line before it, on receiving one of
 // the logged sends.
 pub spec fn is_faithful_receipt(logs: Logs, id: EventId) -> Bool {
+  opaque
+
   any message: EventId { is_receipt_of(logs, id, message) }
 }
 
@@ -42,7 +64,7 @@ spec fn is_receipt_of(logs: Logs, id: EventId, message: EventId) -> Bool {
   previous = EventId { ..id, number: id.number - 1 }
   logs.has(message)
     and logs.event(message).kind == :send
-    and logs.send_of(id) == logs.event(message).id()
+    and logs.send_of(id) == EventId { ..message, number: logs.heard(message, message.process) }
     and logs.heard(message, id.process) < id.number
     and every process: Text {
       known = max(logs.heard(previous, process), logs.heard(message, process))
@@ -161,4 +183,35 @@ proof fn chain_is_sound(
 pub proof fn shows_sound_causes(logs: Logs, cut: Counters, id: EventId) {
   require is_sound(logs, cut) and has_causes(logs, cut, id)
   claim has_sound_causes(logs, id)
+}
+
+pub proof fn shows_reuse(logs: Logs, id: EventId, later: EventId) {
+  require logs.has(later) and later.process == id.process
+  require logs.heard(later, id.process) <= id.number < later.number
+  claim is_reused(logs, id)
+}
+
+pub proof fn contradiction_is_unfaithful(logs: Logs, id: EventId) {
+  require is_contradiction(logs, id)
+  claim not is_faithful_receipt(logs, id)
+}
+
+// If a faithful receipt looks wrong, its message isn't in the place that it names. Nor is it before
+// that place, since those lines are in order. So it's after it.
+pub proof fn faithful_is_misled(logs: Logs, cut: Counters, id: EventId) {
+  require not logs.is_well_stamped(id)
+  require has_no_contradiction(logs) or (is_sound(logs, cut) and has_causes(logs, cut, id))
+  claim if is_faithful_receipt(logs, id) {
+    logs.send_of(id) is some(send) and is_reused(logs, send)
+  }
+
+  prove every message: EventId {
+    if is_receipt_of(logs, id, message) { logs.send_of(id) is some(send) and is_reused(logs, send) }
+  } by {
+    if is_receipt_of(logs, id, message) and logs.send_of(id) is some(send) {
+      prove message != send
+      prove is_misnumbered(logs, message)
+      shows_reuse(logs, send, message)
+    }
+  }
 }

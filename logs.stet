@@ -3,8 +3,9 @@
 part search_lemmas
 
 import ./blame {
-  has_cycle, has_no_contradiction, is_contradiction, is_first_contradiction, is_origin, is_reached,
-  is_sound, is_true_of, is_waiting, shows_sound_causes,
+  contradiction_is_unfaithful, faithful_is_misled, has_cycle, has_no_contradiction,
+  is_contradiction, is_faithful_receipt, is_first_contradiction, is_origin, is_reached, is_reused,
+  is_sound, is_true_of, is_waiting, shows_reuse, shows_sound_causes,
 }
 import ./counters { Counters, at_most }
 import ./events { Event, EventId, Fault, Impossible }
@@ -52,6 +53,7 @@ pub fn Logs.find_impossible(self) -> Impossible? {
   claim if result is some(found) { @has(found.event) and not @is_well_stamped(found.event) }
   claim if result is some(found) { is_true_of(self, found.fault, found.event) }
   claim if result is some(found) { is_origin(self, found.event) }
+  claim if result is some(found) { not is_faithful_receipt(self, found.event) }
 
   // How far each log has been checked, and the last receipt in it whose send has been made a goal.
   var checked = Counters.zero(), followed = Counters.zero()
@@ -101,6 +103,8 @@ pub fn Logs.find_impossible(self) -> Impossible? {
 
         if @fault_of(next) is some(fault) {
           if has_met_cycle and @find_contradiction() is some(found) { return found }
+          if @find_fault_of_sender(next) is some(found) { return found }
+          proof faithful_is_misled(self, checked, next)
           return Impossible { event: next, fault }
         }
 
@@ -125,28 +129,48 @@ fn Logs.reaches(self, cut: Counters, id: EventId) -> Bool {
 fn Logs.find_contradiction(self) -> Impossible? {
   claim if result is some(found) { @has(found.event) and not @is_well_stamped(found.event) }
   claim if result is some(found) { is_true_of(self, found.fault, found.event) }
+  claim if result is some(found) { not is_faithful_receipt(self, found.event) }
   claim if result is some(found) {
     is_first_contradiction(self, found.event)
   } else {
     has_no_contradiction(self)
   }
 
-  for process, log in @by_process {
+  for process, _ in @by_process {
     invariant every id: EventId {
       if not _rest.has(id.process) { not is_contradiction(self, id) or @is_well_stamped(id) }
     }
 
-    for index in 0..log.size {
-      invariant every id: EventId {
-        if id.process == process and id.number <= index {
-          not is_contradiction(self, id) or @is_well_stamped(id)
-        }
-      }
+    if @find_contradiction_in(process) is some(found) { return found }
+  }
 
-      id = EventId(process, index + 1)
-      if @contradicts_itself(id) and @fault_of(id) is some(fault) {
-        return Impossible { event: id, fault }
+  none
+}
+
+// The first line of one log that contradicts itself, and breaks the rule.
+fn Logs.find_contradiction_in(self, process: Str) -> Impossible? {
+  claim if result is some(found) { @has(found.event) and not @is_well_stamped(found.event) }
+  claim if result is some(found) { is_true_of(self, found.fault, found.event) }
+  claim if result is some(found) { not is_faithful_receipt(self, found.event) }
+  claim if result is some(found) {
+    found.event.process == process and is_first_contradiction(self, found.event)
+  } else {
+    every id: EventId {
+      if id.process == process { not is_contradiction(self, id) or @is_well_stamped(id) }
+    }
+  }
+
+  for index in 0..@log(process).size {
+    invariant every id: EventId {
+      if id.process == process and id.number <= index {
+        not is_contradiction(self, id) or @is_well_stamped(id)
       }
+    }
+
+    id = EventId(process, index + 1)
+    if @contradicts_itself(id) and @fault_of(id) is some(fault) {
+      proof contradiction_is_unfaithful(self, id)
+      return Impossible { event: id, fault }
     }
   }
 
@@ -161,6 +185,35 @@ fn Logs.contradicts_itself(self, id: EventId) -> Bool {
   event = @event(id)
   if event.stamp.get(id.process) != id.number { return true }
   event.kind is :receive(send) and (send == id or event.stamp.get(send.process) < send.number)
+}
+
+// A clock that goes back, as after a bad restart, gives out its numbers again. A receipt of one of
+// those sends looks wrong, since it names an earlier line. So the fault is in the sender's log.
+fn Logs.find_fault_of_sender(self, receipt: EventId) -> Impossible? {
+  require @has(receipt)
+  claim if result is some(found) { @has(found.event) and not @is_well_stamped(found.event) }
+  claim if result is some(found) { is_true_of(self, found.fault, found.event) }
+  claim if result is some(found) { is_first_contradiction(self, found.event) }
+  claim if result is some(found) { not is_faithful_receipt(self, found.event) }
+  claim (result is not none) == (@send_of(receipt) is some(send) and is_reused(self, send))
+  claim if result is some(found) { @send_of(receipt)?.process == found.event.process }
+
+  :receive(send) = @event(receipt).kind else return none
+  if @goes_back_to(send) { @find_contradiction_in(send.process) } else { none }
+}
+
+fn Logs.goes_back_to(self, id: EventId) -> Bool {
+  claim result == is_reused(self, id)
+
+  for index, event in @log(id.process) {
+    // Line n is at index n - 1, so the lines after this event start at its number.
+    if index >= id.number and event.stamp.get(id.process) <= id.number {
+      proof shows_reuse(self, id, EventId { ..id, number: index + 1 })
+      return true
+    }
+  }
+
+  false
 }
 
 // Checks one event, taking the one before it and the send that it names on trust.
