@@ -127,8 +127,8 @@ These hold on any input, unless memory runs out.
   the right own counter, since that can pass for real and get an intact line blamed.
 
 **Panics and endless loops**
-- No log, message or question can cause a panic, and nor can reading an event from any text or
-  printing an `Impossible`. Every call ends, even if the messages form a cycle.
+- No log, message or question can cause a panic, and nor can reading an event from any bytes,
+  writing one, or printing a failure. Every call ends, even if the messages form a cycle.
 - `stet add` still reports 1 call of `panic` and 1 loop that may not terminate, since it doesn't use
   the proofs. The loop is the check of the logs, which is proved to end. The panic is for a clock
   whose own counter would pass the largest Int. A clock starts at 2^56 at most and only counts by
@@ -138,7 +138,8 @@ The laws that span several calls are in proved.stet. blame.stet and damage.stet 
 event to name.
 
 ## What's only tested
-- That an event reads back from JSON as it was written, and the form of that JSON. The proofs about
+- That an event reads back from JSON as it was written, and the form of that JSON. What's proved is
+  that a stamp gives the writer all of its counts, and takes all of the reader's. The proofs about
   clocks and logs are about the events themselves.
 - The wording of what's printed, and `history.processes`.
 - Generated runs, with restarts, also check the order and the cuts against a model that never looks

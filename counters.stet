@@ -90,7 +90,11 @@ pub Counters is Shown {
 pub Counters is Json
 
 pub Counters is StandIn {
-  fn stand_in(self) -> Map<Text, Count> { copy @counts }
+  fn stand_in(self) -> Map<Text, Count> {
+    claim every process: Text { (result.get(process) else 0) == @get(process) }
+
+    copy @counts
+  }
 
   fn from_stand_in(take counts: Map<Text, Count>) -> Counters? {
     claim result is some(counters)

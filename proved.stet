@@ -4,7 +4,7 @@ import json
 import ./chains { heard_is_logged }
 import ./damage { is_unforged, origin_is_damaged, points_to_damage }
 import ./events { Event, EventId, Impossible }
-import ./history { History }
+import ./history { History, NoSuchEvent }
 import ./logs { Logs }
 import ./stamping { CannotResume, VectorClock }
 
@@ -24,18 +24,32 @@ pub fn accepts_what_clocks_write(steps: [Step], joined: [Event]) -> ProofOnly<Bo
   proof_only(was_accepted or not is_interleaving(joined, logs))
 }
 
-// No text in a message or a log file can make its reader panic.
-pub fn reads_any_line(line: Str) -> Event? {
+// No bytes in a message or a log file can make its reader panic or hang.
+pub fn reads_any_line(line: [u8]) -> Event fails json.Error {
   claim never panics
+  claim terminates
 
-  json.try_decode<Event>(line)
+  json.decode<Event>(line)
 }
 
-// Nor can printing what's wrong with it.
-pub fn prints_any_fault(impossible: Impossible) -> Text {
+// Nor can writing the event out again.
+pub fn writes_any_event(event: Event) -> Text {
   claim never panics
+  claim terminates
 
-  "{impossible}"
+  json.encode(event)
+}
+
+// Nor can printing any of the failures.
+pub fn prints_any_failure(
+  impossible: Impossible,
+  missing: NoSuchEvent,
+  refusal: CannotResume,
+) -> Text {
+  claim never panics
+  claim terminates
+
+  "{impossible} {missing} {refusal}"
 }
 
 pub type Call = step | send | receive(Event)
