@@ -110,7 +110,7 @@ These hold on any input, unless memory runs out.
 **Checking the logs**
 - Logs are accepted exactly when every receipt names a logged send that hadn't heard of it, and
   every stamp is the one that the rule of vector clocks gives. No event is lost or moved within its
-  log.
+  log, and `history.processes` lists each process that has an event just once, and no other.
 - If they're rejected, the event that's named breaks one of those, and what its fault says is true.
 - That event didn't inherit its damage: every event that could have influenced it obeys the rule.
   There are two exceptions. Logs whose messages form a cycle have no first event, so it may instead
@@ -141,7 +141,7 @@ event to name.
 - That an event reads back from JSON as it was written, and the form of that JSON. What's proved is
   that a stamp gives the writer all of its counts, and takes all of the reader's. The proofs about
   clocks and logs are about the events themselves.
-- The wording of what's printed, and `history.processes`.
+- The wording of what's printed, and the order of `history.processes`.
 - Generated runs, with restarts, also check the order and the cuts against a model that never looks
   at a stamp, and check which event is named after one or two faults.
 - That after bad restarts, the line that's named is the first that a clock wrote once it went back.

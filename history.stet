@@ -10,7 +10,7 @@ import ./events { Event, EventId, Impossible }
 import ./logs { Logs }
 
 pub type History { logs: Logs }
-  claim @logs.is_possible()
+  claim @logs.is_possible() and @logs.has_no_empty_log()
 
 // The largest consistent cut inside a proposed one, and the smallest that contains it.
 pub data NearestCuts { before: Counters, after: Counters }
@@ -48,6 +48,9 @@ pub fn History.of(take events: List<Event>) -> History fails Impossible {
 // The processes that logged anything, in the order of their first events in the input.
 pub fn History.processes(self) -> List<Text> {
   claim never panics
+  claim every process: Text {
+    result.count(name => name == process) == if @log(process).is_empty() { 0 } else { 1 }
+  }
 
   @logs.by_process.keys()
 }

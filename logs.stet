@@ -17,12 +17,16 @@ pub fn Logs.of(take events: List<Event>) -> Logs {
     identical(result.log(process), (old events).filter(event => event.process == process))
   }
 
+  claim result.has_no_empty_log()
+
   // This moves the events, where group_by would copy every stamp and double the memory.
   var logs = Logs { by_process: Map() }
   for at, event in take events {
     invariant every process: Text {
       identical(logs.log(process), (old events)[..at].filter(done => done.process == process))
     }
+
+    invariant logs.has_no_empty_log()
 
     logs.by_process.get_or_insert(event.process, []).push(event)
   }
@@ -235,6 +239,10 @@ fn Logs.fault_of(self, id: EventId) -> Fault? {
 
   expected.set(id.process, id.number)
   if event.stamp.compare(expected) == :same { none } else { :wrong_stamp(event.stamp, expected) }
+}
+
+pub spec fn Logs.has_no_empty_log(self) -> Bool {
+  every _, log in @by_process { log.size > 0 }
 }
 
 pub spec fn Logs.is_possible(self) -> Bool {
