@@ -5,7 +5,7 @@ part cut_lemmas
 
 import ./chains { chain_between, heard_is_logged, is_chain, is_link, stamps_match_chains }
 import ./counters { Counters, at_most }
-import ./events { EventId }
+import ./events { EventId, NoSuchEvent }
 import ./logs { Logs }
 
 // Keeps the events that have heard of nothing outside the cut.
@@ -44,9 +44,11 @@ fn count_within(logs: Logs, process: Str, cut: Counters) -> Size {
 }
 
 // Adds all that the cut's events have heard of. The last one in each log has heard the most.
-pub fn cut_after(logs: Logs, cut: Counters) -> Counters {
-  proved require logs.is_possible() and fits(logs, cut)
-  claim is_nearest_after(logs, cut, result)
+pub fn cut_after(logs: Logs, cut: Counters) -> Counters fails NoSuchEvent {
+  proved require logs.is_possible()
+  claim succeeds == fits(logs, cut)
+  claim if fails NoSuchEvent { event } { stops_past_end(logs, cut, event) }
+  claim if succeeds { is_nearest_after(logs, cut, result) }
 
   var after = Counters.zero()
   for process, count in cut.counts {
@@ -56,11 +58,11 @@ pub fn cut_after(logs: Logs, cut: Counters) -> Counters {
       if is_consistent(logs, other) and at_most(cut, other) { at_most(after, other) }
     }
 
+    // A cut that runs past a log's end has no cut after it, and probably has a misspelled name.
     last = EventId(process, count)
+    if not logs.has(last) { fail NoSuchEvent { event: last } }
     proof stamp_is_least_cut(logs, last)
-
-    // The cut fits, so this is always true. Testing it leaves no guard for an importer to prove.
-    if logs.has(last) { after.merge(logs.event(last).stamp) }
+    after.merge(logs.event(last).stamp)
   }
 
   after

@@ -21,6 +21,9 @@ pub type Fault =
 // An event that no run could have had.
 pub data Impossible { event: EventId, fault: Fault }
 
+// A question named an event that isn't in the logs.
+pub data NoSuchEvent { event: EventId }
+
 pub fn EventId.new(process: Str, number: Int) -> EventId { EventId { process, number } }
 
 // The place that this event's stamp gives it.
@@ -43,4 +46,8 @@ pub Impossible is Shown {
       :received_before_sent(send) => "{@event} receives from {send}, which is stamped as after it"
     }
   }
+}
+
+pub NoSuchEvent is Shown {
+  fn text(self) -> Text { "{@event} isn't in any log" }
 }

@@ -6,7 +6,7 @@ import ./counters { Counters, Order }
 import ./cuts {
   cut_after, cut_before, fits, is_consistent, is_nearest_after, is_nearest_before, stops_past_end,
 }
-import ./events { Event, EventId, Impossible }
+import ./events { Event, EventId, Impossible, NoSuchEvent }
 import ./logs { Logs }
 
 pub type History { logs: Logs }
@@ -14,13 +14,6 @@ pub type History { logs: Logs }
 
 // The largest consistent cut inside a proposed one, and the smallest that contains it.
 pub data NearestCuts { before: Counters, after: Counters }
-
-// A question named an event that isn't in the logs.
-pub data NoSuchEvent { event: EventId }
-
-pub NoSuchEvent is Shown {
-  fn text(self) -> Text { "{@event} isn't in any log" }
-}
 
 // Checks the events of all the logs. Each process's events have to be in the order that it logged
 // them, but the logs can be joined or interleaved in any way.
@@ -137,7 +130,6 @@ pub fn History.is_consistent(self, cut: Counters) -> Bool fails NoSuchEvent {
   claim if fails NoSuchEvent { event } { stops_past_end(@logs, cut, event) }
   claim if succeeds { result == is_consistent(@logs, cut) }
 
-  @check_fits(cut)
   cut_after(@logs, cut).is_within(cut)
 }
 
@@ -150,18 +142,8 @@ pub fn History.nearest_cuts(self, cut: Counters) -> NearestCuts fails NoSuchEven
     is_nearest_before(@logs, cut, result.before) and is_nearest_after(@logs, cut, result.after)
   }
 
-  @check_fits(cut)
-  NearestCuts { before: cut_before(@logs, cut), after: cut_after(@logs, cut) }
-}
-
-// A cut that runs past a log's end has no cut after it, and probably has a misspelled name.
-fn History.check_fits(self, cut: Counters) fails NoSuchEvent {
-  claim succeeds == fits(@logs, cut)
-  claim if fails NoSuchEvent { event } { stops_past_end(@logs, cut, event) }
-
-  for process, count in cut.counts {
-    if count > @log(process).size { fail NoSuchEvent { event: EventId(process, count) } }
-  }
+  after = cut_after(@logs, cut)
+  NearestCuts { before: cut_before(@logs, cut), after }
 }
 
 // Logs in which an event is its own cause are never accepted.

@@ -3,8 +3,8 @@
 import json
 import ./chains { heard_is_logged }
 import ./damage { is_unforged, origin_is_damaged, points_to_damage }
-import ./events { Event, EventId, Impossible }
-import ./history { History, NoSuchEvent }
+import ./events { Event, EventId, Impossible, NoSuchEvent }
+import ./history { History }
 import ./logs { Logs }
 import ./stamping { CannotResume, VectorClock }
 

@@ -30,7 +30,7 @@ pub type EventId = events.EventId
 pub type Kind = events.Kind
 pub type Impossible = events.Impossible
 pub type Fault = events.Fault
+pub type NoSuchEvent = events.NoSuchEvent
 
 pub type History = history.History
 pub type NearestCuts = history.NearestCuts
-pub type NoSuchEvent = history.NoSuchEvent
