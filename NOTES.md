@@ -8,6 +8,14 @@
 - **What does "nearest" mean?** It's taken as inclusion: the largest consistent cut inside the
   proposed one, and the smallest that contains it. There's always exactly one of each, and both are
   the proposed cut if that's consistent.
+- **Who's at fault, when the logs can't tell?** A line that was replaced by another possible one
+  passes for real. That happens if a crash loses a send from its log, and a new send takes its
+  place. The first intact line that disagrees is then named, with `:wrong_stamp`, since a wrong
+  stamp on that line would leave the same logs. The fault could also name the send and the line
+  before it, but that would change `Fault` for callers.
+- **Should names be quoted when they're printed?** They're printed as they are. So a name from a
+  forged message can put a line break or a terminal's escape code in a rejection, and the one name
+  `a: 1, b` prints like two. Quoting odd names would stop that. JSON isn't affected.
 
 ## Rules that must always hold
 1. I'm told that one event precedes another exactly when a chain of local steps and messages links
@@ -15,7 +23,7 @@
 2. A cut that I'm given, or told is consistent, never includes a receipt without its send.
 3. No consistent cut is nearer to the one that I proposed than the two that I'm given.
 4. Logs whose stamps are impossible are rejected, and the event that's named really is at fault. It
-   isn't one that only inherited the damage.
+   isn't one that only inherited the damage, unless the logs can't tell (see above).
 5. Logs that this package's clocks wrote are accepted, however their messages were delayed or lost,
    and however often their processes were resumed.
 6. A clock never forgets what it has heard, and a message that it refuses changes nothing.
@@ -36,5 +44,6 @@
 - Damage that leaves the logs possible isn't noticed, such as a step that was changed to a send.
 - If a name is listed twice in `Cut.of` or `Stamp.of`, its last count is used. In JSON that's
   refused.
+- In JSON, a count may be written as `1.0`, and half a surrogate pair in a name reads as U+FFFD.
 - A negative count is refused in JSON. In code it's the caller's mistake, and panics.
 - `resume` fails with `CannotResume` unless the event's own counter is from 1 to 2^56.

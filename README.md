@@ -80,6 +80,7 @@ One wrong stamp makes later events look wrong too, so each event is checked afte
 one that's named is where the damage began. For a lost line, that's the line which took its place.
 If a clock went back, as after a restart without `resume`, it's the first line that it then wrote.
 If the fault names a send, look at that too, since it may be the send that was lost or changed.
+If a receipt's stamp is wrong, a crash may have lost its send, and put another in the same place.
 
 Checking takes time in proportion to the number of counters in the stamps, and each takes about 80
 bytes. In bench/main.stet, a million events from 8 processes take under a second and 700 MB. After
@@ -113,10 +114,12 @@ These hold on any input, unless memory runs out.
   log, and `history.processes` lists each process that has an event just once, and no other.
 - If they're rejected, the event that's named breaks one of those, and what its fault says is true.
 - That event didn't inherit its damage: every event that could have influenced it obeys the rule.
-  There are two exceptions. Logs whose messages form a cycle have no first event, so it may instead
-  be a line that contradicts itself, or if there's none, any event that breaks the rule. And if a
-  receipt looks wrong, but its sender's clock later went back to the send's number or below, it may
-  be a line of the sender's log that contradicts itself, with none out of place before it.
+  There are two exceptions:
+  - Logs whose messages form a cycle have no first event. There it may instead be a line that
+    contradicts itself, or if there's none, any event that breaks the rule. For this, a receipt of a
+    send that's past the end of its log counts as coming after all of that log.
+  - If a receipt looks wrong, but its sender's clock later went back to the send's number or below,
+    it may be a line of the sender's log that contradicts itself, with none out of place before it.
 - A receipt is never named if it's right for the line before it and for a logged send, wherever that
   send is in its log. So a bad restart doesn't get the receiver of a logged message blamed.
 - If possible logs are damaged and then rejected, the rejection points to the damage, cycle or not.

@@ -47,6 +47,19 @@ test "a cycle doesn't get the receipt of a wrongly stamped send blamed" {
   expect rejection(events, each(Process.a, :b, :c))?.event == EventId("b", 1)
 }
 
+test "if no line of a cycle contradicts itself, one of them is still named, and not one after it" {
+  events = [
+    event("a", receipt_of("b", 2), 1, 2, 0),
+    event("a", :send, 2, 2, 0),
+    event("b", receipt_of("a", 2), 2, 1, 0),
+    event("b", :send, 2, 2, 0),
+    event("c", receipt_of("a", 2), 2, 0, 1),
+  ]
+
+  named = rejection(events, each(Process.a, :b, :c))?.event
+  expect named == EventId("a", 1) or named == EventId("b", 1)
+}
+
 // Another tool's clock might merge such a stamp, where this package's would refuse the message.
 test "a wrong number that came in a message is blamed on the send" {
   events = [event("a", receipt_of("b", 1), 8, 1, 0), event("b", :send, 7, 1, 0)]

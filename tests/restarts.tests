@@ -96,3 +96,18 @@ test "whichever clocks go back, the first line that one of them wrote is named" 
     }
   }
 }
+
+// This is where blame stops. Bob's log is possible as it stands, so these are the very logs that a
+// wrong stamp on alice's line would leave.
+test "if a crash loses a send, and another takes its place, the receipt is blamed" {
+  var alice = VectorClock("alice"), bob = VectorClock("bob"), carol = VectorClock("carol")
+  news = carol.send()
+  started = bob.step()
+  _ = bob.receive(news)
+  received = alice.receive(bob.send())
+  bob = VectorClock.resume(started)
+  expect History.of([news, started, bob.step(), bob.send(), received]) fails Impossible {
+    event: EventId("alice", 1),
+    fault: :wrong_stamp(received.stamp, Stamp.of([("alice", 1), ("bob", 3)])),
+  }
+}
