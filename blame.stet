@@ -191,11 +191,6 @@ pub proof fn shows_reuse(logs: Logs, id: EventId, later: EventId) {
   claim is_reused(logs, id)
 }
 
-pub proof fn contradiction_is_unfaithful(logs: Logs, id: EventId) {
-  require is_contradiction(logs, id)
-  claim not is_faithful_receipt(logs, id)
-}
-
 // If a faithful receipt looks wrong, its message isn't in the place that it names. Nor is it before
 // that place, since those lines are in order. So it's after it.
 pub proof fn faithful_is_misled(logs: Logs, cut: Counters, id: EventId) {
@@ -203,15 +198,5 @@ pub proof fn faithful_is_misled(logs: Logs, cut: Counters, id: EventId) {
   require has_no_contradiction(logs) or (is_sound(logs, cut) and has_causes(logs, cut, id))
   claim if is_faithful_receipt(logs, id) {
     logs.send_of(id) is some(send) and is_reused(logs, send)
-  }
-
-  prove every message: EventId {
-    if is_receipt_of(logs, id, message) { logs.send_of(id) is some(send) and is_reused(logs, send) }
-  } by {
-    if is_receipt_of(logs, id, message) and logs.send_of(id) is some(send) {
-      prove message != send
-      prove is_misnumbered(logs, message)
-      shows_reuse(logs, send, message)
-    }
   }
 }

@@ -120,8 +120,10 @@ proof fn sound_stamp_is_original(original: Logs, damaged: Logs, cut: Counters, i
     }
 
     if original.send_of(id) is some(send) {
-      // The send is a real cause, so the induction reaches it first.
+      // The receipt has heard of its send.
       is_no_contradiction(original, id)
+
+      // So the send is a real cause, and the induction reaches it first.
       depth_rises(original, send, id)
       sound_stamp_is_original(original, damaged, cut, send)
     }

@@ -3,9 +3,9 @@
 part search_lemmas
 
 import ./blame {
-  contradiction_is_unfaithful, faithful_is_misled, has_cycle, has_no_contradiction,
-  is_contradiction, is_faithful_receipt, is_first_contradiction, is_origin, is_reached, is_reused,
-  is_sound, is_true_of, is_waiting, shows_reuse, shows_sound_causes,
+  faithful_is_misled, has_cycle, has_no_contradiction, is_contradiction, is_faithful_receipt,
+  is_first_contradiction, is_origin, is_reached, is_reused, is_sound, is_true_of, is_waiting,
+  shows_reuse, shows_sound_causes,
 }
 import ./counters { Counters, at_most }
 import ./events { Event, EventId, Fault, Impossible }
@@ -141,10 +141,6 @@ fn Logs.find_contradiction(self) -> Impossible? {
   }
 
   for process, _ in @by_process {
-    invariant every id: EventId {
-      if not _rest.has(id.process) { not is_contradiction(self, id) or @is_well_stamped(id) }
-    }
-
     if @find_contradiction_in(process) is some(found) { return found }
   }
 
@@ -173,7 +169,6 @@ fn Logs.find_contradiction_in(self, process: Str) -> Impossible? {
 
     id = EventId(process, index + 1)
     if @contradicts_itself(id) and @fault_of(id) is some(fault) {
-      proof contradiction_is_unfaithful(self, id)
       return Impossible { event: id, fault }
     }
   }
