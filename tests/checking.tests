@@ -1,11 +1,6 @@
 import vclock { Event, EventId, History, Impossible, Stamp, VectorClock }
 import ./runs { Run, Step }
-import ./samples { event, receipt_of, relay, stamp }
-
-fn verdict(events: [Event]) -> Text {
-  _ = History.of(events) catch e { return "{e}" }
-  "accepted"
-}
+import ./samples { event, receipt_of, relay, stamp, verdict }
 
 test "possible logs are kept as they were given" {
   history = History.of(relay())

@@ -1,6 +1,6 @@
 // Logs that are written out by hand.
 
-import vclock { Count, Event, EventId, Kind, Stamp }
+import vclock { Count, Event, EventId, History, Kind, Stamp }
 
 pub fn stamp(a: Count, b: Count, c: Count) -> Stamp { Stamp.of([("a", a), ("b", b), ("c", c)]) }
 
@@ -23,4 +23,10 @@ pub fn relay() -> List<Event> {
     event("c", receipt_of("b", 3), 1, 3, 2),
     event("c", :send, 1, 3, 3),
   ]
+}
+
+// What a user is told of the logs.
+pub fn verdict(events: [Event]) -> Text {
+  _ = History.of(events) catch e { return "{e}" }
+  "accepted"
 }
