@@ -33,6 +33,14 @@ pub fn Event.id(self) -> EventId {
   EventId(@process, @stamp.get(@process))
 }
 
+// The send that the event at fault receives from, if it's a receipt.
+pub fn Fault.send(self) -> EventId? {
+  match self {
+    :wrong_stamp(_, _) => none
+    :missing_send(send) | :not_a_send(send) | :received_before_sent(send) => send
+  }
+}
+
 pub EventId is Shown {
   fn text(self) -> Text { "{@process}#{@number}" }
 }

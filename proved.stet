@@ -1,5 +1,7 @@
 // Laws about several calls. This file is only here for its proofs, and users can't import it.
 
+part crashes
+
 import json
 import ./chains { heard_is_logged }
 import ./damage { is_unforged, origin_is_damaged, points_to_damage }
@@ -22,6 +24,23 @@ pub fn accepts_what_clocks_write(steps: [Step], joined: [Event]) -> ProofOnly<Bo
   logs = play(steps)
   was_accepted = is_accepted(joined)
   proof_only(was_accepted or not is_interleaving(joined, logs))
+}
+
+// If crashes only lose the ends of logs, and each process carries on from its last logged line, a
+// rejection names a send that was lost.
+pub fn blames_only_lost_sends(turns: [Turn], joined: [Event]) -> ProofOnly<Bool>
+    fails CannotResume {
+  claim succeeds and result
+
+  run = play_with_crashes(turns)
+  _ = History.of(joined) catch found {
+    return proof_only(
+      not is_interleaving(joined, run.logs)
+        or (found.fault.send() is some(send) and run.has_lost(send)),
+    )
+  }
+
+  proof_only(true)
 }
 
 // No bytes in a message or a log file can make its reader panic or hang.
@@ -146,15 +165,14 @@ fn take_step(edit clock: VectorClock, edit logs: Logs, action: Action)
       prove logs.event(send).id() == send
       append(edit logs, clock.receive(logs.event(send)))
     }
-    :restart => {
-      last = EventId(clock.process, logs.log(clock.process).size)
-      clock = if logs.has(last) {
-        VectorClock.resume(logs.event(last))
-      } else {
-        VectorClock(last.process)
-      }
-    }
+    :restart => clock = resumed(logs, clock.process)
   }
+}
+
+// The clock that a process carries on with after a restart.
+fn resumed(logs: Logs, process: Str) -> VectorClock fails CannotResume {
+  last = EventId(process, logs.log(process).size)
+  if logs.has(last) { VectorClock.resume(logs.event(last)) } else { VectorClock(process) }
 }
 
 fn is_send(logs: Logs, id: EventId) -> Bool { logs.has(id) and logs.event(id).kind == :send }

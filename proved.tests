@@ -13,3 +13,22 @@ test "the steps that the law is about leave real logs" {
     == [`{a: 1, b: 1}`, `{a: 1, b: 2}`, `{a: 1, b: 3}`]
   expect is_accepted(logs.log("b") + logs.log("a")) and not is_accepted(logs.log("b"))
 }
+
+test "the turns that the law of crashes is about can replace a send that was received" {
+  run = play_with_crashes([
+    Turn { process: "c", move: :send },
+    Turn { process: "b", move: :receive(EventId("c", 1)) },
+    Turn { process: "b", move: :send },
+    Turn { process: "b", move: :lose_line },
+    Turn { process: "b", move: :lose_line },
+    Turn { process: "b", move: :work },
+    Turn { process: "b", move: :restart },
+    Turn { process: "b", move: :send },
+    Turn { process: "a", move: :receive_lost(0) },
+  ])
+
+  expect run.lost.map(event => "{event.stamp}") == [`{b: 2, c: 1}`, `{b: 1, c: 1}`]
+  expect run.logs.log("b").map(event => "{event.stamp}") == [`{b: 1}`, `{b: 2}`]
+  expect run.logs.log("a").map(event => "{event.stamp}") == [`{a: 1, b: 2, c: 1}`]
+  expect not is_accepted(run.logs.log("a") + run.logs.log("b") + run.logs.log("c"))
+}

@@ -3,6 +3,7 @@
 // has to name both.
 
 import vclock { Event, EventId, Stamp, VectorClock }
+import ./runs { Process, Step, rejection }
 import ./samples { verdict }
 
 test "a receipt of a send that a crash replaced is named with that send" {
@@ -35,4 +36,64 @@ test "a receipt whose own stamp is wrong is named with its send too" {
 test "a step or a send with a wrong stamp is named alone" {
   events = [Event { process: "bob", kind: each(:local, :send), stamp: Stamp.of([("bob", 2)]) }]
   expect verdict(events) == `bob#1 is stamped {bob: 2}, but should be {bob: 1}`
+}
+
+// Before one of the steps, its process loses up to ten lines, and resumes from what's left.
+data Crash { step: u8, lines: u8 }
+
+// An event, whether its log still has it, and where the send that it received is in the same list.
+data Line { event: Event, is_lost: Bool = false, send: Int? = none }
+
+fn play(steps: [Step], crashes: [Crash]) -> List<Line> {
+  var lines = List<Line>(), sends = List<Int>()
+  var clocks = Process.all.map(process => VectorClock(process.name))
+  for at, step in steps {
+    name = step.process.name
+    edit clock = clocks[Int(step.process)]
+    if crashes.first_where(crash => Int(crash.step) % steps.size == at) is some(crash) {
+      for _ in 0..crash.lines % 11 {
+        if last_logged(lines, name) is some(last) { lines[last].is_lost = true }
+      }
+
+      clock = VectorClock(name)
+      if last_logged(lines, name) is some(last) { clock = VectorClock.resume(lines[last].event) }
+    }
+
+    match step.action {
+      :work => lines.push(Line { event: clock.step() })
+      :send => {
+        sends.push(lines.size)
+        lines.push(Line { event: clock.send() })
+      }
+      :receive(pick) => {
+        if sends.is_empty() { continue }
+
+        // A clock refuses a message that has heard of more than its log has left.
+        send = sends[sends.size - 1 - Int(pick) % sends.size]
+        if lines[send].event.stamp.get(name) > clock.stamp.get(name) { continue }
+        lines.push(Line { event: clock.receive(lines[send].event), send })
+      }
+    }
+  }
+
+  lines
+}
+
+fn last_logged(lines: [Line], process: Str) -> Int? {
+  lines.find_last_where(line => line.event.process == process and not line.is_lost)
+}
+
+test "whichever logs lose their ends, a rejection names a receipt and the lost send that it got" (
+  steps: [Step; 48],
+  crashes: [Crash; 4],
+) {
+  lines = play(steps, crashes)
+  logged = lines.filter(line => not line.is_lost)
+  for first in Process.all {
+    found = rejection(logged.map(line => line.event), first) else continue
+    index = logged.first_where(line => line.event.id() == found.event)?.send
+    send = lines[index else panic("{found.event} isn't a receipt")]
+    expect send.is_lost and found.fault.send() == send.event.id()
+    expect "{found}".starts_with("{found.event} receives from {send.event.id()}")
+  }
 }
