@@ -8,11 +8,6 @@
 - **What does "nearest" mean?** It's taken as inclusion: the largest consistent cut inside the
   proposed one, and the smallest that contains it. There's always exactly one of each, and both are
   the proposed cut if that's consistent.
-- **Who's at fault, when the logs can't tell?** A line that was replaced by another possible one
-  passes for real. That happens if a crash loses a send from its log, and a new send takes its
-  place. The first intact line that disagrees is then named, with `:wrong_stamp`, since a wrong
-  stamp on that line would leave the same logs. The fault could also name the send and the line
-  before it, but that would change `Fault` for callers.
 - **Should names be quoted when they're printed?** They're printed as they are. So a name from a
   forged message can put a line break or a terminal's escape code in a rejection, and the one name
   `a: 1, b` prints like two. Quoting odd names would stop that. JSON isn't affected.
@@ -23,11 +18,15 @@
 2. A cut that I'm given, or told is consistent, never includes a receipt without its send.
 3. No consistent cut is nearer to the one that I proposed than the two that I'm given.
 4. Logs whose stamps are impossible are rejected, and the event that's named really is at fault. It
-   isn't one that only inherited the damage, unless the logs can't tell (see above).
+   isn't one that only inherited the damage, unless the logs can't tell.
 5. Logs that this package's clocks wrote are accepted, however their messages were delayed or lost,
    and however often their processes were resumed.
 6. A clock never forgets what it has heard, and a message that it refuses changes nothing.
 7. No damaged log, forged message or question makes the package panic or hang.
+8. A rejection that names a receipt also names that receipt's send. Where the logs can't tell which
+   of the two is at fault, the package doesn't guess.
+9. If the only damage is that crashes lost the ends of logs, and each process carried on from its
+   last logged line, any rejection names a send that was lost.
 
 ## Other rules
 - Process names are compared byte for byte, and any text is a name, even an empty one.
@@ -41,6 +40,8 @@
 - If a receipt looks wrong, but its sender's clock later went back to the send's number or below,
   the sender's log is blamed. That's so even if the receipt is damaged too.
 - If a send was changed to a step, or lost from the end of its log, a receipt of it is named.
+- After a crash, a clock refuses a message that has heard of more of its events than its log has
+  left. That refusal names the message's own send, which needn't be one that was lost.
 - Damage that leaves the logs possible isn't noticed, such as a step that was changed to a send.
 - If a name is listed twice in `Cut.of` or `Stamp.of`, its last count is used. In JSON that's
   refused.

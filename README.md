@@ -71,7 +71,8 @@ A question about an event that isn't there, or a cut past the end of a log, fail
 
 | Fault | Message |
 |-|-|
-| `:wrong_stamp(found, expected)` | `bob#2 is stamped {bob: 2}, but should be {alice: 1, bob: 2}` |
+| `:wrong_stamp(found, expected, none)` | `bob#1 is stamped {bob: 2}, but should be {bob: 1}` |
+| `:wrong_stamp(found, expected, send)` | `bob#2 receives from alice#1 and is stamped {bob: 2}, but should be {alice: 1, bob: 2}` |
 | `:missing_send(send)` | `bob#2 receives from alice#1, which isn't in any log` |
 | `:not_a_send(send)` | `bob#2 receives from alice#1, which isn't a send` |
 | `:received_before_sent(send)` | `bob#2 receives from alice#3, which is stamped as after it` |
@@ -79,8 +80,12 @@ A question about an event that isn't there, or a cut past the end of a log, fail
 One wrong stamp makes later events look wrong too, so each event is checked after its causes, and the
 one that's named is where the damage began. For a lost line, that's the line which took its place.
 If a clock went back, as after a restart without `resume`, it's the first line that it then wrote.
-If the fault names a send, look at that too, since it may be the send that was lost or changed.
-If a receipt's stamp is wrong, a crash may have lost its send, and put another in the same place.
+
+**If a receipt is named, look at its send too.** `fault.send()` gives it, whatever the fault, and is
+none for a step or a send. The receipt may be intact, and the send lost or changed. If a crash loses
+a send and a new one takes its number, the logs are just those that a wrong stamp on the receipt
+would leave. They can't tell which of the two is at fault, so both are named. If the new send leads
+to the same stamp, the logs are possible, and are accepted.
 
 Checking takes time in proportion to the number of counters in the stamps, and each takes about 80
 bytes. In bench/main.stet, a million events from 8 processes take under a second and 700 MB. After
@@ -113,6 +118,7 @@ These hold on any input, unless memory runs out.
   every stamp is the one that the rule of vector clocks gives. No event is lost or moved within its
   log, and `history.processes` lists each process that has an event just once, and no other.
 - If they're rejected, the event that's named breaks one of those, and what its fault says is true.
+  If it's a receipt, the fault gives the send that it names, and otherwise it gives none.
 - That event didn't inherit its damage: every event that could have influenced it obeys the rule.
   There are two exceptions:
   - Logs whose messages form a cycle have no first event. There it may instead be a line that
@@ -128,6 +134,9 @@ These hold on any input, unless memory runs out.
   lost from the end of its log. That's for any number of lost, repeated and moved lines, changed
   stamps and changed kinds. It stops at a line that has both a new kind and a new stamp, but still
   the right own counter, since that can pass for real and get an intact line blamed.
+- If crashes only lost the ends of logs, and each process carried on from its last logged line, the
+  fault of any rejection by `History.of` gives a send that was lost. That's for any number of
+  crashes, whether the messages arrived before them or after.
 
 **Panics and endless loops**
 - No log, message or question can cause a panic, and nor can reading an event from any bytes,
@@ -137,8 +146,8 @@ These hold on any input, unless memory runs out.
   whose own counter would pass the largest Int. A clock starts at 2^56 at most and only counts by
   one, so no input can bring that about.
 
-The laws that span several calls are in proved.stet. blame.stet and damage.stet define the right
-event to name.
+The laws that span several calls are in proved.stet, and crashes.stet plays the runs that lose
+lines. blame.stet and damage.stet define the right event to name.
 
 ## What's only tested
 - That an event reads back from JSON as it was written, and the form of that JSON. What's proved is

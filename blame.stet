@@ -15,10 +15,12 @@ pub spec fn is_true_of(logs: Logs, fault: Fault, id: EventId) -> Bool {
       and logs.has(send)
       and logs.event(send).kind == :send
       and logs.heard(send, id.process) >= id.number
-    :wrong_stamp(found, expected) => logs.has_real_send(id) and every process: Text {
-      found.get(process) == logs.heard(id, process)
-        and expected.get(process) == logs.should_have_heard(id, process)
-    }
+    :wrong_stamp(found, expected, send) => logs.send_of(id) == send
+      and logs.has_real_send(id)
+      and every process: Text {
+        found.get(process) == logs.heard(id, process)
+          and expected.get(process) == logs.should_have_heard(id, process)
+      }
   }
 }
 

@@ -12,8 +12,10 @@ pub type Kind = local | send | receive(EventId)
 pub data Event is Json { process: Text, kind: Kind, stamp: Counters }
 
 // What's wrong with an event. Each EventId here is the one that a receipt names as its send.
+// A receipt's stamp also looks wrong if a crash put another send in the place of the one that it
+// got, and the logs can't tell which happened. A step or a send has no send to give.
 pub type Fault =
-  | wrong_stamp(found: Counters, expected: Counters)
+  | wrong_stamp(found: Counters, expected: Counters, send: EventId?)
   | missing_send(EventId)
   | not_a_send(EventId)
   | received_before_sent(EventId)
@@ -36,7 +38,7 @@ pub fn Event.id(self) -> EventId {
 // The send that the event at fault receives from, if it's a receipt.
 pub fn Fault.send(self) -> EventId? {
   match self {
-    :wrong_stamp(_, _) => none
+    :wrong_stamp(_, _, send) => send
     :missing_send(send) | :not_a_send(send) | :received_before_sent(send) => send
   }
 }
@@ -48,7 +50,9 @@ pub EventId is Shown {
 pub Impossible is Shown {
   fn text(self) -> Text {
     match @fault {
-      :wrong_stamp(found, expected) => "{@event} is stamped {found}, but should be {expected}"
+      :wrong_stamp(found, expected, none) => "{@event} is stamped {found}, but should be {expected}"
+      :wrong_stamp(found, expected, some(send)) =>
+        "{@event} receives from {send} and is stamped {found}, but should be {expected}"
       :missing_send(send) => "{@event} receives from {send}, which isn't in any log"
       :not_a_send(send) => "{@event} receives from {send}, which isn't a send"
       :received_before_sent(send) => "{@event} receives from {send}, which is stamped as after it"

@@ -233,7 +233,8 @@ fn Logs.fault_of(self, id: EventId) -> Fault? {
   }
 
   expected.set(id.process, id.number)
-  if event.stamp.compare(expected) == :same { none } else { :wrong_stamp(event.stamp, expected) }
+  if event.stamp.compare(expected) == :same { return none }
+  :wrong_stamp(event.stamp, expected, if event.kind is :receive(send) { send } else { none })
 }
 
 pub spec fn Logs.has_no_empty_log(self) -> Bool {

@@ -20,7 +20,7 @@ test "an event has to count itself" {
     event("a", :local, count, 0, 0),
   ]) fails Impossible {
     event: EventId("a", 2),
-    fault: :wrong_stamp(stamp(count, 0, 0), stamp(2, 0, 0)),
+    fault: :wrong_stamp(stamp(count, 0, 0), stamp(2, 0, 0), none),
   }
 }
 
@@ -39,7 +39,8 @@ test "nothing is forgotten" {
 test "a receipt learns all that its send knew" {
   var events = relay()
   events[2].stamp = stamp(3, 0, 3)
-  expect verdict(events) == `a#3 is stamped {a: 3, c: 3}, but should be {a: 3, b: 3, c: 3}`
+  expect verdict(events)
+    == `a#3 receives from c#3 and is stamped {a: 3, c: 3}, but should be {a: 3, b: 3, c: 3}`
 }
 
 test "a receipt has to name a send that's in the logs" {

@@ -2,7 +2,7 @@
 // its number, these are the very logs that a wrong stamp on the receipt would leave. So a rejection
 // has to name both.
 
-import vclock { Event, EventId, Stamp, VectorClock }
+import vclock { Event, EventId, History, Impossible, Stamp, VectorClock }
 import ./runs { Process, Step, rejection }
 import ./samples { verdict }
 
@@ -18,6 +18,10 @@ test "a receipt of a send that a crash replaced is named with that send" {
   expect verdict(events)
     == "alice#1 receives from bob#2 and is stamped "
       + `{alice: 1, bob: 2, carol: 1}, but should be {alice: 1, bob: 2}`
+  expect History.of(events) fails Impossible {
+    event: EventId("alice", 1),
+    fault: :wrong_stamp(_, _, EventId("bob", 2)),
+  }
 }
 
 test "a receipt whose own stamp is wrong is named with its send too" {
@@ -36,6 +40,7 @@ test "a receipt whose own stamp is wrong is named with its send too" {
 test "a step or a send with a wrong stamp is named alone" {
   events = [Event { process: "bob", kind: each(:local, :send), stamp: Stamp.of([("bob", 2)]) }]
   expect verdict(events) == `bob#1 is stamped {bob: 2}, but should be {bob: 1}`
+  expect History.of(events) fails Impossible { fault: :wrong_stamp(_, _, none), .. }
 }
 
 // Before one of the steps, its process loses up to ten lines, and resumes from what's left.

@@ -70,8 +70,10 @@ test "a wrong number that came in a message is blamed on the send" {
 test "a line whose kind and stamp were both forged gets the next one blamed" {
   var events = relay()
   events[4] = event("b", :local, 0, 2, 0)
-  expect rejection(events, each(Process.a, :b, :c))
-    == Impossible { event: EventId("b", 3), fault: :wrong_stamp(stamp(1, 3, 0), stamp(0, 3, 0)) }
+  expect rejection(events, each(Process.a, :b, :c)) == Impossible {
+    event: EventId("b", 3),
+    fault: :wrong_stamp(stamp(1, 3, 0), stamp(0, 3, 0), none),
+  }
 }
 
 test "the event whose stamp was changed is the one that's named" (
@@ -85,7 +87,8 @@ test "the event whose stamp was changed is the one that's named" (
     edit changed = damaged.events[index].stamp
     if changed.get(process.name) == count { continue }
     changed.set(process.name, count)
-    fault: Fault = :wrong_stamp(changed, run.events[index].stamp)
+    send: EventId? = if run.events[index].kind is :receive(named) { named } else { none }
+    fault: Fault = :wrong_stamp(changed, run.events[index].stamp, send)
     expect History.of(damaged.joined_logs()) fails Impossible { event: id, fault }
   }
 }

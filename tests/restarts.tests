@@ -11,7 +11,7 @@ test "a restart with a new clock is blamed, and not a receipt of its next messag
   received = alice.receive(sent)
   expect History.of(each([received, started, sent], [started, sent, received])) fails Impossible {
     event: EventId("bob", 2),
-    fault: :wrong_stamp(Stamp.of([("bob", 1)]), Stamp.of([("bob", 2)])),
+    fault: :wrong_stamp(Stamp.of([("bob", 1)]), Stamp.of([("bob", 2)]), none),
   }
 }
 
@@ -99,7 +99,7 @@ test "whichever clocks go back, the first line that one of them wrote is named" 
 
 // This is where blame stops. Bob's log is possible as it stands, so these are the very logs that a
 // wrong stamp on alice's line would leave.
-test "if a crash loses a send, and another takes its place, the receipt is blamed" {
+test "if a crash loses a send, and another takes its place, the receipt is named with it" {
   var alice = VectorClock("alice"), bob = VectorClock("bob"), carol = VectorClock("carol")
   news = carol.send()
   started = bob.step()
@@ -108,6 +108,6 @@ test "if a crash loses a send, and another takes its place, the receipt is blame
   bob = VectorClock.resume(started)
   expect History.of([news, started, bob.step(), bob.send(), received]) fails Impossible {
     event: EventId("alice", 1),
-    fault: :wrong_stamp(received.stamp, Stamp.of([("alice", 1), ("bob", 3)])),
+    fault: :wrong_stamp(received.stamp, Stamp.of([("alice", 1), ("bob", 3)]), EventId("bob", 3)),
   }
 }
