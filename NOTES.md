@@ -18,7 +18,12 @@
 2. A cut that I'm given, or told is consistent, never includes a receipt without its send.
 3. No consistent cut is nearer to the one that I proposed than the two that I'm given.
 4. Logs whose stamps are impossible are rejected, and the event that's named really is at fault. It
-   isn't one that only inherited the damage, unless the logs can't tell.
+   isn't one that only inherited the damage, apart from two cases:
+   - An intact receipt may be named if its send was lost, changed or replaced. The fault then gives
+     that send.
+   - An intact line may be named if the line just before it has a new stamp that still obeys the
+     rule. That can't happen unless some line was forged, with a new kind, a new stamp and the
+     right own counter.
 5. Logs that this package's clocks wrote are accepted, however their messages were delayed or lost,
    and however often their processes were resumed.
 6. A clock never forgets what it has heard, and a message that it refuses changes nothing.

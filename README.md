@@ -134,6 +134,8 @@ These hold on any input, unless memory runs out.
   lost from the end of its log. That's for any number of lost, repeated and moved lines, changed
   stamps and changed kinds. It stops at a line that has both a new kind and a new stamp, but still
   the right own counter, since that can pass for real and get an intact line blamed.
+- Even with such forgeries, an intact line is only named if its fault gives a send that was lost or
+  changed, or if the line just before it has a new stamp that still obeys the rule.
 - If crashes only lost the ends of logs, and each process carried on from its last logged line, the
   fault of any rejection by `History.of` gives a send that was lost. That's for any number of
   crashes, whether the messages arrived before them or after.

@@ -33,6 +33,15 @@ pub spec fn is_origin(logs: Logs, id: EventId) -> Bool {
     or (has_misled_a_receipt(logs, id.process) and is_first_contradiction(logs, id))
 }
 
+// Even in a cycle, the earlier lines of its log obey the rule, unless the event contradicts itself.
+pub spec fn is_first_in_its_log(logs: Logs, id: EventId) -> Bool {
+  is_contradiction(logs, id) or every earlier: EventId {
+    if earlier.process == id.process and 1 <= earlier.number < id.number {
+      logs.is_well_stamped(earlier)
+    }
+  }
+}
+
 spec fn has_misled_a_receipt(logs: Logs, process: Text) -> Bool {
   any receipt: EventId {
     logs.send_of(receipt) is some(send)

@@ -3,7 +3,7 @@
 
 import ./blame {
   Cycle, has_causes, has_cycle, has_no_contradiction, has_sound_causes, is_contradiction,
-  is_deadlock, is_misnumbered, is_origin, is_sound, is_true_of, is_waiting,
+  is_deadlock, is_first_in_its_log, is_misnumbered, is_origin, is_sound, is_true_of, is_waiting,
 }
 import ./chains { depth, depth_rises }
 import ./counters { Counters }
@@ -40,6 +40,16 @@ pub spec fn points_to_damage(original: Logs, damaged: Logs, found: Impossible) -
   }
 }
 
+// What's left of that if lines may be forged too. The line that's named was damaged, or the send
+// that its fault gives was, or else the line just before it was changed and still obeys the rule.
+pub spec fn is_beside_damage(original: Logs, damaged: Logs, found: Impossible) -> Bool {
+  if not is_intact(original, damaged, found.event) { return true }
+  if found.fault.send() is some(send) and not is_intact(original, damaged, send) { return true }
+
+  previous = EventId { ..found.event, number: found.event.number - 1 }
+  damaged.is_well_stamped(previous) and not keeps_stamp(original, damaged, previous)
+}
+
 spec fn is_in_place_before(logs: Logs, id: EventId) -> Bool {
   every earlier: EventId {
     if earlier.process == id.process and earlier.number < id.number {
@@ -60,6 +70,17 @@ spec fn keeps_stamp(original: Logs, damaged: Logs, id: EventId) -> Bool {
   original.has(id)
     and damaged.has(id)
     and every process: Text { damaged.heard(id, process) == original.heard(id, process) }
+}
+
+pub proof fn fault_is_beside_damage(original: Logs, damaged: Logs, found: Impossible) {
+  require original.is_possible() and is_true_of(damaged, found.fault, found.event)
+  require not damaged.is_well_stamped(found.event) and is_first_in_its_log(damaged, found.event)
+  claim is_beside_damage(original, damaged, found)
+
+  if is_intact(original, damaged, found.event) {
+    is_no_contradiction(original, found.event)
+    prove original.is_well_stamped(found.event)
+  }
 }
 
 pub proof fn origin_is_damaged(original: Logs, damaged: Logs, found: Impossible) {

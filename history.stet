@@ -1,6 +1,6 @@
 // The checked logs of one run, and the questions that they answer.
 
-import ./blame { is_faithful_receipt, is_origin, is_true_of }
+import ./blame { is_faithful_receipt, is_first_in_its_log, is_origin, is_true_of }
 import ./chains { is_linked, stamps_match_chains }
 import ./counters { Counters, Order }
 import ./cuts {
@@ -27,6 +27,7 @@ pub fn History.of(take events: List<Event>) -> History fails Impossible {
   claim if fails Impossible { event, fault } { is_true_of(given, fault, event) }
   claim if fails Impossible { event, fault } { fault.send() == given.send_of(event) }
   claim if fails Impossible { event, .. } { is_origin(given, event) }
+  claim if fails Impossible { event, .. } { is_first_in_its_log(given, event) }
   claim if fails Impossible { event, .. } { not is_faithful_receipt(given, event) }
   claim if succeeds {
     every process: Text {

@@ -4,8 +4,8 @@ part search_lemmas
 
 import ./blame {
   faithful_is_misled, has_cycle, has_no_contradiction, is_contradiction, is_faithful_receipt,
-  is_first_contradiction, is_origin, is_reached, is_reused, is_sound, is_true_of, is_waiting,
-  shows_reuse, shows_sound_causes,
+  is_first_contradiction, is_first_in_its_log, is_origin, is_reached, is_reused, is_sound,
+  is_true_of, is_waiting, shows_reuse, shows_sound_causes,
 }
 import ./counters { Counters, at_most }
 import ./events { Event, EventId, Fault, Impossible }
@@ -57,6 +57,7 @@ pub fn Logs.find_impossible(self) -> Impossible? {
   claim if result is some(found) { @has(found.event) and not @is_well_stamped(found.event) }
   claim if result is some(found) { is_true_of(self, found.fault, found.event) }
   claim if result is some(found) { is_origin(self, found.event) }
+  claim if result is some(found) { is_first_in_its_log(self, found.event) }
   claim if result is some(found) { not is_faithful_receipt(self, found.event) }
 
   // How far each log has been checked, and the last receipt in it whose send has been made a goal.

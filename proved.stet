@@ -4,7 +4,9 @@ part crashes
 
 import json
 import ./chains { heard_is_logged }
-import ./damage { is_unforged, origin_is_damaged, points_to_damage }
+import ./damage {
+  fault_is_beside_damage, is_beside_damage, is_unforged, origin_is_damaged, points_to_damage,
+}
 import ./events { Event, EventId, Impossible, NoSuchEvent }
 import ./history { History }
 import ./logs { Logs }
@@ -103,6 +105,22 @@ pub fn blames_only_damage(original: Logs, events: [Event]) -> Impossible? {
 
   _ = History.of(events) catch found {
     proof origin_is_damaged(original, damaged, found)
+    return found
+  }
+
+  none
+}
+
+// Even if lines were forged, the damage is at most one step from the event that's named.
+pub fn blames_beside_damage(original: Logs, events: [Event]) -> Impossible? {
+  spec damaged = Logs.of(events)
+
+  proved require original.is_possible()
+  claim (result is none) == damaged.is_possible()
+  claim if result is some(found) { is_beside_damage(original, damaged, found) }
+
+  _ = History.of(events) catch found {
+    proof fault_is_beside_damage(original, damaged, found)
     return found
   }
 

@@ -66,7 +66,7 @@ test "a wrong number that came in a message is blamed on the send" {
   expect rejection(events, each(Process.a, :b))?.event == EventId("b", 1)
 }
 
-// This is where the proof stops. Nothing tells this line from a real step.
+// Nothing tells this line from a real step.
 test "a line whose kind and stamp were both forged gets the next one blamed" {
   var events = relay()
   events[4] = event("b", :local, 0, 2, 0)
