@@ -1,6 +1,7 @@
 // A counter for each process. Stamps and cuts are both made of these.
 
 import json { Json }
+import ./reading { is_one_line, read_count }
 
 pub type Count = Int where it >= 0
 
@@ -81,6 +82,9 @@ pub spec fn at_most(low: Counters, high: Counters) -> Bool {
 // The names are sorted, so that equal counters print alike, as in {alice: 2, bob: 1}.
 pub Counters is Shown {
   fn text(self) -> Text {
+    claim is_one_line(result)
+    claim every process: Text { read_count(result, process) == some(@get(process)) }
+
     entries = @counts.keys().sorted().map(process => "{process}: {@get(process)}")
     "\{{entries.join(", ")}}"
   }

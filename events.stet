@@ -2,6 +2,7 @@
 
 import json { Json }
 import ./counters { Counters }
+import ./reading { is_one_line, read_id }
 
 // An event's place in its process's log. The first is number 1.
 pub data EventId is Json { process: Text, number: Int }
@@ -44,7 +45,12 @@ pub fn Fault.send(self) -> EventId? {
 }
 
 pub EventId is Shown {
-  fn text(self) -> Text { "{@process}#{@number}" }
+  fn text(self) -> Text {
+    claim is_one_line(result)
+    claim read_id(result) is some((process, number)) and process == @process and number == @number
+
+    "{@process}#{@number}"
+  }
 }
 
 pub Impossible is Shown {

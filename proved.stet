@@ -4,12 +4,14 @@ part crashes
 
 import json
 import ./chains { heard_is_logged }
+import ./counters { Counters }
 import ./damage {
   fault_is_beside_damage, is_beside_damage, is_unforged, origin_is_damaged, points_to_damage,
 }
 import ./events { Event, EventId, Impossible, NoSuchEvent }
 import ./history { History }
 import ./logs { Logs }
+import ./reading { is_one_line }
 import ./stamping { CannotResume, VectorClock }
 
 // A receipt may name any send so far, so a message can be lost, delayed, repeated or broadcast.
@@ -71,6 +73,25 @@ pub fn prints_any_failure(
   claim terminates
 
   "{impossible} {missing} {refusal}"
+}
+
+// Whatever the names are, each failure prints as one line with no control character.
+pub proof fn failures_print_on_one_line(
+  impossible: Impossible,
+  missing: NoSuchEvent,
+  refusal: CannotResume,
+) {
+  claim is_one_line("{impossible}")
+  claim is_one_line("{missing}")
+  claim is_one_line("{refusal}")
+}
+
+pub proof fn different_ids_print_differently(first: EventId, second: EventId) {
+  claim if "{first}" == "{second}" { first == second }
+}
+
+pub proof fn different_stamps_print_differently(first: Counters, second: Counters) {
+  claim if "{first}" == "{second}" { first.compare(second) == :same }
 }
 
 pub type Call = step | send | receive(Event)
