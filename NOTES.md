@@ -8,9 +8,6 @@
 - **What does "nearest" mean?** It's taken as inclusion: the largest consistent cut inside the
   proposed one, and the smallest that contains it. There's always exactly one of each, and both are
   the proposed cut if that's consistent.
-- **Should names be quoted when they're printed?** They're printed as they are. So a name from a
-  forged message can put a line break or a terminal's escape code in a rejection, and the one name
-  `a: 1, b` prints like two. Quoting odd names would stop that. JSON isn't affected.
 
 ## Rules that must always hold
 1. I'm told that one event precedes another exactly when a chain of local steps and messages links
@@ -32,9 +29,12 @@
    of the two is at fault, the package doesn't guess.
 9. If the only damage is that crashes lost the ends of logs, and each process carried on from its
    last logged line, any rejection names a send that was lost.
+10. Whatever the names are, a failure prints as one line with no control character, and two
+    different ids, or two different stamps, never print alike.
 
 ## Other rules
 - Process names are compared byte for byte, and any text is a name, even an empty one.
+- A name that isn't plain is quoted wherever it's printed, as README.md describes.
 - A process with no events needs no log, and a cut may give it 0.
 - An event is one step, one send or one receipt. To forward a message, receive it and then send.
 - If the logs have several unrelated faults, only one is reported, and which may depend on the order

@@ -91,6 +91,16 @@ Checking takes time in proportion to the number of counters in the stamps, and e
 bytes. In bench/main.stet, a million events from 8 processes take under a second and 700 MB. After
 that, comparing two events takes constant time, and a cut needs a binary search of each log.
 
+## How names are printed
+Any text is a name. In an id, a stamp, a cut or a failure, a name is bare if it isn't empty and has
+only ASCII letters, ASCII digits and `_ - . : / @`. Any other is put in double quotes, as in
+`"bob "#1` or `{a: 1, "b c": 2}`. Inside them, `"` and `\` get a backslash before them, and U+0000
+to U+001F, U+007F to U+009F, U+2028 and U+2029 are written like `\u000a`. Every other character is
+as it is, even one that's invisible or looks like another.
+
+Counters are sorted by the names themselves. JSON, and the names that your code gets back, are never
+quoted in this way.
+
 ## What's proved
 These hold on any input, unless memory runs out.
 
@@ -140,6 +150,11 @@ These hold on any input, unless memory runs out.
   fault of any rejection by `History.of` gives a send that was lost. That's for any number of
   crashes, whether the messages arrived before them or after.
 
+**Printing**
+- Whatever the names are, an id, a stamp, a cut and each of the package's three failures print as
+  one line, with no control character.
+- Two different ids, or two different stamps or cuts, never print as the same text.
+
 **Panics and endless loops**
 - No log, message or question can cause a panic, and nor can reading an event from any bytes,
   writing one, or printing a failure. Every call ends, even if the messages form a cycle.
@@ -149,13 +164,16 @@ These hold on any input, unless memory runs out.
   one, so no input can bring that about.
 
 The laws that span several calls are in proved.stet, and crashes.stet plays the runs that lose
-lines. blame.stet and damage.stet define the right event to name.
+lines. blame.stet and damage.stet define the right event to name. reading.stet defines how printed
+text reads back.
 
 ## What's only tested
 - That an event reads back from JSON as it was written, and the form of that JSON. What's proved is
   that a stamp gives the writer all of its counts, and takes all of the reader's. The proofs about
   clocks and logs are about the events themselves.
-- The wording of what's printed, and the order of `history.processes`.
+- The wording of what's printed, including that a receipt's send is in it. Just which names are
+  quoted and how, which is tried for every character. The order of printed counters, and of
+  `history.processes`.
 - Generated runs, with restarts, also check the order and the cuts against a model that never looks
   at a stamp, and check which event is named after one or two faults.
 - That after bad restarts, the line that's named is the first that a clock wrote once it went back.

@@ -1,7 +1,10 @@
 // A counter for each process. Stamps and cuts are both made of these.
 
 import json { Json }
-import ./reading { is_one_line, read_count }
+import ./names { printed }
+import ./reading {
+  count_among, entries_read_back, is_entry, is_one_line, joins_entries, read_count,
+}
 
 pub type Count = Int where it >= 0
 
@@ -85,9 +88,23 @@ pub Counters is Shown {
     claim is_one_line(result)
     claim every process: Text { read_count(result, process) == some(@get(process)) }
 
-    entries = @counts.keys().sorted().map(process => "{process}: {@get(process)}")
+    processes = @counts.keys().sorted()
+    entries = processes.map(process => entry(process, @get(process)))
+    proof joins_entries(entries)
+    prove every process: Text {
+      count_among(entries.join(", "), process) == some(@get(process))
+    } by {
+      entries_read_back(entries, processes, name => @get(name), process)
+    }
+
     "\{{entries.join(", ")}}"
   }
+}
+
+fn entry(process: Str, count: Count) -> Text {
+  claim is_one_line(result) and is_entry(result, process, count)
+
+  "{printed(process)}: {count}"
 }
 
 // In JSON it's an object such as {"alice":2,"bob":1}. A 0 is read as if it had been left out.

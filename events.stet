@@ -2,7 +2,8 @@
 
 import json { Json }
 import ./counters { Counters }
-import ./reading { is_one_line, read_id }
+import ./names { printed }
+import ./reading { is_one_line, name_reads_back, read_id }
 
 // An event's place in its process's log. The first is number 1.
 pub data EventId is Json { process: Text, number: Int }
@@ -49,7 +50,9 @@ pub EventId is Shown {
     claim is_one_line(result)
     claim read_id(result) is some((process, number)) and process == @process and number == @number
 
-    "{@process}#{@number}"
+    name = printed(@process)
+    proof name_reads_back(name, @process, "#", signed_decimal(@number))
+    "{name}#{@number}"
   }
 }
 

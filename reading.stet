@@ -1,6 +1,8 @@
 // What someone can tell from the text that's printed. If an id or a stamp can be read back from its
 // text, no other one prints like it. Nothing here is compiled.
 
+part reading_lemmas
+
 // The text has no control character, and no line or paragraph separator.
 pub spec fn is_one_line(text: [u8]) -> Bool {
   opaque
