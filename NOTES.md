@@ -1,13 +1,7 @@
 # Notes
 
 ## Open questions about the spec
-- **Are partial logs impossible?** The spec doesn't say. Each log has to start at its process's
-  first event and have no gaps, and the send of every receipt has to be in a log. Otherwise the logs
-  are rejected, since an answer could depend on an event that nobody can see. A log may stop early
-  if nothing that it leaves out was received.
-- **What does "nearest" mean?** It's taken as inclusion: the largest consistent cut inside the
-  proposed one, and the smallest that contains it. There's always exactly one of each, and both are
-  the proposed cut if that's consistent.
+None.
 
 ## Rules that must always hold
 1. I'm told that one event precedes another exactly when a chain of local steps and messages links
@@ -33,6 +27,10 @@
     different ids, or two different stamps, never print alike.
 
 ## Other rules
+- "Nearest" means by inclusion: the largest consistent cut inside the proposed one, and the smallest
+  that contains it. Both are the proposed cut if that's consistent.
+- `History.of` rejects a log with a missing start or a gap, and a receipt whose send isn't logged.
+  A log may stop early if nothing that it leaves out was received.
 - Process names are compared byte for byte, and any text is a name, even an empty one.
 - A name that isn't plain is quoted wherever it's printed, as README.md describes.
 - A process with no events needs no log, and a cut may give it 0.
