@@ -17,6 +17,7 @@ fn play_with_crashes(turns: [Turn]) -> CrashedRun fails CannotResume {
   var run = CrashedRun { logs: Logs { by_process: Map() }, lost: [] }
   var clocks = Map<Text, VectorClock>()
   for Turn { process, move } in turns {
+    // Only a receipt of a lost send ever breaks the rule, so that's all that can be rejected.
     invariant run.is_explained()
     invariant every name: Text {
       if clocks.get(name) is some(clock) {

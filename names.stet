@@ -1,8 +1,6 @@
 // How a process's name is printed. Names come from other machines, so any text may be one.
 
-import ./reading {
-  ascii_is_one_line, char_is_one_line, is_one_line, joins_lines, spells, unescaped, unescapes_both,
-}
+import ./reading { char_is_one_line, is_one_line, spells, unescaped, unescapes_both }
 
 const plain = ascii_set_where(byte => byte.is_letter() or byte.is_digit() or "_-.:/@".has(byte))
 
@@ -10,10 +8,7 @@ const plain = ascii_set_where(byte => byte.is_letter() or byte.is_digit() or "_-
 pub fn printed(name: Str) -> Text {
   claim is_one_line(result) and spells(result, name)
 
-  if not name.is_empty() and name.bytes.all(byte => plain.has(byte)) {
-    proof ascii_is_one_line(name)
-    return name
-  }
+  if not name.is_empty() and name.bytes.all(byte => plain.has(byte)) { return name }
 
   var inside = ""
   for char in name.chars {
@@ -22,7 +17,6 @@ pub fn printed(name: Str) -> Text {
 
     next = escaped(char)
     proof unescapes_both(inside, next)
-    proof joins_lines(inside, next)
     inside.add(next)
   }
 

@@ -2,6 +2,7 @@
 
 part of reading
 
+// With the next lemma, this shows that a message is one line if all that's put into it is.
 pub proof fn ascii_is_one_line(text: [u8]) {
   about is_one_line
 
@@ -20,8 +21,6 @@ pub proof fn joins_lines(first: [u8], second: [u8]) {
   require is_one_line(first) and is_one_line(second)
 
   claim is_one_line(first + second)
-
-  utf8_chars_join(first, second)
 }
 
 pub proof fn char_is_one_line(char: Char) {
@@ -84,11 +83,6 @@ proof fn entry_reads_back(entry: [u8], name: [u8], count: Int, others: [u8], pro
   name_reads_back(text, name, ": ", signed_decimal(count) + ", " + others)
 }
 
-proof fn joins_from_front(entries: [[u8]]) {
-  require entries.size > 1
-  claim entries.join(", ") == entries[0] + ", " + entries[1..].join(", ")
-}
-
 pub proof fn entries_read_back(
   entries: [[u8]],
   names: [Text],
@@ -104,6 +98,5 @@ pub proof fn entries_read_back(
   if entries.size > 0 {
     entry_reads_back(entries[0], names[0], count_of(names[0]), entries[1..].join(", "), process)
     entries_read_back(entries[1..], names[1..], count_of, process)
-    if entries.size > 1 { joins_from_front(entries) }
   }
 }
