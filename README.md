@@ -147,7 +147,7 @@ These hold on any input, unless memory runs out.
 - Even with such forgeries, an intact line is only named if its fault gives a send that was lost or
   changed, or if the line just before it has a new stamp that still obeys the rule.
 - If crashes only lost the ends of logs, and each process carried on from its last logged line, the
-  fault of any rejection by `History.of` gives a send that was lost. That's for any number of
+  fault of any rejection by `History.of` gives the id of a lost send. That's for any number of
   crashes, whether the messages arrived before them or after.
 
 **Printing**
@@ -177,6 +177,8 @@ text reads back.
 - Generated runs, with restarts, also check the order and the cuts against a model that never looks
   at a stamp, and check which event is named after one or two faults.
 - That after bad restarts, the line that's named is the first that a clock wrote once it went back.
+- That after crashes, the receipt that's named really got the lost message. What's proved is that a
+  lost send had the id that the fault gives.
 
 ## What's checked at run time
 - That a clock's own counter doesn't overflow.
