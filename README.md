@@ -85,7 +85,7 @@ If a clock went back, as after a restart without `resume`, it's the first line t
 none for a step or a send. The receipt may be intact, and the send lost or changed. If a crash loses
 a send and a new one takes its number, the logs are just those that a wrong stamp on the receipt
 would leave. They can't tell which of the two is at fault, so both are named. If the new send leads
-to the same stamp, the logs are possible, and are accepted.
+to the same stamp, nothing shows that the old one was lost.
 
 Checking takes time in proportion to the number of counters in the stamps, and each takes about 80
 bytes. In bench/main.stet, a million events from 8 processes take under a second and 700 MB. After
