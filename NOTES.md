@@ -5,9 +5,11 @@ None.
 
 ## Rules that must always hold
 1. I'm told that one event precedes another exactly when a chain of local steps and messages links
-   them.
-2. A cut that I'm given, or told is consistent, never includes a receipt without its send.
-3. No consistent cut is nearer to the one that I proposed than the two that I'm given.
+   them. In partial logs, that chain may be missing.
+2. A cut that I'm given, or told is consistent, never includes a receipt without its send. The one
+   exception is the full cut of partial logs.
+3. No consistent cut is nearer to the one that I proposed than the two that I'm given. In partial
+   logs, the whole logs might allow more missing events in the cut before, and it doesn't guess.
 4. Logs whose stamps are impossible are rejected, and the event that's named really is at fault. It
    isn't one that only inherited the damage, apart from two cases:
    - An intact receipt may be named if its send was lost, changed or replaced. The fault then gives
@@ -15,6 +17,9 @@ None.
    - An intact line may be named if the line just before it has a new stamp that still obeys the
      rule. That can't happen unless some line was forged, with a new kind, a new stamp and the
      right own counter.
+
+   In partial logs, damage beside missing lines can also go unnoticed, or get a neighbour named. A
+   line's number is its own counter there, so raising that makes lines seem to be missing.
 5. Logs that this package's clocks wrote are accepted, however their messages were delayed or lost,
    and however often their processes were resumed.
 6. A clock never forgets what it has heard, and a message that it refuses changes nothing.
@@ -25,6 +30,11 @@ None.
    last logged line, any rejection names a send that was lost.
 10. Whatever the names are, a failure prints as one line with no control character, and two
     different ids, or two different stamps, never print alike.
+11. Remove any lines from logs that `History.of` accepts, and the rest are accepted as partial logs.
+    Any two of them compare as they did.
+12. On those lines, a cut that I'm given as nearest, or told is consistent, is consistent in the
+    whole logs too. The cut after is the same as theirs, and the cut before differs from theirs only
+    in missing events.
 
 ## Other rules
 - "Nearest" means by inclusion: the largest consistent cut inside the proposed one, and the smallest
@@ -37,12 +47,18 @@ None.
 - An event is one step, one send or one receipt. To forward a message, receive it and then send.
 - If the logs have several unrelated faults, only one is reported, and which may depend on the order
   of the logs.
-- If messages form a cycle, a line that contradicts itself is named ahead of any other in or after
-  the cycle. That's a line whose own counter isn't its place in its log, or a receipt that names
-  itself or a send that its stamp hasn't heard of.
+- If messages form a cycle, `History.of` names a line that contradicts itself ahead of any other in
+  or after the cycle. That's a line whose own counter isn't its place in its log, or a receipt that
+  names itself or a send that its stamp hasn't heard of.
+- In partial logs, a line whose number is 0 or out of order is named ahead of any other fault. Of
+  two lines that are out of order, the later in the log is the offender, and both are named.
+- In partial logs, a receipt of a number below 1 is told that its send isn't in any log, and a
+  receipt of itself that it isn't a send, as `History.of` tells them.
 - If a receipt looks wrong, but its sender's clock later went back to the send's number or below,
   the sender's log is blamed. That's so even if the receipt is damaged too.
-- If a send was changed to a step, or lost from the end of its log, a receipt of it is named.
+- If a send was changed to a step, a receipt of it is named. `History.of` also names one if the send
+  was lost from the end of its log.
+- If a cut of partial logs has several stopping points that aren't allowed, only one is named.
 - After a crash, a clock refuses a message that has heard of more of its events than its log has
   left. That refusal names the message's own send, which needn't be one that was lost.
 - Damage that leaves the logs possible isn't noticed, such as a step that was changed to a send.
