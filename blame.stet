@@ -21,6 +21,8 @@ pub spec fn is_true_of(logs: Logs, fault: Fault, id: EventId) -> Bool {
         found.get(process) == logs.heard(id, process)
           and expected.get(process) == logs.should_have_heard(id, process)
       }
+    // Whole logs are never given the faults of partial ones.
+    else => false
   }
 }
 

@@ -36,7 +36,7 @@ pub spec fn points_to_damage(original: Logs, damaged: Logs, found: Impossible) -
       original.has(send) and not damaged.has(send) and is_in_place_before(damaged, send)
     :not_a_send(send) =>
       not keeps_kind(original, damaged, send) and is_in_place_before(damaged, send)
-    :wrong_stamp(_, _, _) | :received_before_sent(_) => false
+    else => false
   }
 }
 

@@ -13,7 +13,7 @@ pub type Kind = local | send | receive(EventId)
 
 pub data Event is Json { process: Text, kind: Kind, stamp: Counters }
 
-// What's wrong with an event. Each EventId here is the one that a receipt names as its send.
+// What's wrong with an event. An EventId with no label is the send that a receipt names.
 // A receipt's stamp also looks wrong if a crash put another send in the place of the one that it
 // got, and the logs can't tell which happened. A step or a send has no send to give.
 pub type Fault =
@@ -21,6 +21,9 @@ pub type Fault =
   | missing_send(EventId)
   | not_a_send(EventId)
   | received_before_sent(EventId)
+  // Only partial logs have the rest.
+  | unnumbered(send: EventId?)
+  | out_of_order(previous: EventId, send: EventId?)
 
 // An event that no run could have had.
 pub data Impossible { event: EventId, fault: Fault }
@@ -37,10 +40,15 @@ pub fn Event.id(self) -> EventId {
   EventId(@process, @stamp.get(@process))
 }
 
+// The send that a receipt names. A step or a send has none.
+internal fn Kind.named_send(self) -> EventId? {
+  if self is :receive(send) { send } else { none }
+}
+
 // The send that the event at fault receives from, if it's a receipt.
 pub fn Fault.send(self) -> EventId? {
   match self {
-    :wrong_stamp(_, _, send) => send
+    :wrong_stamp(_, _, send) | :unnumbered(send) | :out_of_order(_, send) => send
     :missing_send(send) | :not_a_send(send) | :received_before_sent(send) => send
   }
 }
@@ -59,14 +67,21 @@ pub EventId is Shown {
 pub Impossible is Shown {
   fn text(self) -> Text {
     match @fault {
-      :wrong_stamp(found, expected, none) => "{@event} is stamped {found}, but should be {expected}"
-      :wrong_stamp(found, expected, some(send)) =>
-        "{@event} receives from {send} and is stamped {found}, but should be {expected}"
+      :wrong_stamp(found, expected, send) =>
+        "{subject(@event, send)} is stamped {found}, but should be {expected}"
       :missing_send(send) => "{@event} receives from {send}, which isn't in any log"
       :not_a_send(send) => "{@event} receives from {send}, which isn't a send"
       :received_before_sent(send) => "{@event} receives from {send}, which is stamped as after it"
+      :unnumbered(send) => "{subject(@event, send)} doesn't count itself in its stamp"
+      :out_of_order(previous, send) =>
+        "{subject(@event, send)} is logged after {previous}, but its number isn't higher"
     }
   }
+}
+
+// How a rejection begins, so that a receipt is never named without its send.
+fn subject(event: EventId, send: EventId?) -> Text {
+  if send is some(named) { "{event} receives from {named} and" } else { "{event}" }
 }
 
 pub NoSuchEvent is Shown {

@@ -10,6 +10,7 @@ must terminate
 import ./counters
 import ./events
 import ./history
+import ./partial_history
 import ./stamping
 
 pub type Count = counters.Count
@@ -34,3 +35,5 @@ pub type NoSuchEvent = events.NoSuchEvent
 
 pub type History = history.History
 pub type NearestCuts = history.NearestCuts
+
+pub type PartialHistory = partial_history.PartialHistory

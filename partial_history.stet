@@ -1,0 +1,32 @@
+// The checked logs of one run, from which any lines may be missing, and the questions that they
+// answer.
+
+import ./events { Event, EventId, Impossible }
+import ./logs { Logs }
+import ./partial_logs { PartialLogs }
+
+pub type PartialHistory { logs: PartialLogs }
+
+// Checks the lines that there are. Each process's lines have to be in the order that it logged
+// them, but the logs can be joined or interleaved in any way.
+pub fn PartialHistory.of(take events: List<Event>) -> PartialHistory fails Impossible {
+  logs = PartialLogs.of(Logs.of(events))
+  PartialHistory { logs }
+}
+
+// The processes that have lines, in the order of their first lines in the input.
+pub fn PartialHistory.processes(self) -> List<Text> { @logs.lines.by_process.keys() }
+
+// A process's lines in order. Each one's `id()` gives its number.
+pub fn PartialHistory.log(self, process: Str) -> [Event] {
+  from self
+
+  @logs.log(process)
+}
+
+// The line with this number, or none if it isn't logged.
+pub fn PartialHistory.event(self, id: EventId) -> read Event? {
+  from self
+
+  @logs.line(id)
+}
