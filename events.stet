@@ -24,6 +24,9 @@ pub type Fault =
   // Only partial logs have the rest.
   | unnumbered(send: EventId?)
   | out_of_order(previous: EventId, send: EventId?)
+  | unheard_send(EventId)
+  | heard_in_part(other: EventId, unheard: EventId, send: EventId?)
+  | heard_of_each_other(other: EventId, send: EventId?)
 
 // An event that no run could have had.
 pub data Impossible { event: EventId, fault: Fault }
@@ -50,6 +53,8 @@ pub fn Fault.send(self) -> EventId? {
   match self {
     :wrong_stamp(_, _, send) | :unnumbered(send) | :out_of_order(_, send) => send
     :missing_send(send) | :not_a_send(send) | :received_before_sent(send) => send
+    :unheard_send(send) => send
+    :heard_in_part(_, _, send) | :heard_of_each_other(_, send) => send
   }
 }
 
@@ -75,6 +80,11 @@ pub Impossible is Shown {
       :unnumbered(send) => "{subject(@event, send)} doesn't count itself in its stamp"
       :out_of_order(previous, send) =>
         "{subject(@event, send)} is logged after {previous}, but its number isn't higher"
+      :unheard_send(send) => "{@event} receives from {send}, which it hasn't heard of"
+      :heard_in_part(other, unheard, send) =>
+        "{subject(@event, send)} has heard of {other}, but not of its cause {unheard}"
+      :heard_of_each_other(other, send) =>
+        "{subject(@event, send)} has heard of {other}, which has heard of it too"
     }
   }
 }

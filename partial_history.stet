@@ -3,6 +3,7 @@
 
 import ./events { Event, EventId, Impossible }
 import ./logs { Logs }
+import ./partial_check { find_impossible }
 import ./partial_logs { PartialLogs }
 
 pub type PartialHistory { logs: PartialLogs }
@@ -11,6 +12,7 @@ pub type PartialHistory { logs: PartialLogs }
 // them, but the logs can be joined or interleaved in any way.
 pub fn PartialHistory.of(take events: List<Event>) -> PartialHistory fails Impossible {
   logs = PartialLogs.of(Logs.of(events))
+  if find_impossible(logs) is some(impossible) { fail impossible }
   PartialHistory { logs }
 }
 

@@ -110,6 +110,11 @@ test "whatever the names are, a failure has no control character" (
     :missing_send(send),
     :not_a_send(send),
     :received_before_sent(send),
+    :unnumbered(send),
+    :out_of_order(event, send),
+    :unheard_send(send),
+    :heard_in_part(event, send, none),
+    :heard_of_each_other(event, send),
   ]
 
   var lines = faults.map(fault => "{Impossible { event, fault }}")

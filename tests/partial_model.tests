@@ -1,0 +1,45 @@
+// The rules of partial logs, written out slowly and from the owner's words alone.
+
+import vclock { Event, EventId }
+
+pub fn has_heard_of(line: Event, id: EventId) -> Bool {
+  1 <= id.number <= line.stamp.get(id.process)
+}
+
+fn logged(lines: [Event], id: EventId) -> Event? { lines.first_where(line => line.id() == id) }
+
+// Whether the line at this index breaks one of the four rules.
+pub fn breaks_a_rule(lines: [Event], index: Int) -> Bool {
+  line = lines[index]
+  before = lines[..index].last_where(other => other.process == line.process)
+  line.id().number <= (before?.stamp.get(line.process) else 0)
+    or lines.any(other => other.id() != line.id() and clashes(line, other))
+    or names_bad_send(lines, line)
+    or has_wrong_stamp(lines, line)
+}
+
+fn clashes(line: Event, other: Event) -> Bool {
+  has_heard_of(line, other.id())
+    and (has_heard_of(other, line.id())
+      or other.stamp.counts.any((process, count) => count > line.stamp.get(process)))
+}
+
+fn names_bad_send(lines: [Event], line: Event) -> Bool {
+  :receive(send) = line.kind else return false
+  send == line.id()
+    or not has_heard_of(line, send)
+    or (logged(lines, send) is some(sent) and sent.kind != :send)
+}
+
+fn has_wrong_stamp(lines: [Event], line: Event) -> Bool {
+  var ids = List<EventId>()
+  if line.id().number > 1 { ids.push(EventId(line.process, line.id().number - 1)) }
+  if line.kind is :receive(send) { ids.push(send) }
+  causes = ids.filter_map(id => logged(lines, id))
+  if causes.size < ids.size { return false }
+
+  (causes + [line]).flat_map(each_line => each_line.stamp.counts.keys()).any(process => {
+    known = causes.map(cause => cause.stamp.get(process)).max() else 0
+    process != line.process and line.stamp.get(process) != known
+  })
+}
