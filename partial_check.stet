@@ -4,17 +4,73 @@ import ./counters { Counters }
 import ./events { Event, EventId, Fault, Impossible }
 import ./partial_logs { PartialLogs }
 
-// Finds a line that its process's clock couldn't have stamped as it is.
+// Finds a line that its process's clock couldn't have stamped as it is. One wrong stamp makes the
+// lines that follow from it look wrong too, so each line is checked after its causes.
 pub fn find_impossible(logs: PartialLogs) -> Impossible? {
-  for process, log in logs.lines.by_process {
-    for index, line in log {
-      if fault_of(logs, process, index) is some(fault) {
-        return Impossible { event: EventId(process, line.stamp.get(process)), fault }
+  // How many lines of each log have been checked, and how many have had their causes made goals.
+  var checked = Counters.zero(), followed = Counters.zero()
+
+  for process, _ in logs.lines.by_process {
+    // A log has to be checked as far as each of these numbers, starting with the last.
+    var goals: List<EventId> = [EventId(process, Int.max_value())]
+    while goals.last() is some(goal) {
+      log = logs.log(goal.process)
+      index = checked.get(goal.process)
+      if index >= log.size or log[index].stamp.get(goal.process) > goal.number {
+        _ = goals.pop()
+        continue
+      }
+
+      next = EventId(goal.process, log[index].stamp.get(goal.process))
+      if followed.get(next.process) <= index {
+        // A line is only put off once, so lines that form a cycle can't keep this going.
+        followed.set(next.process, index + 1)
+        add_causes(edit goals, logs, next.process, index)
+      } else {
+        if fault_of(logs, next.process, index) is some(fault) {
+          return find_fault_of_send(logs, log[index]) else Impossible { event: next, fault }
+        }
+
+        checked.set(next.process, index + 1)
       }
     }
   }
 
   none
+}
+
+// Adds the lines of other logs that a line's check takes on trust.
+fn add_causes(edit goals: List<EventId>, logs: PartialLogs, process: Str, index: Int) {
+  line = logs.log(process)[index]
+  if has_causes(logs, process, index) {
+    if trusted_send(line) is some(send) { goals.push(send) }
+  } else {
+    for other, count in line.stamp.counts {
+      if other != process { goals.push(EventId(other, count)) }
+    }
+  }
+}
+
+// A receipt that hasn't heard of its send is wrong whatever that says.
+fn trusted_send(line: Event) -> EventId? {
+  send = try line.kind.named_send()
+  if send.number <= line.stamp.get(send.process) { send } else { none }
+}
+
+// A stamp that's too high after a gap can make a cycle, in which a receipt is checked before its
+// send. If both look wrong, the damage began with the send.
+fn find_fault_of_send(logs: PartialLogs, receipt: Event) -> Impossible? {
+  send = try trusted_send(receipt)
+  fault = try fault_of(logs, send.process, try logs.index_of(send))
+  Impossible { event: send, fault }
+}
+
+// Whether the event just before a line and its send are logged, where it has them.
+fn has_causes(logs: PartialLogs, process: Str, index: Int) -> Bool {
+  log = logs.log(process)
+  previous = if index == 0 { 0 } else { log[index - 1].stamp.get(process) }
+  if previous != log[index].stamp.get(process) - 1 { return false }
+  if log[index].kind is :receive(send) { logs.line(send) is not none } else { true }
 }
 
 // Checks one line, taking the lines that it has heard of on trust.
@@ -23,19 +79,16 @@ fn fault_of(logs: PartialLogs, process: Str, index: Int) -> Fault? {
   line = log[index]
   id = EventId(process, line.stamp.get(process))
   var expected = if index == 0 { Counters.zero() } else { log[index - 1].stamp }
-  var has_causes = expected.get(process) == id.number - 1
   if line.kind is :receive(send) {
     if send.number < 1 { return :missing_send(send) }
     if logs.line(send) is some(sent) {
       if sent.kind != :send { return :not_a_send(send) }
       if sent.stamp.get(process) >= id.number { return :received_before_sent(send) }
       expected.merge(sent.stamp)
-    } else {
-      has_causes = false
     }
   }
 
-  if not has_causes { return fault_beside_gap(logs, id, line) }
+  if not has_causes(logs, process, index) { return fault_beside_gap(logs, id, line) }
 
   // A line with the right stamp has heard of just what its causes have, so they answer for it.
   expected.set(process, id.number)

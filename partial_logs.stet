@@ -47,15 +47,26 @@ pub fn PartialLogs.log(self, process: Str) -> [Event] {
 pub fn PartialLogs.line(self, id: EventId) -> read Event? {
   from self
 
-  line = try @latest(id.process, id.number)
-  if line.stamp.get(id.process) == id.number { line } else { none }
+  @log(id.process)[try @index_of(id)]
+}
+
+pub fn PartialLogs.index_of(self, id: EventId) -> Int? {
+  count = @count_up_to(id.process, id.number)
+  if count > 0 and @log(id.process)[count - 1].stamp.get(id.process) == id.number {
+    count - 1
+  } else {
+    none
+  }
 }
 
 // The last line of a log whose number is this one or lower.
 pub fn PartialLogs.latest(self, process: Str, number: Int) -> read Event? {
   from self
 
-  log = @log(process)
-  count = log.partition_point(line => line.stamp.get(process) <= number)
-  if count == 0 { none } else { log[count - 1] }
+  count = @count_up_to(process, number)
+  if count == 0 { none } else { @log(process)[count - 1] }
+}
+
+fn PartialLogs.count_up_to(self, process: Str, number: Int) -> Int {
+  @log(process).partition_point(line => line.stamp.get(process) <= number)
 }

@@ -3,6 +3,7 @@
 // has to name both.
 
 import vclock { Event, EventId, History, Impossible, Stamp, VectorClock }
+import ./partial_samples { partial_rejection }
 import ./runs { Process, Step, rejection }
 import ./samples { verdict }
 
@@ -96,6 +97,21 @@ test "whichever logs lose their ends, a rejection names a receipt and the lost s
   logged = lines.filter(line => not line.is_lost)
   for first in Process.all {
     found = rejection(logged.map(line => line.event), first) else continue
+    index = logged.first_where(line => line.event.id() == found.event)?.send
+    send = lines[index else panic("{found.event} isn't a receipt")]
+    expect send.is_lost and found.fault.send() == send.event.id()
+    expect "{found}".starts_with("{found.event} receives from {send.event.id()}")
+  }
+}
+
+test "as partial logs too, a rejection names a receipt and the lost send that it got" (
+  steps: [Step; 48],
+  crashes: [Crash; 4],
+) {
+  lines = play(steps, crashes)
+  logged = lines.filter(line => not line.is_lost)
+  for first in Process.all {
+    found = partial_rejection(logged.map(line => line.event), first) else continue
     index = logged.first_where(line => line.event.id() == found.event)?.send
     send = lines[index else panic("{found.event} isn't a receipt")]
     expect send.is_lost and found.fault.send() == send.event.id()

@@ -1,6 +1,7 @@
 // A run that's written out by hand, and ways to leave lines out of a run.
 
-import vclock { Count, Cut, Event, EventId, Kind, PartialHistory }
+import vclock { Count, Cut, Event, Impossible, Kind, PartialHistory }
+import ./runs { Process }
 import ./samples { receipt_of }
 
 pub fn counts(alice: Count, bob: Count, carol: Count) -> Cut {
@@ -49,4 +50,11 @@ pub fn kept(events: [Event], keeps: [Bool]) -> List<Event> {
 pub fn verdict(events: [Event]) -> Text {
   _ = PartialHistory.of(events) catch e { return "{e}" }
   "accepted"
+}
+
+// What's wrong with partial logs, if they're given with this process's log first.
+pub fn partial_rejection(events: [Event], first: Process) -> Impossible? {
+  joined = events.sorted_by(event => (event.process != first.name, event.process[..]))
+  _ = PartialHistory.of(joined) catch impossible { return impossible }
+  none
 }
