@@ -1,7 +1,8 @@
 // The checked logs of one run, from which any lines may be missing, and the questions that they
 // answer.
 
-import ./events { Event, EventId, Impossible }
+import ./counters { Order }
+import ./events { Event, EventId, Impossible, NoSuchEvent }
 import ./logs { Logs }
 import ./partial_check { find_impossible }
 import ./partial_logs { PartialLogs }
@@ -31,4 +32,18 @@ pub fn PartialHistory.event(self, id: EventId) -> read Event? {
   from self
 
   @logs.line(id)
+}
+
+// Whether the first line could have influenced the second, even through lines that are missing.
+pub fn PartialHistory.precedes(self, first: EventId, second: EventId) -> Bool fails NoSuchEvent {
+  if @logs.line(first) is none { fail NoSuchEvent { event: first } }
+  line = @logs.line(second) else fail NoSuchEvent { event: second }
+  first != second and first.number <= line.stamp.get(first.process)
+}
+
+// Places the first line relative to the second.
+pub fn PartialHistory.compare(self, first: EventId, second: EventId) -> Order fails NoSuchEvent {
+  if @precedes(first, second) { return :before }
+  if @precedes(second, first) { return :after }
+  if first == second { :same } else { :concurrent }
 }
