@@ -3,6 +3,7 @@
 
 import ./counters { Order }
 import ./events { Event, EventId, Impossible, NoSuchEvent }
+import ./gaps { EventRange, missing_ranges }
 import ./logs { Logs }
 import ./partial_check { find_impossible }
 import ./partial_logs { PartialLogs }
@@ -33,6 +34,10 @@ pub fn PartialHistory.event(self, id: EventId) -> read Event? {
 
   @logs.line(id)
 }
+
+// The events that some line has heard of, but that aren't logged. They come as the longest possible
+// ranges, sorted by name and then by number.
+pub fn PartialHistory.missing(self) -> List<EventRange> { missing_ranges(@logs) }
 
 // Whether the first line could have influenced the second, even through lines that are missing.
 pub fn PartialHistory.precedes(self, first: EventId, second: EventId) -> Bool fails NoSuchEvent {

@@ -9,6 +9,7 @@ must terminate
 
 import ./counters
 import ./events
+import ./gaps
 import ./history
 import ./partial_history
 import ./stamping
@@ -37,3 +38,4 @@ pub type History = history.History
 pub type NearestCuts = history.NearestCuts
 
 pub type PartialHistory = partial_history.PartialHistory
+pub type EventRange = gaps.EventRange
