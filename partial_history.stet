@@ -1,11 +1,13 @@
 // The checked logs of one run, from which any lines may be missing, and the questions that they
 // answer.
 
-import ./counters { Order }
+import ./counters { Counters, Order }
 import ./events { Event, EventId, Impossible, NoSuchEvent }
 import ./gaps { EventRange, missing_ranges }
+import ./history { NearestCuts }
 import ./logs { Logs }
 import ./partial_check { find_impossible }
+import ./partial_cuts { cut_after, cut_before }
 import ./partial_logs { PartialLogs }
 
 pub type PartialHistory { logs: PartialLogs }
@@ -51,4 +53,26 @@ pub fn PartialHistory.compare(self, first: EventId, second: EventId) -> Order fa
   if @precedes(first, second) { return :before }
   if @precedes(second, first) { return :after }
   if first == second { :same } else { :concurrent }
+}
+
+// The cut that stops each log at its last line. It needn't be consistent.
+pub fn PartialHistory.full_cut(self) -> Counters {
+  var cut = Counters.zero()
+  for process, log in @logs.lines.by_process {
+    if log.last() is some(line) { cut.set(process, line.stamp.get(process)) }
+  }
+
+  cut
+}
+
+// Whether the cut holds just what the lines inside it have heard of. Each process has to stop at 0,
+// or at an event that one of those lines has heard of.
+pub fn PartialHistory.is_consistent(self, cut: Counters) -> Bool fails NoSuchEvent {
+  cut_after(@logs, cut).is_within(cut)
+}
+
+// Either answer may stop at missing events. The whole logs might allow more of those in `before`.
+pub fn PartialHistory.nearest_cuts(self, cut: Counters) -> NearestCuts fails NoSuchEvent {
+  after = cut_after(@logs, cut)
+  NearestCuts { before: cut_before(@logs, cut), after }
 }

@@ -1,6 +1,6 @@
 // The rules of partial logs, written out slowly and from the owner's words alone.
 
-import vclock { Event, EventId }
+import vclock { Cut, Event, EventId, NearestCuts }
 
 pub fn has_heard_of(line: Event, id: EventId) -> Bool {
   1 <= id.number <= line.stamp.get(id.process)
@@ -42,4 +42,24 @@ fn has_wrong_stamp(lines: [Event], line: Event) -> Bool {
     known = causes.map(cause => cause.stamp.get(process)).max() else 0
     process != line.process and line.stamp.get(process) != known
   })
+}
+
+// The cuts on each side of one, or none if it stops where it may not.
+pub fn nearest_cuts(lines: [Event], cut: Cut) -> NearestCuts? {
+  inside = lines.filter(line => line.id().number <= cut.get(line.process))
+  for process, number in cut.counts {
+    if not inside.any(line => has_heard_of(line, EventId(process, number))) { return none }
+  }
+
+  early = lines.filter(line => line.stamp.counts.all((process, count) => count <= cut.get(process)))
+  NearestCuts { before: heard_by(early), after: heard_by(inside) }
+}
+
+fn heard_by(lines: [Event]) -> Cut {
+  var cut = Cut.zero()
+  for line in lines {
+    for process, count in line.stamp.counts { cut.set(process, max(count, cut.get(process))) }
+  }
+
+  cut
 }

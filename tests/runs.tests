@@ -2,7 +2,7 @@
 // made from the steps alone, and never looks at a stamp.
 
 import json
-import vclock { Event, EventId, History, Impossible, VectorClock }
+import vclock { Cut, Event, EventId, History, Impossible, VectorClock }
 
 pub type Process = a | b | c | d
 
@@ -70,6 +70,28 @@ pub fn Run.causes_of(self, index: Int) -> Set<Int> {
   }
 
   causes
+}
+
+pub fn includes(proposed: Cut, id: EventId) -> Bool { id.number <= proposed.get(id.process) }
+
+pub fn Run.is_consistent(self, proposed: Cut) -> Bool {
+  every index, id in @ids {
+    not includes(proposed, id) or @links[index].all(link => includes(proposed, @ids[link]))
+  }
+}
+
+pub fn Run.all_cuts(self) -> List<Cut> {
+  var cuts: List<Cut> = [Cut.zero()]
+  for process in Process.all {
+    size = @ids.count(id => id.process == process.name)
+    cuts = cuts.flat_map(shorter => List.filled_by(size + 1, count => {
+      var longer = copy shorter
+      longer.set(process.name, count)
+      longer
+    }))
+  }
+
+  cuts
 }
 
 // What's wrong with the logs, if they're given with this process's log first.

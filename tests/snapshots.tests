@@ -35,30 +35,8 @@ test "a cut past the end of a log is refused" {
   expect history.is_consistent(proposed) fails NoSuchEvent { event }
 }
 
-fn includes(proposed: Cut, id: EventId) -> Bool { id.number <= proposed.get(id.process) }
-
 fn is_inside(small: Cut, large: Cut) -> Bool {
   Process.all.all(process => small.get(process.name) <= large.get(process.name))
-}
-
-fn Run.is_consistent(self, proposed: Cut) -> Bool {
-  every index, id in @ids {
-    not includes(proposed, id) or @links[index].all(link => includes(proposed, @ids[link]))
-  }
-}
-
-fn Run.all_cuts(self) -> List<Cut> {
-  var cuts: List<Cut> = [Cut.zero()]
-  for process in Process.all {
-    size = @ids.count(id => id.process == process.name)
-    cuts = cuts.flat_map(shorter => List.filled_by(size + 1, count => {
-      var longer = copy shorter
-      longer.set(process.name, count)
-      longer
-    }))
-  }
-
-  cuts
 }
 
 // The run is short, since this compares every cut of it with every consistent one.
