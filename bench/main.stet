@@ -1,32 +1,11 @@
 // Times a random run of a given number of processes and events, and checks its answers.
 
 import random
-import vclock { Cut, Event, EventId, History, VectorClock }
-
-fn random_run(processes: Int, size: Int) -> List<Event> {
-  var rng = random.new(1), events = List<Event>(), unread = Deque<Int>()
-  var clocks = List.filled_by(processes, index => VectorClock("node{index}"))
-  for index in 0..size {
-    edit clock = clocks[rng.below(processes)]
-    choice = rng.below(3)
-    if choice == 0 {
-      events.push(clock.send())
-      unread.push_back(index)
-    } else if choice == 1 and unread.pop_front() is some(send) {
-      events.push(clock.receive(events[send]))
-    } else {
-      events.push(clock.step())
-    }
-  }
-
-  events
-}
+import vclock { Cut, History }
+import ./runs { random_run, read_sizes }
 
 fn main() -> u8 {
-  [first, second] = Env.args() else return usage()
-  processes = first.to_int() else return usage()
-  size = second.to_int() else return usage()
-  if processes < 1 or size < 1 { return usage() }
+  (processes, size) = read_sizes() else return 2
 
   start = Clock.monotonic()
   var events = random_run(processes, size)
@@ -50,9 +29,4 @@ fn main() -> u8 {
     and proposed.is_within(nearest.after)
   if not is_right { panic("the nearest cuts are wrong") }
   0
-}
-
-fn usage() -> u8 {
-  Log.line("usage: bench PROCESSES EVENTS")
-  2
 }
