@@ -7,6 +7,8 @@ import ./partial_logs { PartialLogs }
 // Finds a line that its process's clock couldn't have stamped as it is. One wrong stamp makes the
 // lines that follow from it look wrong too, so each line is checked after its causes.
 pub fn find_impossible(logs: PartialLogs) -> Impossible? {
+  proved require logs.is_numbered()
+
   // How many lines of each log have been checked, and how many have had their causes made goals.
   var checked = Counters.zero(), followed = Counters.zero()
 
@@ -41,6 +43,9 @@ pub fn find_impossible(logs: PartialLogs) -> Impossible? {
 
 // Adds the lines of other logs that a line's check takes on trust.
 fn add_causes(edit goals: List<EventId>, logs: PartialLogs, process: Str, index: Int) {
+  proved require logs.is_numbered()
+  proved require 0 <= index < logs.log(process).size
+
   line = logs.log(process)[index]
   if has_causes(logs, process, index) {
     if trusted_send(line) is some(send) { goals.push(send) }
@@ -60,6 +65,8 @@ fn trusted_send(line: Event) -> EventId? {
 // A stamp that's too high after a gap can make a cycle, in which a receipt is checked before its
 // send. If both look wrong, the damage began with the send.
 fn find_fault_of_send(logs: PartialLogs, receipt: Event) -> Impossible? {
+  proved require logs.is_numbered()
+
   send = try trusted_send(receipt)
   fault = try fault_of(logs, send.process, try logs.index_of(send))
   Impossible { event: send, fault }
@@ -67,6 +74,9 @@ fn find_fault_of_send(logs: PartialLogs, receipt: Event) -> Impossible? {
 
 // Whether the event just before a line and its send are logged, where it has them.
 fn has_causes(logs: PartialLogs, process: Str, index: Int) -> Bool {
+  proved require logs.is_numbered()
+  proved require 0 <= index < logs.log(process).size
+
   log = logs.log(process)
   previous = if index == 0 { 0 } else { log[index - 1].stamp.get(process) }
   if previous != log[index].stamp.get(process) - 1 { return false }
@@ -75,6 +85,9 @@ fn has_causes(logs: PartialLogs, process: Str, index: Int) -> Bool {
 
 // Checks one line, taking the lines that it has heard of on trust.
 fn fault_of(logs: PartialLogs, process: Str, index: Int) -> Fault? {
+  proved require logs.is_numbered()
+  proved require 0 <= index < logs.log(process).size
+
   log = logs.log(process)
   line = log[index]
   id = EventId(process, line.stamp.get(process))
@@ -99,6 +112,8 @@ fn fault_of(logs: PartialLogs, process: Str, index: Int) -> Fault? {
 // Nothing says what this line's stamp should be, but it has to agree with the lines that it has
 // heard of.
 fn fault_beside_gap(logs: PartialLogs, id: EventId, line: Event) -> Fault? {
+  proved require logs.is_numbered()
+
   send = line.kind.named_send()
   if send is some(named) and line.stamp.get(named.process) < named.number {
     return :unheard_send(named)
@@ -128,6 +143,8 @@ fn find_clash(
   process: Str,
   edit covered: Counters,
 ) -> Fault? {
+  proved require logs.is_numbered()
+
   heard = if process == id.process { id.number - 1 } else { line.stamp.get(process) }
   if heard <= covered.get(process) { return none }
   earlier = try logs.latest(process, heard)

@@ -20,6 +20,8 @@ pub fn cut_before(logs: PartialLogs, cut: Counters) -> Counters {
 
 // All that the lines inside the cut have heard of. The last one in each log has heard the most.
 pub fn cut_after(logs: PartialLogs, cut: Counters) -> Counters fails NoSuchEvent {
+  proved require logs.is_numbered()
+
   var after = Counters.zero()
   for process, count in cut.counts {
     if logs.latest(process, count) is some(line) { after.merge(line.stamp) }

@@ -11,11 +11,13 @@ import ./partial_cuts { cut_after, cut_before }
 import ./partial_logs { PartialLogs }
 
 pub type PartialHistory { logs: PartialLogs }
+  claim @logs.is_numbered()
 
 // Checks the lines that there are. Each process's lines have to be in the order that it logged
 // them, but the logs can be joined or interleaved in any way.
 pub fn PartialHistory.of(take events: List<Event>) -> PartialHistory fails Impossible {
-  logs = PartialLogs.of(Logs.of(events))
+  logs = PartialLogs { lines: Logs.of(events) }
+  if logs.find_misnumbered() is some(impossible) { fail impossible }
   if find_impossible(logs) is some(impossible) { fail impossible }
   PartialHistory { logs }
 }

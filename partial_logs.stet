@@ -1,41 +1,9 @@
 // Logs from which any lines may be missing. A line's number is its own counter, and not its place.
 
-import ./events { Event, EventId, Impossible }
+import ./events { Event, EventId, Impossible, Kind }
 import ./logs { Logs }
 
-pub type PartialLogs { pub readonly lines: Logs }
-
-// Lines are looked up by binary search, so their numbers are checked before anything else is.
-pub fn PartialLogs.of(take lines: Logs) -> PartialLogs fails Impossible {
-  for process, _ in lines.by_process {
-    if find_misnumbered(lines.log(process), process) is some(found) { fail found }
-  }
-
-  PartialLogs { lines }
-}
-
-// The first line whose number is 0, or isn't above that of the line before it.
-fn find_misnumbered(log: [Event], process: Str) -> Impossible? {
-  var previous = 0
-  for index, line in log {
-    number = line.stamp.get(process)
-    if number <= previous {
-      event = EventId(process, number)
-      if index == 0 {
-        return Impossible { event, fault: :unnumbered(line.kind.named_send()) }
-      }
-
-      return Impossible {
-        event,
-        fault: :out_of_order(EventId(process, previous), line.kind.named_send()),
-      }
-    }
-
-    previous = number
-  }
-
-  none
-}
+pub data PartialLogs { lines: Logs }
 
 pub fn PartialLogs.log(self, process: Str) -> [Event] {
   from self
@@ -43,14 +11,63 @@ pub fn PartialLogs.log(self, process: Str) -> [Event] {
   @lines.log(process)
 }
 
+// The first line of some log whose number is 0, or isn't above that of the line before it. Lines
+// are looked up by binary search, so this has to be ruled out before anything else is checked.
+pub fn PartialLogs.find_misnumbered(self) -> Impossible? {
+  claim (result is none) == @is_numbered()
+  claim if result is some(found) { @is_misnumbered(found) }
+
+  for process, _ in @lines.by_process {
+    if @find_misnumbered_in(process) is some(found) { return found }
+  }
+
+  none
+}
+
+fn PartialLogs.find_misnumbered_in(self, process: Str) -> Impossible? {
+  claim (result is none) == @rises_up_to(process, @log(process).size)
+  claim if result is some(found) { @is_misnumbered(found) }
+
+  var previous = 0
+  for index, line in @log(process) {
+    invariant previous == @number_at(process, index - 1) and @rises_up_to(process, index)
+
+    event = EventId(process, line.stamp.get(process))
+    if event.number <= previous {
+      send = line.kind.named_send()
+      found = Impossible {
+        event,
+        fault: if index == 0 {
+          :unnumbered(send)
+        } else {
+          :out_of_order(EventId(process, previous), send)
+        },
+      }
+
+      prove @is_misnumbered_at(found, index)
+      return found
+    }
+
+    previous = event.number
+  }
+
+  none
+}
+
 // The line with this number, if it's logged.
 pub fn PartialLogs.line(self, id: EventId) -> read Event? {
   from self
+  proved require @is_numbered()
+  claim (result is not none) == @has(id)
+  claim if result is some(line) { identical(line, @event(id)) }
 
   @log(id.process)[try @index_of(id)]
 }
 
-pub fn PartialLogs.index_of(self, id: EventId) -> Int? {
+pub fn PartialLogs.index_of(self, id: EventId) -> Size? {
+  proved require @is_numbered()
+  claim result == @place(id)
+
   count = @count_up_to(id.process, id.number)
   if count > 0 and @log(id.process)[count - 1].stamp.get(id.process) == id.number {
     count - 1
@@ -62,11 +79,110 @@ pub fn PartialLogs.index_of(self, id: EventId) -> Int? {
 // The last line of a log whose number is this one or lower.
 pub fn PartialLogs.latest(self, process: Str, number: Int) -> read Event? {
   from self
+  proved require @is_numbered()
+  claim if result is some(line) {
+    id = EventId { process, number: line.stamp.get(process) }
+    @has(id) and id.number <= number and identical(line, @event(id))
+  }
+
+  claim every id: EventId {
+    if @has(id) and id.process == process and id.number <= number {
+      result is some(line) and id.number <= line.stamp.get(process)
+    }
+  }
 
   count = @count_up_to(process, number)
-  if count == 0 { none } else { @log(process)[count - 1] }
+  if count == 0 { return none }
+  proof is_found_at(self, process, count - 1)
+  @log(process)[count - 1]
 }
 
-fn PartialLogs.count_up_to(self, process: Str, number: Int) -> Int {
+fn PartialLogs.count_up_to(self, process: Str, number: Int) -> Size {
+  proved require @is_numbered()
+  claim result <= @log(process).size
+  claim every index in 0..@log(process).size {
+    (index < result) == (@number_at(process, index) <= number)
+  }
+
   @log(process).partition_point(line => line.stamp.get(process) <= number)
+}
+
+// Each line's number is at least 1, and above those of all the lines before it.
+pub spec fn PartialLogs.is_numbered(self) -> Bool {
+  every process: Text { @rises_up_to(process, @log(process).size) }
+}
+
+spec fn PartialLogs.rises_up_to(self, process: Text, size: Int) -> Bool {
+  every index in 0..size {
+    @number_at(process, index) >= 1
+      and every earlier in 0..index { @number_at(process, earlier) < @number_at(process, index) }
+  }
+}
+
+// The rejection names the first line of its log that's out of order, the one before it and its
+// send.
+pub spec fn PartialLogs.is_misnumbered(self, found: Impossible) -> Bool {
+  any index in 0..@log(found.event.process).size { @is_misnumbered_at(found, index) }
+}
+
+spec fn PartialLogs.is_misnumbered_at(self, found: Impossible, index: Int) -> Bool {
+  EventId { process, number } = found.event
+  line = @log(process).get(index) else return false
+  number == @number_at(process, index)
+    and number <= @number_at(process, index - 1)
+    and @rises_up_to(process, index)
+    and found.fault.send() == (if line.kind is :receive(send) { some(send) } else { none })
+    and match found.fault {
+      :unnumbered(_) => index == 0
+      :out_of_order(previous, _) => index > 0
+        and previous.process == process
+        and previous.number == @number_at(process, index - 1)
+      else => false
+    }
+}
+
+// Before a log starts, that's 0.
+pub spec fn PartialLogs.number_at(self, process: Text, index: Int) -> Int {
+  if 0 <= index < @log(process).size { @log(process)[index].stamp.get(process) } else { 0 }
+}
+
+// Where in its log the line with this number is.
+pub spec fn PartialLogs.place(self, id: EventId) -> Int? {
+  opaque
+
+  claim if result is some(index) {
+    0 <= index < @log(id.process).size and @number_at(id.process, index) == id.number
+  } else {
+    every index in 0..@log(id.process).size { @number_at(id.process, index) != id.number }
+  }
+
+  @log(id.process).find_where(line => line.stamp.get(id.process) == id.number)
+}
+
+pub spec fn PartialLogs.has(self, id: EventId) -> Bool { @place(id) is not none }
+
+pub spec fn PartialLogs.event(self, id: EventId) -> Event {
+  require @has(id)
+
+  @log(id.process)[@place(id) else 0]
+}
+
+// A line's counter for a process. Nothing is known of an event that isn't logged.
+pub spec fn PartialLogs.heard(self, id: EventId, process: Text) -> Int {
+  if @has(id) { @event(id).stamp.get(process) } else { 0 }
+}
+
+// The send that a receipt names. Any other event has none.
+pub spec fn PartialLogs.send_of(self, id: EventId) -> EventId? {
+  if @has(id) and @event(id).kind is :receive(send) { send } else { none }
+}
+
+pub spec fn PartialLogs.id_at(self, process: Text, index: Int) -> EventId {
+  EventId { process, number: @number_at(process, index) }
+}
+
+// No two lines share a number, so looking one up finds that very line.
+pub proof fn is_found_at(logs: PartialLogs, process: Text, index: Int) {
+  require logs.is_numbered() and 0 <= index < logs.log(process).size
+  claim logs.place(logs.id_at(process, index)) == index
 }
