@@ -1,21 +1,41 @@
 // The check of the stamps in partial logs.
 
-import ./counters { Counters }
+part partial_check_lemmas
+
+import ./counters { Counters, at_most }
 import ./events { Event, EventId, Fault, Impossible }
-import ./partial_logs { PartialLogs }
+import ./logs { leaves_fewer }
+import ./partial_logs { PartialLogs, is_found_at, precedes_in_log }
+import ./partial_rules {
+  are_causes_logged, causes_agree, has_heard_of, is_at_fault, is_possible, is_stamped_before,
+  just_before, names_possible_send, passes, passing_is_enough, agrees, should_have_heard,
+  obeys_rules, is_faithful,
+}
 
 // Finds a line that its process's clock couldn't have stamped as it is. One wrong stamp makes the
 // lines that follow from it look wrong too, so each line is checked after its causes.
 pub fn find_impossible(logs: PartialLogs) -> Impossible? {
   proved require logs.is_numbered()
+  claim terminates
+  claim (result is none) == is_possible(logs)
+  claim if result is some(found) { is_at_fault(logs, found.event, found.fault) }
 
   // How many lines of each log have been checked, and how many have had their causes made goals.
   var checked = Counters.zero(), followed = Counters.zero()
 
   for process, _ in logs.lines.by_process {
+    invariant passes_up_to(logs, checked)
+    invariant every done: Text { _rest.has(done) or checked.get(done) >= logs.log(done).size }
+
     // A log has to be checked as far as each of these numbers, starting with the last.
     var goals: List<EventId> = [EventId(process, Int.max_value())]
+    spec at_start = checked
     while goals.last() is some(goal) {
+      invariant passes_up_to(logs, checked) and at_most(at_start, checked)
+      invariant checked.get(process) >= logs.log(process).size
+        or goals.first() == EventId(process, Int.max_value())
+      decreases (logs.lines.events_past(checked), logs.lines.events_past(followed), goals.size)
+
       log = logs.log(goal.process)
       index = checked.get(goal.process)
       if index >= log.size or log[index].stamp.get(goal.process) > goal.number {
@@ -24,35 +44,42 @@ pub fn find_impossible(logs: PartialLogs) -> Impossible? {
       }
 
       next = EventId(goal.process, log[index].stamp.get(goal.process))
+      spec place = EventId(next.process, index + 1)
       if followed.get(next.process) <= index {
         // A line is only put off once, so lines that form a cycle can't keep this going.
+        spec was_followed = followed
         followed.set(next.process, index + 1)
-        add_causes(edit goals, logs, next.process, index)
+        proof leaves_fewer(logs.lines, was_followed, followed, place)
+        goals.extend(causes_of(logs, next.process, index))
       } else {
         if fault_of(logs, next.process, index) is some(fault) {
           return find_fault_of_send(logs, log[index]) else Impossible { event: next, fault }
         }
 
+        spec was_checked = checked
         checked.set(next.process, index + 1)
+        proof leaves_fewer(logs.lines, was_checked, checked, place)
       }
     }
   }
 
+  proof all_pass(logs, checked)
   none
 }
 
-// Adds the lines of other logs that a line's check takes on trust.
-fn add_causes(edit goals: List<EventId>, logs: PartialLogs, process: Str, index: Int) {
-  proved require logs.is_numbered()
-  proved require 0 <= index < logs.log(process).size
+// The lines of other logs that a line's check takes on trust.
+fn causes_of(logs: PartialLogs, process: Str, index: Int) -> List<EventId> {
+  proved require logs.is_numbered() and 0 <= index < logs.log(process).size
 
   line = logs.log(process)[index]
   if has_causes(logs, process, index) {
-    if trusted_send(line) is some(send) { goals.push(send) }
+    if trusted_send(line) is some(send) { [send] } else { [] }
   } else {
-    for other, count in line.stamp.counts {
-      if other != process { goals.push(EventId(other, count)) }
-    }
+    line.stamp.counts.filter_map((other, count) => if other == process {
+      none
+    } else {
+      EventId(other, count)
+    })
   }
 }
 
@@ -66,6 +93,7 @@ fn trusted_send(line: Event) -> EventId? {
 // send. If both look wrong, the damage began with the send.
 fn find_fault_of_send(logs: PartialLogs, receipt: Event) -> Impossible? {
   proved require logs.is_numbered()
+  claim if result is some(found) { is_at_fault(logs, found.event, found.fault) }
 
   send = try trusted_send(receipt)
   fault = try fault_of(logs, send.process, try logs.index_of(send))
@@ -74,9 +102,10 @@ fn find_fault_of_send(logs: PartialLogs, receipt: Event) -> Impossible? {
 
 // Whether the event just before a line and its send are logged, where it has them.
 fn has_causes(logs: PartialLogs, process: Str, index: Int) -> Bool {
-  proved require logs.is_numbered()
-  proved require 0 <= index < logs.log(process).size
+  proved require logs.is_numbered() and 0 <= index < logs.log(process).size
+  claim result == are_causes_logged(logs, logs.id_at(process, index))
 
+  proof precedes_in_log(logs, process, index)
   log = logs.log(process)
   previous = if index == 0 { 0 } else { log[index - 1].stamp.get(process) }
   if previous != log[index].stamp.get(process) - 1 { return false }
@@ -85,9 +114,14 @@ fn has_causes(logs: PartialLogs, process: Str, index: Int) -> Bool {
 
 // Checks one line, taking the lines that it has heard of on trust.
 fn fault_of(logs: PartialLogs, process: Str, index: Int) -> Fault? {
-  proved require logs.is_numbered()
-  proved require 0 <= index < logs.log(process).size
+  proved require logs.is_numbered() and 0 <= index < logs.log(process).size
+  claim if result is some(fault) {
+    is_at_fault(logs, logs.id_at(process, index), fault)
+  } else {
+    passes(logs, logs.id_at(process, index))
+  }
 
+  proof precedes_in_log(logs, process, index)
   log = logs.log(process)
   line = log[index]
   id = EventId(process, line.stamp.get(process))
@@ -105,14 +139,24 @@ fn fault_of(logs: PartialLogs, process: Str, index: Int) -> Fault? {
 
   // A line with the right stamp has heard of just what its causes have, so they answer for it.
   expected.set(process, id.number)
-  if line.stamp.compare(expected) == :same { return none }
+  prove every other: Text { expected.get(other) == should_have_heard(logs, id, other) }
+  if line.stamp.compare(expected) == :same {
+    proof faithful_passes(logs, id)
+    return none
+  }
+
   :wrong_stamp(line.stamp, expected, line.kind.named_send())
 }
 
 // Nothing says what this line's stamp should be, but it has to agree with the lines that it has
 // heard of.
 fn fault_beside_gap(logs: PartialLogs, id: EventId, line: Event) -> Fault? {
-  proved require logs.is_numbered()
+  proved require is_after_gap(logs, id, line)
+  proved require if logs.send_of(id) is some(send) {
+    send.number >= 1 and if logs.has(send) { logs.event(send).kind == :send }
+  }
+
+  claim if result is some(fault) { is_at_fault(logs, id, fault) } else { passes(logs, id) }
 
   send = line.kind.named_send()
   if send is some(named) and line.stamp.get(named.process) < named.number {
@@ -129,9 +173,14 @@ fn fault_beside_gap(logs: PartialLogs, id: EventId, line: Event) -> Fault? {
   }
 
   for process, _ in line.stamp.counts {
+    invariant is_covered(logs, id, covered)
+    invariant every done: Text { _rest.has(done) or covers_log(logs, id, covered, done) }
+
     if find_clash(logs, id, line, process, edit covered) is some(fault) { return fault }
   }
 
+  prove names_possible_send(logs, id)
+  prove if causes_agree(logs, id) { agrees(logs, id) }
   none
 }
 
@@ -143,7 +192,13 @@ fn find_clash(
   process: Str,
   edit covered: Counters,
 ) -> Fault? {
-  proved require logs.is_numbered()
+  proved require is_after_gap(logs, id, line) and is_covered(logs, id, covered)
+  claim at_most(old covered, covered) and is_covered(logs, id, covered)
+  claim if result is some(fault) {
+    is_at_fault(logs, id, fault)
+  } else {
+    covers_log(logs, id, covered, process)
+  }
 
   heard = if process == id.process { id.number - 1 } else { line.stamp.get(process) }
   if heard <= covered.get(process) { return none }
@@ -151,12 +206,15 @@ fn find_clash(
   other = EventId(process, earlier.stamp.get(process))
   if other.number <= covered.get(process) { return none }
 
+  prove logs.has(other) and other != id and has_heard_of(logs, id, other)
   send = line.kind.named_send()
   if earlier.stamp.get(id.process) >= id.number { return :heard_of_each_other(other, send) }
   for name, count in earlier.stamp.counts {
     if count > line.stamp.get(name) { return :heard_in_part(other, EventId(name, count), send) }
   }
 
+  prove is_stamped_before(logs, other, id)
+  proof answers_for_causes(logs, id, other)
   covered.merge(earlier.stamp)
   none
 }

@@ -9,13 +9,34 @@ import ./logs { Logs }
 import ./partial_check { find_impossible }
 import ./partial_cuts { cut_after, cut_before }
 import ./partial_logs { PartialLogs }
+import ./partial_rules { is_at_fault, is_possible }
 
 pub type PartialHistory { logs: PartialLogs }
-  claim @logs.is_numbered()
+  claim is_possible(@logs) and @logs.lines.has_no_empty_log()
 
 // Checks the lines that there are. Each process's lines have to be in the order that it logged
 // them, but the logs can be joined or interleaved in any way.
 pub fn PartialHistory.of(take events: List<Event>) -> PartialHistory fails Impossible {
+  spec given = PartialLogs { lines: Logs.of(old events) }
+
+  claim never panics
+  claim terminates
+  claim succeeds == is_possible(given)
+  claim if fails Impossible { event, fault } {
+    if given.is_numbered() {
+      is_at_fault(given, event, fault)
+    } else {
+      given.is_misnumbered(Impossible { event, fault })
+    }
+  }
+
+  claim if succeeds { identical(result.logs, given) }
+  claim if succeeds {
+    every process: Text {
+      identical(result.log(process), (old events).filter(event => event.process == process))
+    }
+  }
+
   logs = PartialLogs { lines: Logs.of(events) }
   if logs.find_misnumbered() is some(impossible) { fail impossible }
   if find_impossible(logs) is some(impossible) { fail impossible }
@@ -23,11 +44,19 @@ pub fn PartialHistory.of(take events: List<Event>) -> PartialHistory fails Impos
 }
 
 // The processes that have lines, in the order of their first lines in the input.
-pub fn PartialHistory.processes(self) -> List<Text> { @logs.lines.by_process.keys() }
+pub fn PartialHistory.processes(self) -> List<Text> {
+  claim never panics
+  claim every process: Text {
+    result.count(name => name == process) == if @log(process).is_empty() { 0 } else { 1 }
+  }
+
+  @logs.lines.by_process.keys()
+}
 
 // A process's lines in order. Each one's `id()` gives its number.
 pub fn PartialHistory.log(self, process: Str) -> [Event] {
   from self
+  claim never panics
 
   @logs.log(process)
 }
@@ -35,6 +64,13 @@ pub fn PartialHistory.log(self, process: Str) -> [Event] {
 // The line with this number, or none if it isn't logged.
 pub fn PartialHistory.event(self, id: EventId) -> read Event? {
   from self
+  claim never panics
+  claim (result is not none)
+    == @log(id.process).any(line => line.stamp.get(id.process) == id.number)
+  claim if result is some(found) {
+    found.stamp.get(id.process) == id.number
+      and any line in @log(id.process) { identical(line, found) }
+  }
 
   @logs.line(id)
 }

@@ -4,13 +4,13 @@
 part of logs
 
 // How many events a cut leaves out. The check of the logs ends because this keeps falling.
-spec fn Logs.events_past(self, cut: Counters) -> Int {
+pub spec fn Logs.events_past(self, cut: Counters) -> Int {
   claim result >= 0
 
   @by_process.keys().sum(process => max(@log(process).size - cut.get(process), 0))
 }
 
-proof fn leaves_fewer(logs: Logs, cut: Counters, longer: Counters, added: EventId) {
+pub proof fn leaves_fewer(logs: Logs, cut: Counters, longer: Counters, added: EventId) {
   require logs.has(added) and at_most(cut, longer)
   require cut.get(added.process) < added.number <= longer.get(added.process)
   claim logs.events_past(longer) < logs.events_past(cut)

@@ -109,10 +109,10 @@ test "wherever a stamp was changed, a rejection names that line or the next in i
       expect points_to(found, original.id())
 
       // If it breaks a rule itself, it's only passed over for another line beside a gap.
-      if breaks_a_rule(damaged, index) and found.event != original.id() {
-        expect count > original.stamp.get(process.name)
-        expect damaged.any(other => other.id() == found.event and not has_causes(damaged, other))
-      }
+      expect found.event == original.id()
+        or not breaks_a_rule(damaged, index)
+        or (count > original.stamp.get(process.name)
+          and damaged.any(other => other.id() == found.event and not has_causes(damaged, other)))
     }
   }
 }

@@ -1,0 +1,77 @@
+// Why it's enough to compare a line with a few of those that it has heard of. Nothing here is
+// compiled.
+
+part of partial_check
+
+spec fn passes_up_to(logs: PartialLogs, checked: Counters) -> Bool {
+  every process: Text {
+    every index in 0..min(checked.get(process), logs.log(process).size) {
+      passes(logs, logs.id_at(process, index))
+    }
+  }
+}
+
+proof fn all_pass(logs: PartialLogs, checked: Counters) {
+  require logs.is_numbered() and passes_up_to(logs, checked)
+  require every process: Text { checked.get(process) >= logs.log(process).size }
+  claim is_possible(logs)
+
+  prove every id: EventId {
+    if logs.has(id) { passes(logs, id) }
+  } by {
+    prove id == logs.id_at(id.process, logs.place(id) else 0)
+  }
+
+  prove every id: EventId {
+    if logs.has(id) { obeys_rules(logs, id) }
+  } by {
+    passing_is_enough(logs, id)
+  }
+}
+
+spec fn is_after_gap(logs: PartialLogs, id: EventId, line: Event) -> Bool {
+  logs.is_numbered()
+    and logs.has(id)
+    and identical(line, logs.event(id))
+    and not are_causes_logged(logs, id)
+}
+
+// Every line within these counts is stamped before this one, if those that are can be trusted.
+spec fn is_covered(logs: PartialLogs, id: EventId, covered: Counters) -> Bool {
+  if causes_agree(logs, id) {
+    every other: EventId {
+      if logs.has(other) and other.number <= covered.get(other.process) {
+        is_stamped_before(logs, other, id)
+      }
+    }
+  }
+}
+
+// The counts include each other line of one log that this line has heard of.
+spec fn covers_log(logs: PartialLogs, id: EventId, covered: Counters, process: Text) -> Bool {
+  every other: EventId {
+    if other.process == process
+        and logs.has(other)
+        and other != id
+        and has_heard_of(logs, id, other) {
+      other.number <= covered.get(process)
+    }
+  }
+}
+
+proof fn answers_for_causes(logs: PartialLogs, id: EventId, cause: EventId) {
+  require logs.is_numbered() and logs.has(cause) and is_stamped_before(logs, cause, id)
+  claim is_covered(logs, id, logs.event(cause).stamp)
+
+  prove if causes_agree(logs, id) { agrees(logs, cause) }
+}
+
+proof fn faithful_passes(logs: PartialLogs, id: EventId) {
+  require logs.is_numbered() and logs.has(id) and is_faithful(logs, id)
+  claim passes(logs, id)
+
+  if id.number > 1 { answers_for_causes(logs, id, just_before(id)) }
+  if logs.send_of(id) is some(send) { answers_for_causes(logs, id, send) }
+  prove names_possible_send(logs, id)
+  prove if causes_agree(logs, id) { agrees(logs, id) }
+}
