@@ -1,14 +1,18 @@
 // Lists the events that partial logs have heard of, but don't hold.
 
-import ./counters { Counters }
-import ./events { Event, EventId }
-import ./partial_logs { PartialLogs }
+import ./events { EventId }
+import ./partial_cuts { heard_inside }
+import ./partial_logs { PartialLogs, is_found_at }
+import ./partial_rules { has_heard_of, is_possible }
+import ./reading { is_one_line }
 
 // One process's events from number `first` to number `last`, including both.
 pub data EventRange { process: Text, first: Int, last: Int }
 
 pub EventRange is Shown {
   fn text(self) -> Text {
+    claim is_one_line(result)
+
     first = EventId(@process, @first)
     if @first == @last { "{first}" } else { "{first} to {EventId(@process, @last)}" }
   }
@@ -16,25 +20,46 @@ pub EventRange is Shown {
 
 // The ranges are as long as they can be, and sorted by name and then by number.
 pub fn missing_ranges(logs: PartialLogs) -> List<EventRange> {
-  // The last line of each log has heard the most.
-  var heard = Counters.zero()
-  for _, log in logs.lines.by_process {
-    if log.last() is some(line) { heard.merge(line.stamp) }
-  }
+  proved require is_possible(logs)
+  claim every id: EventId { is_listed(result, id) == is_missing(logs, id) }
+  claim are_sorted_and_apart(result)
 
+  heard = heard_inside(logs, logs.full_cut())
+  processes = heard.counts.keys().sorted()
   var ranges = List<EventRange>()
-  for process in heard.counts.keys().sorted() {
-    ranges.append(gaps_in(logs.log(process), process, heard.get(process)))
+  for at, process in processes {
+    invariant are_sorted_and_apart(ranges)
+    invariant every range in ranges { at > 0 and range.process <= processes[at - 1] }
+    invariant every id: EventId {
+      is_listed(ranges, id)
+        == (processes[..at].has(id.process) and is_gap(logs, heard.get(id.process), id))
+    }
+
+    proof if logs.log(process).size > 0 { is_found_at(logs, process, logs.log(process).size - 1) }
+    ranges.append(gaps_in(logs, process, heard.get(process)))
   }
 
   ranges
 }
 
 // What one log lacks of its process's events, up to the last that any line has heard of.
-fn gaps_in(log: [Event], process: Str, heard: Int) -> List<EventRange> {
+fn gaps_in(logs: PartialLogs, process: Str, heard: Int) -> List<EventRange> {
+  proved require logs.is_numbered() and heard >= logs.number_at(process, logs.log(process).size - 1)
+  claim are_sorted_and_apart(result) and every range in result { range.process == process }
+  claim every id: EventId {
+    is_listed(result, id) == (id.process == process and is_gap(logs, heard, id))
+  }
+
   var gaps = List<EventRange>(), previous = 0
-  for line in log {
+  for index, line in logs.log(process) {
+    invariant previous == logs.number_at(process, index - 1) and are_sorted_and_apart(gaps)
+    invariant every range in gaps { range.process == process and range.last < previous }
+    invariant every id: EventId {
+      is_listed(gaps, id) == (id.process == process and is_gap(logs, previous, id))
+    }
+
     number = line.stamp.get(process)
+    proof is_found_at(logs, process, index)
     if previous < number - 1 {
       gaps.push(EventRange { process, first: previous + 1, last: number - 1 })
     }
@@ -47,4 +72,29 @@ fn gaps_in(log: [Event], process: Str, heard: Int) -> List<EventRange> {
   }
 
   gaps
+}
+
+spec fn is_gap(logs: PartialLogs, end: Int, id: EventId) -> Bool {
+  1 <= id.number <= end and not logs.has(id)
+}
+
+pub spec fn is_missing(logs: PartialLogs, id: EventId) -> Bool {
+  not logs.has(id) and any line: EventId { has_heard_of(logs, line, id) }
+}
+
+pub spec fn is_listed(ranges: [EventRange], id: EventId) -> Bool {
+  any range in ranges {
+    range.process == id.process and range.first <= id.number <= range.last
+  }
+}
+
+// No range is empty, and no two could be joined.
+pub spec fn are_sorted_and_apart(ranges: [EventRange]) -> Bool {
+  every at, range in ranges {
+    range.first <= range.last and every before in 0..at {
+      earlier = ranges[before]
+      earlier.process < range.process
+        or (earlier.process == range.process and earlier.last + 1 < range.first)
+    }
+  }
 }

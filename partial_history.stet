@@ -3,13 +3,15 @@
 
 import ./counters { Counters, Order }
 import ./events { Event, EventId, Impossible, NoSuchEvent }
-import ./gaps { EventRange, missing_ranges }
+import ./gaps { EventRange, are_sorted_and_apart, is_listed, is_missing, missing_ranges }
 import ./history { NearestCuts }
 import ./logs { Logs }
 import ./partial_check { find_impossible }
-import ./partial_cuts { cut_after, cut_before }
+import ./partial_cuts {
+  cut_after, cut_before, is_allowed, is_cut_after, is_cut_before, stops_unheard,
+}
 import ./partial_logs { PartialLogs }
-import ./partial_rules { is_at_fault, is_possible }
+import ./partial_rules { agrees, has_heard_of, is_at_fault, is_possible }
 
 pub type PartialHistory { logs: PartialLogs }
   claim is_possible(@logs) and @logs.lines.has_no_empty_log()
@@ -77,10 +79,26 @@ pub fn PartialHistory.event(self, id: EventId) -> read Event? {
 
 // The events that some line has heard of, but that aren't logged. They come as the longest possible
 // ranges, sorted by name and then by number.
-pub fn PartialHistory.missing(self) -> List<EventRange> { missing_ranges(@logs) }
+pub fn PartialHistory.missing(self) -> List<EventRange> {
+  claim never panics
+  claim every id: EventId { is_listed(result, id) == is_missing(@logs, id) }
+  claim are_sorted_and_apart(result)
+
+  missing_ranges(@logs)
+}
 
 // Whether the first line could have influenced the second, even through lines that are missing.
 pub fn PartialHistory.precedes(self, first: EventId, second: EventId) -> Bool fails NoSuchEvent {
+  claim never panics
+  claim succeeds == (@logs.has(first) and @logs.has(second))
+  claim if fails NoSuchEvent { event } {
+    event == if @logs.has(first) { second } else { first }
+  }
+
+  claim if succeeds {
+    result == (first != second and has_heard_of(@logs, second, first))
+  }
+
   if @logs.line(first) is none { fail NoSuchEvent { event: first } }
   line = @logs.line(second) else fail NoSuchEvent { event: second }
   first != second and first.number <= line.stamp.get(first.process)
@@ -88,6 +106,17 @@ pub fn PartialHistory.precedes(self, first: EventId, second: EventId) -> Bool fa
 
 // Places the first line relative to the second.
 pub fn PartialHistory.compare(self, first: EventId, second: EventId) -> Order fails NoSuchEvent {
+  claim never panics
+  claim succeeds == (@logs.has(first) and @logs.has(second))
+  claim if fails NoSuchEvent { event } {
+    event == if @logs.has(first) { second } else { first }
+  }
+
+  claim if succeeds {
+    result == @logs.event(first).stamp.compare(@logs.event(second).stamp)
+  }
+
+  prove if @logs.has(first) and @logs.has(second) { agrees(@logs, first) and agrees(@logs, second) }
   if @precedes(first, second) { return :before }
   if @precedes(second, first) { return :after }
   if first == second { :same } else { :concurrent }
@@ -95,22 +124,34 @@ pub fn PartialHistory.compare(self, first: EventId, second: EventId) -> Order fa
 
 // The cut that stops each log at its last line. It needn't be consistent.
 pub fn PartialHistory.full_cut(self) -> Counters {
-  var cut = Counters.zero()
-  for process, log in @logs.lines.by_process {
-    if log.last() is some(line) { cut.set(process, line.stamp.get(process)) }
+  claim never panics
+  claim every process: Text {
+    result.get(process) == (@log(process).last()?.stamp.get(process) else 0)
   }
 
-  cut
+  @logs.full_cut()
 }
 
 // Whether the cut holds just what the lines inside it have heard of. Each process has to stop at 0,
 // or at an event that one of those lines has heard of.
 pub fn PartialHistory.is_consistent(self, cut: Counters) -> Bool fails NoSuchEvent {
+  claim never panics
+  claim succeeds == is_allowed(@logs, cut)
+  claim if fails NoSuchEvent { event } { stops_unheard(@logs, cut, event) }
+  claim if succeeds { result == is_cut_after(@logs, cut, cut) }
+
   cut_after(@logs, cut).is_within(cut)
 }
 
 // Either answer may stop at missing events. The whole logs might allow more of those in `before`.
 pub fn PartialHistory.nearest_cuts(self, cut: Counters) -> NearestCuts fails NoSuchEvent {
+  claim never panics
+  claim succeeds == is_allowed(@logs, cut)
+  claim if fails NoSuchEvent { event } { stops_unheard(@logs, cut, event) }
+  claim if succeeds {
+    is_cut_before(@logs, cut, result.before) and is_cut_after(@logs, cut, result.after)
+  }
+
   after = cut_after(@logs, cut)
   NearestCuts { before: cut_before(@logs, cut), after }
 }

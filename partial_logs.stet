@@ -1,6 +1,7 @@
 // Logs from which any lines may be missing. A line's number is its own counter, and not its place.
 
-import ./events { Event, EventId, Impossible, Kind }
+import ./counters { Counters }
+import ./events { Event, EventId, Impossible }
 import ./logs { Logs }
 
 pub data PartialLogs { lines: Logs }
@@ -105,6 +106,20 @@ fn PartialLogs.count_up_to(self, process: Str, number: Int) -> Size {
   }
 
   @log(process).partition_point(line => line.stamp.get(process) <= number)
+}
+
+// The cut that stops each log at its last line.
+pub fn PartialLogs.full_cut(self) -> Counters {
+  claim every process: Text {
+    result.get(process) == @number_at(process, @log(process).size - 1)
+  }
+
+  var cut = Counters.zero()
+  for process, log in @lines.by_process {
+    if log.last() is some(line) { cut.set(process, line.stamp.get(process)) }
+  }
+
+  cut
 }
 
 // Each line's number is at least 1, and above those of all the lines before it.

@@ -1,6 +1,7 @@
 // The rules that partial logs have to obey, and what each fault says. The first rule, that numbers
 // rise along a log, is `is_numbered` in partial_logs.stet. Nothing here is compiled.
 
+import ./counters { at_most }
 import ./events { EventId, Fault, Impossible }
 import ./partial_logs { PartialLogs }
 
@@ -153,4 +154,12 @@ proof fn total_rises(logs: PartialLogs, first: EventId, second: EventId, process
   }
 
   if not processes.is_empty() { total_rises(logs, first, second, processes[1..]) }
+}
+
+pub proof fn stamps_rise_along_log(logs: PartialLogs, first: EventId, last: EventId) {
+  require is_possible(logs) and logs.has(first) and logs.has(last)
+  require first.process == last.process and first.number <= last.number
+  claim at_most(logs.event(first).stamp, logs.event(last).stamp)
+
+  prove agrees(logs, last)
 }
