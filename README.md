@@ -91,6 +91,79 @@ Checking takes time in proportion to the number of counters in the stamps, and e
 bytes. In bench/main.stet, a million events from 8 processes take under a second and 700 MB. After
 that, comparing two events takes constant time, and a cut needs a binary search of each log.
 
+## Partial logs
+Real logs get rotated, copied early, filtered or lost. `PartialHistory.of` takes logs from which any
+lines, or whole logs, may be missing. A line's *number* is then its own counter. It has *heard of*
+each event up to its stamp's counter for that event's process, and so of itself too.
+
+```stet
+import me/vclock { PartialHistory, VectorClock }
+
+fn main() {
+  var alice = VectorClock("alice"), bob = VectorClock("bob"), carol = VectorClock("carol")
+  request = alice.send()
+  _ = bob.receive(request)
+  reply = carol.receive(bob.send())
+
+  // Bob's log was lost with his machine.
+  history = PartialHistory.of([request, reply])
+  for range in history.missing() { Console.print("{range}") }  // bob#1 to bob#2
+  Console.print("{history.compare(request.id(), reply.id())}")  // before
+
+  nearest = history.nearest_cuts(history.full_cut())
+  Console.print("{nearest.before}")  // {alice: 1}
+  Console.print("{nearest.after}")  // {alice: 1, bob: 2, carol: 1}
+}
+```
+
+| Call | What it does |
+|-|-|
+| `PartialHistory.of(events)` | Checks the lines. Keep each process's lines in order, and join or interleave the logs in any way. |
+| `history.missing()` | Lists the events that some line has heard of but that aren't logged, as the longest possible ranges, sorted by name and then number. An `EventRange { process, first, last }` includes both ends, and prints as `bob#3 to bob#5`, or `bob#3`. |
+| `history.precedes(a, b)`, `compare(a, b)` | Order two logged lines, even if the chain between them is missing. They fail with `NoSuchEvent` for an event that isn't logged. |
+| `history.nearest_cuts(cut)` | Returns `after`, which holds just what the lines inside the cut have heard of, and `before`, which holds just what's been heard of by the lines that have heard of nothing outside it. Either may stop at missing events. |
+| `history.is_consistent(cut)` | Says whether the cut equals the cut after it. |
+| `history.full_cut()` | Stops each log at its last line. **It needn't be consistent.** |
+| `history.processes()`, `log(name)`, `event(id)` | Read back the processes that have lines, a log's lines, and a line by its number. |
+
+A cut still counts from each process's true start. It may stop a process at 0, or at any event that
+a line inside the cut has heard of. Any other stopping point fails with `NoSuchEvent`.
+
+Partial logs are rejected, with `Impossible`, exactly when:
+1. A line's number is 0, or isn't above that of the line before it in its log.
+2. A line has heard of another logged line, but not of all that this one had heard of. Or two lines
+   have heard of each other.
+3. A receipt names itself, a number below 1, an event that it hasn't heard of, or a logged line that
+   isn't a send.
+4. A stamp isn't what the rule of vector clocks gives, though the event just before it (if any) and
+   its send (if any) are both logged.
+
+The fault is one of those above where that fits, though `:missing_send` is only for a number below
+1. Otherwise it's one of these. For a receipt, each gives the send too, and prints it.
+
+| Fault | Message |
+|-|-|
+| `:unnumbered(send)` | `bob#0 doesn't count itself in its stamp` |
+| `:out_of_order(previous, send)` | `bob#2 is logged after bob#3, but its number isn't higher` |
+| `:unheard_send(send)` | `carol#2 receives from bob#2, which it hasn't heard of` |
+| `:heard_in_part(other, unheard, send)` | `carol#2 receives from bob#2 and has heard of bob#1, but not of its cause alice#1` |
+| `:heard_of_each_other(other, send)` | `alice#2 has heard of bob#3, which has heard of it too` |
+
+The numbers are checked first. Then each line is checked after its causes, so that the one that's
+named is where the damage began.
+
+**Missing lines set two limits.**
+- Beside them, damage can go unnoticed or get a neighbour named. If the event before a line or its
+  send is missing, nothing says what its stamp should be. A wrong one may be accepted, or may make
+  the next line look wrong, or a line that has heard of it. A line whose own counter was raised just
+  seems to follow a gap.
+- The cut before doesn't guess. The whole logs might allow more of the missing events in it.
+
+In bench/partial.stet, a million events from 8 processes with every tenth line removed are checked
+in about a second. A line beside a gap is compared with up to one line of each other log, so it can
+cost as much as the square of the number of processes. Finding or comparing lines needs a binary
+search, and a range costs the same however long it is.
+
 ## How names are printed
 Any text is a name. In an id, a stamp, a cut or a failure, a name is bare if it isn't empty and has
 only ASCII letters, ASCII digits and `_ - . : / @`. Any other is put in double quotes, as in
@@ -150,9 +223,20 @@ These hold on any input, unless memory runs out.
   fault of any rejection by `History.of` gives the id of a lost send. That's for any number of
   crashes, whether the messages arrived before them or after.
 
+**Partial logs**
+- They're accepted exactly when they break none of the four rules. No line is lost or moved within
+  its log, and a line is found by its number exactly when it's logged.
+- If they're rejected, the line that's named breaks a rule, and what its fault says is true. If it's
+  a receipt, the fault gives its send. It's never a line whose causes are logged and give it just
+  the stamp that it has, unless some line's number is 0 or out of order.
+- `missing` lists just the events that were heard of and aren't logged. Its ranges are sorted, none
+  is empty, and no two could be joined.
+- Two lines compare as their stamps do. The full cut, both nearest cuts, whether a cut is
+  consistent, and which questions are refused are just as described above.
+
 **Printing**
-- Whatever the names are, an id, a stamp, a cut and each of the package's three failures print as
-  one line, with no control character.
+- Whatever the names are, an id, a range, a stamp, a cut and each of the package's three failures
+  print as one line, with no control character.
 - Two different ids, or two different stamps or cuts, never print as the same text.
 
 **Panics and endless loops**
@@ -164,8 +248,8 @@ These hold on any input, unless memory runs out.
   one, so no input can bring that about.
 
 The laws that span several calls are in proved.stet, and crashes.stet plays the runs that lose
-lines. blame.stet and damage.stet define the right event to name. reading.stet defines how printed
-text reads back.
+lines. blame.stet and damage.stet define the right event to name, and partial_rules.stet the rules
+of partial logs. reading.stet defines how printed text reads back.
 
 ## What's only tested
 - That an event reads back from JSON as it was written, and the form of that JSON. What's proved is
@@ -179,6 +263,10 @@ text reads back.
 - That after bad restarts, the line that's named is the first that a clock wrote once it went back.
 - That after crashes, the receipt that's named really got the lost message. What's proved is that a
   lost send had the id that the fault gives.
+- That in partial logs the line that's named is where the damage began. Generated runs change one
+  stamp or kind among missing lines, or two stamps with none missing.
+- That after crashes, a rejection of partial logs names a lost send too.
+- That a million events with lines missing take under ten seconds, in test/million.sh.
 
 ## What's checked at run time
 - That a clock's own counter doesn't overflow.
