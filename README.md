@@ -227,12 +227,15 @@ These hold on any input, unless memory runs out.
 - They're accepted exactly when they break none of the four rules. No line is lost or moved within
   its log, and a line is found by its number exactly when it's logged.
 - If they're rejected, the line that's named breaks a rule, and what its fault says is true. If it's
-  a receipt, the fault gives its send. It's never a line whose causes are logged and give it just
-  the stamp that it has, unless some line's number is 0 or out of order.
+  a receipt, the fault gives its send. Once the numbers are in order, it's never a line that a
+  working clock would write, given the event just before it and its send, if both are logged.
 - `missing` lists just the events that were heard of and aren't logged. Its ranges are sorted, none
   is empty, and no two could be joined.
 - Two lines compare as their stamps do. The full cut, both nearest cuts, whether a cut is
   consistent, and which questions are refused are just as described above.
+- Remove any lines from logs that `History.of` accepts, and the rest are accepted. Any two of them
+  compare as they did. A cut that's given as nearest, or called consistent, is consistent in the
+  whole logs. The cut after is the same as theirs, and the cut before lacks only missing events.
 
 **Printing**
 - Whatever the names are, an id, a range, a stamp, a cut and each of the package's three failures
@@ -247,7 +250,7 @@ These hold on any input, unless memory runs out.
   whose own counter would pass the largest Int. A clock starts at 2^56 at most and only counts by
   one, so no input can bring that about.
 
-The laws that span several calls are in proved.stet, and crashes.stet plays the runs that lose
+The laws that span several calls are in proved.stet and removal.stet, and crashes.stet plays the runs that lose
 lines. blame.stet and damage.stet define the right event to name, and partial_rules.stet the rules
 of partial logs. reading.stet defines how printed text reads back.
 

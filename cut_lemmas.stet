@@ -3,7 +3,7 @@
 part of cuts
 
 // An event's stamp is the smallest consistent cut that includes the event.
-proof fn stamp_is_least_cut(logs: Logs, event: EventId) {
+pub proof fn stamp_is_least_cut(logs: Logs, event: EventId) {
   require logs.is_possible() and logs.has(event)
 
   stamp = logs.event(event).stamp

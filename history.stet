@@ -9,7 +9,7 @@ import ./cuts {
 import ./events { Event, EventId, Impossible, NoSuchEvent }
 import ./logs { Logs }
 
-pub type History { logs: Logs }
+pub type History { internal readonly logs: Logs }
   claim @logs.is_possible() and @logs.has_no_empty_log()
 
 // The largest consistent cut inside a proposed one, and the smallest that contains it.
@@ -29,6 +29,7 @@ pub fn History.of(take events: List<Event>) -> History fails Impossible {
   claim if fails Impossible { event, .. } { is_origin(given, event) }
   claim if fails Impossible { event, .. } { is_first_in_its_log(given, event) }
   claim if fails Impossible { event, .. } { not is_faithful_receipt(given, event) }
+  claim if succeeds { identical(result.logs, given) }
   claim if succeeds {
     every process: Text {
       identical(result.log(process), (old events).filter(event => event.process == process))

@@ -13,7 +13,7 @@ import ./partial_cuts {
 import ./partial_logs { PartialLogs }
 import ./partial_rules { agrees, has_heard_of, is_at_fault, is_possible }
 
-pub type PartialHistory { logs: PartialLogs }
+pub type PartialHistory { internal readonly logs: PartialLogs }
   claim is_possible(@logs) and @logs.lines.has_no_empty_log()
 
 // Checks the lines that there are. Each process's lines have to be in the order that it logged
@@ -67,6 +67,7 @@ pub fn PartialHistory.log(self, process: Str) -> [Event] {
 pub fn PartialHistory.event(self, id: EventId) -> read Event? {
   from self
   claim never panics
+  claim (result is not none) == @logs.has(id)
   claim (result is not none)
     == @log(id.process).any(line => line.stamp.get(id.process) == id.number)
   claim if result is some(found) {

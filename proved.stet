@@ -1,16 +1,23 @@
 // Laws about several calls. This file is only here for its proofs, and users can't import it.
 
-part crashes
+part crashes, removal
 
 import json
-import ./chains { heard_is_logged }
-import ./counters { Counters }
+import ./chains { heard_is_logged, stamps_match_chains }
+import ./counters { Counters, at_most }
+import ./cuts { fits, is_consistent, stamp_is_least_cut }
 import ./damage {
   fault_is_beside_damage, is_beside_damage, is_unforged, origin_is_damaged, points_to_damage,
 }
 import ./events { Event, EventId, Impossible, NoSuchEvent }
 import ./history { History }
 import ./logs { Logs }
+import ./partial_cuts { holds_stamp, is_allowed, is_cut_after, is_cut_before, is_early, is_inside }
+import ./partial_history { PartialHistory }
+import ./partial_logs { PartialLogs }
+import ./partial_rules {
+  follows_causes, has_heard_of, is_stamped_before, names_possible_send, obeys_rules,
+}
 import ./reading { is_one_line }
 import ./stamping { CannotResume, VectorClock }
 
