@@ -220,8 +220,8 @@ These hold on any input, unless memory runs out.
 - Even with such forgeries, an intact line is only named if its fault gives a send that was lost or
   changed, or if the line just before it has a new stamp that still obeys the rule.
 - If crashes only lost the ends of logs, and each process carried on from its last logged line, the
-  fault of any rejection by `History.of` gives the id of a lost send. That's for any number of
-  crashes, whether the messages arrived before them or after.
+  fault of any rejection by `History.of` or `PartialHistory.of` gives the id of a lost send. That's
+  for any number of crashes, whether the messages arrived before them or after.
 
 **Partial logs**
 - They're accepted exactly when they break none of the four rules. No line is lost or moved within
@@ -233,6 +233,8 @@ These hold on any input, unless memory runs out.
   is empty, and no two could be joined.
 - Two lines compare as their stamps do. The full cut, both nearest cuts, whether a cut is
   consistent, and which questions are refused are just as described above.
+- Neither nearest cut includes a logged receipt without its send, and no cut that's called
+  consistent is nearer.
 - Remove any lines from logs that `History.of` accepts, and the rest are accepted. Any two of them
   compare as they did. A cut that's given as nearest, or called consistent, is consistent in the
   whole logs. The cut after is the same as theirs, and the cut before lacks only missing events.
@@ -245,14 +247,14 @@ These hold on any input, unless memory runs out.
 **Panics and endless loops**
 - No log, message or question can cause a panic, and nor can reading an event from any bytes,
   writing one, or printing a failure. Every call ends, even if the messages form a cycle.
-- `stet add` still reports 1 call of `panic` and 1 loop that may not terminate, since it doesn't use
-  the proofs. The loop is the check of the logs, which is proved to end. The panic is for a clock
-  whose own counter would pass the largest Int. A clock starts at 2^56 at most and only counts by
-  one, so no input can bring that about.
+- `stet add` still reports 1 call of `panic` and 2 loops that may not terminate, since it doesn't
+  use the proofs. The loops are the two checks of logs, which are proved to end. The panic is for a
+  clock whose own counter would pass the largest Int. A clock starts at 2^56 at most and only counts
+  by one, so no input can bring that about.
 
-The laws that span several calls are in proved.stet and removal.stet, and crashes.stet plays the runs that lose
-lines. blame.stet and damage.stet define the right event to name, and partial_rules.stet the rules
-of partial logs. reading.stet defines how printed text reads back.
+The laws that span several calls are in proved.stet and removal.stet, and crashes.stet plays the
+runs that lose lines. blame.stet and damage.stet define the right event to name, and
+partial_rules.stet the rules of partial logs. reading.stet defines how printed text reads back.
 
 ## What's only tested
 - That an event reads back from JSON as it was written, and the form of that JSON. What's proved is
@@ -268,7 +270,6 @@ of partial logs. reading.stet defines how printed text reads back.
   lost send had the id that the fault gives.
 - That in partial logs the line that's named is where the damage began. Generated runs change one
   stamp or kind among missing lines, or two stamps with none missing.
-- That after crashes, a rejection of partial logs names a lost send too.
 - That a million events with lines missing take under ten seconds, in test/million.sh.
 
 ## What's checked at run time

@@ -137,3 +137,29 @@ spec fn CrashedRun.explains(self, id: EventId) -> Bool {
     and @logs.heard(id, id.process) == id.number
     and (@logs.is_well_stamped(id) or (@logs.send_of(id) is some(send) and @has_lost(send)))
 }
+
+// Such logs have no gaps, so each line's number is its place, as it is in whole logs.
+proof fn only_lost_sends_mislead(run: CrashedRun, given: PartialLogs, id: EventId) {
+  require run.is_explained()
+  require every process: Text { identical(given.log(process), run.logs.log(process)) }
+  claim given.is_numbered()
+  claim if given.has(id) {
+    is_faithful(given, id) or (given.send_of(id) is some(send) and run.has_lost(send))
+  }
+
+  prove every process: Text {
+    every index in 0..given.log(process).size { given.number_at(process, index) == index + 1 }
+  } by {
+    prove run.explains(EventId { process, number: index + 1 })
+  }
+
+  prove given.is_numbered()
+  prove every line: EventId {
+    given.has(line) == run.logs.has(line)
+      and if given.has(line) { identical(given.event(line), run.logs.event(line)) }
+  } by {
+    if run.logs.has(line) { is_found_at(given, line.process, line.number - 1) }
+  }
+
+  if given.has(id) { prove run.explains(id) }
+}

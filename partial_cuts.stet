@@ -4,7 +4,9 @@
 import ./counters { Counters, at_most }
 import ./events { EventId, NoSuchEvent }
 import ./partial_logs { PartialLogs, is_found_at }
-import ./partial_rules { has_heard_of, is_possible, stamps_rise_along_log }
+import ./partial_rules {
+  agrees, names_possible_send, has_heard_of, is_possible, stamps_rise_along_log,
+}
 
 // All that's been heard of by the lines that have heard of nothing outside the cut.
 pub fn cut_before(logs: PartialLogs, cut: Counters) -> Counters {
@@ -135,6 +137,41 @@ pub spec fn is_cut_before(logs: PartialLogs, cut: Counters, before: Counters) ->
         is_early(logs, cut, id) and logs.heard(id, process) == before.get(process)
       }
     }
+}
+
+// Even if they came from no real run, neither nearest cut includes a logged receipt without its
+// send, and no cut that's called consistent is nearer.
+pub proof fn nearest_cuts_are_safe(
+  logs: PartialLogs,
+  cut: Counters,
+  before: Counters,
+  after: Counters,
+  other: Counters,
+) {
+  require is_possible(logs) and is_cut_before(logs, cut, before) and is_cut_after(logs, cut, after)
+  claim has_each_send(logs, before) and has_each_send(logs, after)
+  claim if is_cut_after(logs, other, other) and at_most(other, cut) { at_most(other, before) }
+  claim if is_cut_after(logs, other, other) and at_most(cut, other) { at_most(after, other) }
+
+  prove every id: EventId {
+    if logs.has(id) { agrees(logs, id) and names_possible_send(logs, id) }
+  }
+
+  prove every id: EventId {
+    if is_inside(logs, before, id) { holds_stamp(logs, before, id) }
+  }
+
+  prove every id: EventId {
+    if is_inside(logs, after, id) { holds_stamp(logs, after, id) }
+  }
+}
+
+spec fn has_each_send(logs: PartialLogs, cut: Counters) -> Bool {
+  every id: EventId {
+    if is_inside(logs, cut, id) and logs.send_of(id) is some(send) {
+      send.number <= cut.get(send.process)
+    }
+  }
 }
 
 // If one stamp in a log is within a cut and the next isn't, the whole log divides there.

@@ -14,9 +14,9 @@ import ./history { History }
 import ./logs { Logs }
 import ./partial_cuts { holds_stamp, is_allowed, is_cut_after, is_cut_before, is_early, is_inside }
 import ./partial_history { PartialHistory }
-import ./partial_logs { PartialLogs }
+import ./partial_logs { PartialLogs, is_found_at }
 import ./partial_rules {
-  follows_causes, has_heard_of, is_stamped_before, names_possible_send, obeys_rules,
+  follows_causes, has_heard_of, is_faithful, is_stamped_before, names_possible_send, obeys_rules,
 }
 import ./reading { is_one_line }
 import ./stamping { CannotResume, VectorClock }
@@ -45,6 +45,24 @@ pub fn blames_only_lost_sends(turns: [Turn], joined: [Event]) -> ProofOnly<Bool>
 
   run = play_with_crashes(turns)
   _ = History.of(joined) catch found {
+    return proof_only(
+      not is_interleaving(joined, run.logs)
+        or (found.fault.send() is some(send) and run.has_lost(send)),
+    )
+  }
+
+  proof_only(true)
+}
+
+// That holds too if what's left is loaded as partial logs.
+pub fn partial_blames_only_lost_sends(turns: [Turn], joined: [Event]) -> ProofOnly<Bool>
+    fails CannotResume {
+  claim succeeds and result
+
+  run = play_with_crashes(turns)
+  given = PartialLogs { lines: Logs.of(joined) }
+  _ = PartialHistory.of(joined) catch found {
+    proof if is_interleaving(joined, run.logs) { only_lost_sends_mislead(run, given, found.event) }
     return proof_only(
       not is_interleaving(joined, run.logs)
         or (found.fault.send() is some(send) and run.has_lost(send)),
