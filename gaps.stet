@@ -59,7 +59,6 @@ fn gaps_in(logs: PartialLogs, process: Str, heard: Int) -> List<EventRange> {
     }
 
     number = line.stamp.get(process)
-    proof is_found_at(logs, process, index)
     if previous < number - 1 {
       gaps.push(EventRange { process, first: previous + 1, last: number - 1 })
     }

@@ -24,7 +24,6 @@ pub fn find_impossible(logs: PartialLogs) -> Impossible? {
   var checked = Counters.zero(), followed = Counters.zero()
 
   for process, _ in logs.lines.by_process {
-    invariant passes_up_to(logs, checked)
     invariant every done: Text { _rest.has(done) or checked.get(done) >= logs.log(done).size }
 
     // A log has to be checked as far as each of these numbers, starting with the last.
@@ -105,7 +104,6 @@ fn has_causes(logs: PartialLogs, process: Str, index: Int) -> Bool {
   proved require logs.is_numbered() and 0 <= index < logs.log(process).size
   claim result == are_causes_logged(logs, logs.id_at(process, index))
 
-  proof precedes_in_log(logs, process, index)
   log = logs.log(process)
   previous = if index == 0 { 0 } else { log[index - 1].stamp.get(process) }
   if previous != log[index].stamp.get(process) - 1 { return false }
@@ -173,14 +171,12 @@ fn fault_beside_gap(logs: PartialLogs, id: EventId, line: Event) -> Fault? {
   }
 
   for process, _ in line.stamp.counts {
-    invariant is_covered(logs, id, covered)
     invariant every done: Text { _rest.has(done) or covers_log(logs, id, covered, done) }
 
     if find_clash(logs, id, line, process, edit covered) is some(fault) { return fault }
   }
 
   prove names_possible_send(logs, id)
-  prove if causes_agree(logs, id) { agrees(logs, id) }
   none
 }
 

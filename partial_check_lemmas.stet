@@ -17,12 +17,6 @@ proof fn all_pass(logs: PartialLogs, checked: Counters) {
   claim is_possible(logs)
 
   prove every id: EventId {
-    if logs.has(id) { passes(logs, id) }
-  } by {
-    prove id == logs.id_at(id.process, logs.place(id) else 0)
-  }
-
-  prove every id: EventId {
     if logs.has(id) { obeys_rules(logs, id) }
   } by {
     passing_is_enough(logs, id)
@@ -59,19 +53,13 @@ spec fn covers_log(logs: PartialLogs, id: EventId, covered: Counters, process: T
   }
 }
 
+// This is why a line's check can skip all that one of its causes has heard of.
 proof fn answers_for_causes(logs: PartialLogs, id: EventId, cause: EventId) {
   require logs.is_numbered() and logs.has(cause) and is_stamped_before(logs, cause, id)
   claim is_covered(logs, id, logs.event(cause).stamp)
-
-  prove if causes_agree(logs, id) { agrees(logs, cause) }
 }
 
 proof fn faithful_passes(logs: PartialLogs, id: EventId) {
   require logs.is_numbered() and logs.has(id) and is_faithful(logs, id)
   claim passes(logs, id)
-
-  if id.number > 1 { answers_for_causes(logs, id, just_before(id)) }
-  if logs.send_of(id) is some(send) { answers_for_causes(logs, id, send) }
-  prove names_possible_send(logs, id)
-  prove if causes_agree(logs, id) { agrees(logs, id) }
 }

@@ -152,18 +152,6 @@ pub proof fn nearest_cuts_are_safe(
   claim has_each_send(logs, before) and has_each_send(logs, after)
   claim if is_cut_after(logs, other, other) and at_most(other, cut) { at_most(other, before) }
   claim if is_cut_after(logs, other, other) and at_most(cut, other) { at_most(after, other) }
-
-  prove every id: EventId {
-    if logs.has(id) { agrees(logs, id) and names_possible_send(logs, id) }
-  }
-
-  prove every id: EventId {
-    if is_inside(logs, before, id) { holds_stamp(logs, before, id) }
-  }
-
-  prove every id: EventId {
-    if is_inside(logs, after, id) { holds_stamp(logs, after, id) }
-  }
 }
 
 spec fn has_each_send(logs: PartialLogs, cut: Counters) -> Bool {
@@ -200,6 +188,7 @@ proof fn splits_log(logs: PartialLogs, process: Text, cut: Counters, count: Size
       count > 0 and holds_stamp(logs, log[count - 1].stamp, id)
     }
   } by {
+    // Stamps rise along a log, so each line is settled by the one on its side of the split.
     if (logs.place(id) else 0) < count {
       stamps_rise_along_log(logs, id, last)
     } else {

@@ -45,7 +45,6 @@ fn PartialLogs.find_misnumbered_in(self, process: Str) -> Impossible? {
         },
       }
 
-      prove @is_misnumbered_at(found, index)
       return found
     }
 
@@ -94,7 +93,6 @@ pub fn PartialLogs.latest(self, process: Str, number: Int) -> read Event? {
 
   count = @count_up_to(process, number)
   if count == 0 { return none }
-  proof is_found_at(self, process, count - 1)
   @log(process)[count - 1]
 }
 
@@ -212,7 +210,4 @@ pub proof fn precedes_in_log(logs: PartialLogs, process: Text, index: Int) {
   claim logs.has(previous) == (index > 0 and logs.number_at(process, index - 1) == number - 1)
   claim if logs.has(previous) { logs.place(previous) == index - 1 }
   claim (number == 1) == (index == 0 and logs.number_at(process, index - 1) == number - 1)
-
-  is_found_at(logs, process, index)
-  if index > 0 { is_found_at(logs, process, index - 1) }
 }

@@ -135,8 +135,6 @@ pub proof fn passing_is_enough(logs: PartialLogs, id: EventId) {
     total_rises(logs, other, id, logs.lines.by_process.keys())
     passing_is_enough(logs, other)
   }
-
-  prove passes(logs, id)
 }
 
 spec fn total_heard(logs: PartialLogs, id: EventId, processes: [Text]) -> Int {
@@ -160,6 +158,4 @@ pub proof fn stamps_rise_along_log(logs: PartialLogs, first: EventId, last: Even
   require is_possible(logs) and logs.has(first) and logs.has(last)
   require first.process == last.process and first.number <= last.number
   claim at_most(logs.event(first).stamp, logs.event(last).stamp)
-
-  prove agrees(logs, last)
 }

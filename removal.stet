@@ -68,9 +68,7 @@ pub fn keeps_cuts_near(whole: History, partial: PartialHistory, cut: Counters, i
   proof cuts_match(
     whole.logs, partial.logs, cut, ours.before, ours.after, theirs.before, theirs.after,
   )
-  prove at_most(ours.before, theirs.before) and at_most(theirs.after, ours.after)
   is_dropped = ours.before.get(id.process) < id.number <= theirs.before.get(id.process)
-  prove if is_dropped { not partial.logs.has(id) }
   ours.after.compare(theirs.after) == :same
     and ours.before.is_within(theirs.before)
     and (not is_dropped or partial.event(id) is none)
@@ -110,8 +108,6 @@ proof fn rest_is_part(logs: Logs, rest: PartialLogs, removed: Set<EventId>) {
     prove every index, line in logs.log(process) { line.stamp.get(process) == index + 1 } by {
       prove logs.is_well_stamped(EventId { process, number: index + 1 })
     }
-
-    filter_keeps_order(logs.log(process), process, removed)
   }
 }
 
@@ -122,14 +118,6 @@ spec fn is_in_order(lines: [Event], log: [Event], process: Text) -> Bool {
       and identical(line, log[number - 1])
       and every earlier in 0..index { lines[earlier].stamp.get(process) < number }
   }
-}
-
-proof fn filter_keeps_order(log: [Event], process: Text, removed: Set<EventId>) {
-  require every index, line in log { line.stamp.get(process) == index + 1 }
-  claim is_in_order(log.filter(event => not removed.has(event.id())), log, process)
-  decreases log.size
-
-  if log.size > 0 { filter_keeps_order(log[..log.size - 1], process, removed) }
 }
 
 proof fn part_is_possible(logs: Logs, rest: PartialLogs) {
@@ -177,7 +165,6 @@ proof fn cuts_are_consistent(
 
   stamps_make_consistent_cut(logs, before)
   stamps_make_consistent_cut(logs, after)
-  if is_cut_after(rest, cut, cut) { stamps_make_consistent_cut(logs, cut) }
 }
 
 // A cut is consistent if each stopping point was heard of by an event whose stamp is within it.
@@ -221,12 +208,6 @@ proof fn cuts_match(
 
   prove every id: EventId {
     if is_inside(rest, cut, id) { holds_stamp(rest, whole_after, id) }
-  } by {
-    stamp_is_least_cut(logs, id)
-  }
-
-  prove every id: EventId {
-    if is_inside(rest, whole_before, id) { is_early(rest, cut, id) }
   } by {
     stamp_is_least_cut(logs, id)
   }
