@@ -1,7 +1,12 @@
 # Notes
 
 ## Open questions about the spec
-None.
+- **Should a line be skipped if it has an earlier line's process and number, but another kind or
+  stamp?** The ticket on repeats goes by process and number alone. But no clock gives two events one
+  number, so rule 4 rejects such logs, and it outranks the ticket. They're what a restart without
+  `resume` leaves. Skipping the later line would hide a real event, and if that's a receipt, rules 1
+  and 2 would break too. So only true copies are skipped, and such a line is still rejected, as in
+  `bob#2 is logged after bob#2, but its number isn't higher`.
 
 ## Rules that must always hold
 1. I'm told that one event precedes another exactly when a chain of local steps and messages links
@@ -35,6 +40,9 @@ None.
 12. On those lines, a cut that I'm given as nearest, or told is consistent, is consistent in the
     whole logs too. The cut after is the same as theirs, and the cut before differs from theirs only
     in missing events.
+13. Take partial logs that are accepted, and give any of their lines again, anywhere after the first
+    time and as often as you like. They're still accepted, and no answer changes but the count of
+    skipped lines, which rises by just the number of lines added.
 
 ## Other rules
 - "Nearest" means by inclusion: the largest consistent cut inside the proposed one, and the smallest
@@ -50,8 +58,11 @@ None.
 - If messages form a cycle, `History.of` names a line that contradicts itself ahead of any other in
   or after the cycle. That's a line whose own counter isn't its place in its log, or a receipt that
   names itself or a send that its stamp hasn't heard of.
+- In partial logs, a line is a repeat if the first line that was given with its process and number
+  has the same kind and stamp, in whatever order its counters are listed. Repeats are skipped and
+  counted, and every check and answer is about the lines that are kept. `History.of` skips nothing.
 - In partial logs, a line whose number is 0 or out of order is named ahead of any other fault. Of
-  two lines that are out of order, the later in the log is the offender, and both are named.
+  two kept lines that are out of order, the later in the log is the offender, and both are named.
 - In partial logs, a receipt of a number below 1 is told that its send isn't in any log, and a
   receipt of itself that it isn't a send, as `History.of` tells them.
 - If a receipt looks wrong, but its sender's clock later went back to the send's number or below,
