@@ -12,14 +12,17 @@ import ./partial_cuts {
 }
 import ./partial_logs { PartialLogs }
 import ./partial_rules { agrees, has_heard_of, is_at_fault, is_possible }
+import ./repeats { without_repeats }
 
 pub type PartialHistory { internal readonly logs: PartialLogs }
   claim is_possible(@logs) and @logs.lines.has_no_empty_log()
 
-// Checks the lines that there are. Each process's lines have to be in the order that it logged
-// them, but the logs can be joined or interleaved in any way.
+// Checks the lines that there are, and skips any that's a copy of an earlier one. Each process's
+// new lines have to be in the order that it logged them, but the logs can be joined or interleaved
+// in any way.
 pub fn PartialHistory.of(take events: List<Event>) -> PartialHistory fails Impossible {
-  spec given = PartialLogs { lines: Logs.of(old events) }
+  spec kept = without_repeats(old events)
+  spec given = PartialLogs { lines: Logs.of(kept) }
 
   claim never panics
   claim terminates
@@ -35,11 +38,11 @@ pub fn PartialHistory.of(take events: List<Event>) -> PartialHistory fails Impos
   claim if succeeds { identical(result.logs, given) }
   claim if succeeds {
     every process: Text {
-      identical(result.log(process), (old events).filter(event => event.process == process))
+      identical(result.log(process), kept.filter(event => event.process == process))
     }
   }
 
-  logs = PartialLogs { lines: Logs.of(events) }
+  logs = PartialLogs { lines: Logs.of(without_repeats(events)) }
   if logs.find_misnumbered() is some(impossible) { fail impossible }
   if find_impossible(logs) is some(impossible) { fail impossible }
   PartialHistory { logs }

@@ -1,5 +1,5 @@
 import vclock { Event, EventId, History, Impossible, Kind, PartialHistory }
-import ./partial_model { breaks_a_rule }
+import ./partial_model { breaks_a_rule, new_lines }
 import ./partial_samples { kept, line, nine_lines, only, verdict, without }
 import ./runs { Process, Run, Step }
 import ./samples { receipt_of }
@@ -36,7 +36,8 @@ test "whichever lines are removed, the rest are accepted and read back" (
 
 test "a line whose number doesn't rise is named, with the one before it" {
   expect verdict(only("bob#3 bob#2")) == "bob#2 is logged after bob#3, but its number isn't higher"
-  expect verdict(only("bob#2 bob#2")) == "bob#2 is logged after bob#2, but its number isn't higher"
+  expect verdict(only("bob#2") + [line("bob", :local, 1, 2, 0)])
+    == "bob#2 is logged after bob#2, but its number isn't higher"
   expect verdict(only("bob#3 bob#1"))
     == "bob#1 receives from alice#1 and is logged after bob#3, but its number isn't higher"
   expect PartialHistory.of(only("bob#3 bob#1")) fails Impossible {
@@ -107,7 +108,8 @@ test "a line whose causes are logged has just the stamp that they give it" {
     == `bob#1 is stamped {alice: 1, bob: 1}, but should be {bob: 1}`
 }
 
-fn agrees_with_the_rules(lines: [Event]) {
+fn agrees_with_the_rules(given: [Event]) {
+  lines = new_lines(given)
   offenders = List
     .filled_by(lines.size, index => index)
     .filter(index => breaks_a_rule(lines, index))
@@ -117,7 +119,7 @@ fn agrees_with_the_rules(lines: [Event]) {
         if lines[index].kind is :receive(send) { some(send) } else { none },
       )
     )
-  _ = PartialHistory.of(lines) catch found {
+  _ = PartialHistory.of(given) catch found {
     expect offenders.has((found.event, found.fault.send()))
     return
   }

@@ -8,6 +8,16 @@ pub fn has_heard_of(line: Event, id: EventId) -> Bool {
 
 fn logged(lines: [Event], id: EventId) -> Event? { lines.first_where(line => line.id() == id) }
 
+// The lines that weren't already given earlier in the input.
+pub fn new_lines(given: [Event]) -> List<Event> {
+  var lines = List<Event>()
+  for index, line in given {
+    if not given[..index].has(line) { lines.push(line) }
+  }
+
+  lines
+}
+
 // Whether the line at this index breaks one of the four rules.
 pub fn breaks_a_rule(lines: [Event], index: Int) -> Bool {
   line = lines[index]
