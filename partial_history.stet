@@ -14,7 +14,7 @@ import ./partial_logs { PartialLogs }
 import ./partial_rules { agrees, has_heard_of, is_at_fault, is_possible }
 import ./repeats { without_repeats }
 
-pub type PartialHistory { internal readonly logs: PartialLogs }
+pub type PartialHistory { internal readonly logs: PartialLogs, skipped_count: Size }
   claim is_possible(@logs) and @logs.lines.has_no_empty_log()
 
 // Checks the lines that there are, and skips any that's a copy of an earlier one. Each process's
@@ -36,16 +36,27 @@ pub fn PartialHistory.of(take events: List<Event>) -> PartialHistory fails Impos
   }
 
   claim if succeeds { identical(result.logs, given) }
+  claim if succeeds { result.skipped() == (old events).size - kept.size }
   claim if succeeds {
     every process: Text {
       identical(result.log(process), kept.filter(event => event.process == process))
     }
   }
 
-  logs = PartialLogs { lines: Logs.of(without_repeats(events)) }
+  given_count = events.size
+  lines = without_repeats(events)
+  skipped_count = given_count - lines.size
+  logs = PartialLogs { lines: Logs.of(lines) }
   if logs.find_misnumbered() is some(impossible) { fail impossible }
   if find_impossible(logs) is some(impossible) { fail impossible }
-  PartialHistory { logs }
+  PartialHistory { logs, skipped_count }
+}
+
+// How many lines were skipped as repeats, in all of the logs.
+pub fn PartialHistory.skipped(self) -> Size {
+  claim never panics
+
+  @skipped_count
 }
 
 // The processes that have lines, in the order of their first lines in the input.

@@ -15,7 +15,7 @@ fn missing(history: PartialHistory) -> List<Text> { history.missing().map(range 
 
 test "every answer is about the lines that are kept" {
   history = PartialHistory.of(bob_2_twice())
-  expect missing(history).is_empty()
+  expect history.skipped() == 1 and missing(history).is_empty()
   expect history.log("bob") == only("bob#1 bob#2 bob#3")
   expect history.compare(EventId("bob", 2), EventId("alice", 3)) == :before
   expect history.nearest_cuts(counts(3, 3, 0))
@@ -24,17 +24,20 @@ test "every answer is about the lines that are kept" {
 
 test "a line may come any number of times" {
   history = PartialHistory.of(nine_lines() + nine_lines() + nine_lines())
-  expect history.full_cut() == counts(3, 3, 3)
+  expect history.skipped() == 18 and history.full_cut() == counts(3, 3, 3)
 }
+
+expect PartialHistory.of(nine_lines()).skipped() == 0
+expect PartialHistory.of([]).skipped() == 0
 
 test "a line that's only given with its repeat is accepted" {
   history = PartialHistory.of(only("bob#2 bob#2"))
-  expect missing(history) == ["alice#1", "bob#1"]
+  expect history.skipped() == 1 and missing(history) == ["alice#1", "bob#1"]
 }
 
 test "a repeat needn't come straight after the first" {
   history = PartialHistory.of(only("bob#1 bob#3 carol#1 bob#1"))
-  expect history.full_cut() == counts(0, 3, 1)
+  expect history.skipped() == 1 and history.full_cut() == counts(0, 3, 1)
   expect missing(history) == ["alice#1", "bob#2"]
 }
 
@@ -92,7 +95,7 @@ fn repeating(lines: [Event], repeats: [Repeat]) -> List<Event> {
   longer
 }
 
-test "whichever lines are given again, no answer changes" (
+test "whichever lines are given again, no answer changes but the count" (
   steps: [Step; 16],
   keeps: [Bool; 16],
   repeats: [Repeat; 12],
@@ -100,7 +103,9 @@ test "whichever lines are given again, no answer changes" (
   run = Run.of(steps)
   lines = kept(run.events, keeps)
   once = PartialHistory.of(lines)
-  again = PartialHistory.of(repeating(lines, repeats))
+  longer = repeating(lines, repeats)
+  again = PartialHistory.of(longer)
+  expect once.skipped() == 0 and again.skipped() == longer.size - lines.size
   expect again.processes() == once.processes()
   expect again.missing() == once.missing() and again.full_cut() == once.full_cut()
   for process in Process.all { expect again.log(process.name) == once.log(process.name) }
