@@ -19,6 +19,7 @@ import ./partial_rules {
   follows_causes, has_heard_of, is_faithful, is_stamped_before, names_possible_send, obeys_rules,
 }
 import ./reading { is_one_line }
+import ./repeats { numbered_lines_are_kept }
 import ./stamping { CannotResume, VectorClock }
 
 // A receipt may name any send so far, so a message can be lost, delayed, repeated or broadcast.
@@ -62,7 +63,11 @@ pub fn partial_blames_only_lost_sends(turns: [Turn], joined: [Event]) -> ProofOn
   run = play_with_crashes(turns)
   given = PartialLogs { lines: Logs.of(joined) }
   _ = PartialHistory.of(joined) catch found {
-    proof if is_interleaving(joined, run.logs) { only_lost_sends_mislead(run, given, found.event) }
+    proof if is_interleaving(joined, run.logs) {
+      only_lost_sends_mislead(run, given, found.event)
+      numbered_lines_are_kept(given, joined)
+    }
+
     return proof_only(
       not is_interleaving(joined, run.logs)
         or (found.fault.send() is some(send) and run.has_lost(send)),

@@ -28,6 +28,7 @@ pub fn accepts_the_rest(events: [Event], removed: Set<EventId>) -> Loaded? fails
 
   proof rest_is_part(whole.logs, rest, removed)
   proof part_is_possible(whole.logs, rest)
+  proof numbered_lines_are_kept(rest, lines)
   Loaded { whole, partial: PartialHistory.of(lines) }
 }
 
