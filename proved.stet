@@ -1,6 +1,6 @@
 // Laws about several calls. This file is only here for its proofs, and users can't import it.
 
-part crashes, removal
+part crashes, removal, repetition
 
 import json
 import ./chains { heard_is_logged, stamps_match_chains }
@@ -19,7 +19,7 @@ import ./partial_rules {
   follows_causes, has_heard_of, is_faithful, is_stamped_before, names_possible_send, obeys_rules,
 }
 import ./reading { is_one_line }
-import ./repeats { numbered_lines_are_kept }
+import ./repeats { have_distinct_ids, is_repeat, kept_lines, numbered_lines_are_kept }
 import ./stamping { CannotResume, VectorClock }
 
 // A receipt may name any send so far, so a message can be lost, delayed, repeated or broadcast.

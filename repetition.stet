@@ -1,0 +1,77 @@
+// Laws about partial logs that give some of their lines more than once.
+
+part of proved
+
+// A copy of a line, and the place in the input where it's added.
+pub data Repeat { line: Event, place: Size }
+
+// Give any lines of accepted partial logs again, anywhere after the first time. They're still
+// accepted, and all that the answers are worked out from is the same, apart from the count.
+pub fn ignores_repeats(events: [Event], repeats: [Repeat]) -> ProofOnly<Bool> fails Impossible {
+  claim succeeds and result
+
+  once = PartialHistory.of(events) catch _ { return proof_only(true) }
+  proof numbered_lines_are_kept(once.logs, kept_lines(events))
+
+  var longer = copy events
+  for Repeat { line, place } in repeats {
+    invariant identical(kept_lines(longer), kept_lines(events))
+
+    if place <= longer.size and longer[..place].has(line) {
+      proof copy_is_skipped(longer, line, place)
+      longer.insert(place, line)
+    }
+  }
+
+  added = longer.size - events.size
+  again = PartialHistory.of(longer)
+  proof_only(identical(again.logs, once.logs) and again.skipped() == once.skipped() + added)
+}
+
+// Skipping hides nothing. If the logs are accepted, each line that was given reads back, with its
+// own kind and stamp. So two different lines with one number are never accepted.
+pub fn keeps_every_line(events: [Event], line: Event) -> Bool {
+  claim result
+
+  history = PartialHistory.of(events) catch _ { return true }
+  if not events.has(line) { return true }
+  proof given_line_is_kept(events, line)
+  proof kept_line_is_found(history.logs, kept_lines(events), line)
+  history.event(line.id()) is some(found) and found == line
+}
+
+proof fn given_line_is_kept(events: [Event], line: Event) {
+  require events.has(line)
+  claim kept_lines(events).has(line)
+  decreases events.size
+
+  earlier = events[..events.size - 1]
+  if earlier.has(line) { given_line_is_kept(earlier, line) }
+}
+
+proof fn kept_line_is_found(logs: PartialLogs, kept: [Event], line: Event) {
+  require logs.is_numbered() and kept.has(line)
+  require identical(logs.log(line.process), kept.filter(event => event.process == line.process))
+  claim logs.has(line.id()) and logs.event(line.id()) == line
+
+  log = logs.log(line.process)
+  prove log.has(line)
+  index = log.find(line) else 0
+  prove log[index] == line
+  prove logs.id_at(line.process, index) == line.id()
+  is_found_at(logs, line.process, index)
+}
+
+proof fn copy_is_skipped(events: [Event], line: Event, place: Int) {
+  require 0 <= place <= events.size and events[..place].has(line)
+  require have_distinct_ids(kept_lines(events))
+  claim identical(kept_lines(events[..place] + [line] + events[place..]), kept_lines(events))
+  decreases events.size
+
+  if place == events.size {
+    given_line_is_kept(events, line)
+    prove is_repeat(kept_lines(events), line)
+  } else {
+    copy_is_skipped(events[..events.size - 1], line, place)
+  }
+}
