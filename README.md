@@ -118,7 +118,8 @@ fn main() {
 
 | Call | What it does |
 |-|-|
-| `PartialHistory.of(events)` | Checks the lines. Keep each process's lines in order, and join or interleave the logs in any way. |
+| `PartialHistory.of(events)` | Checks the lines, and skips repeats. Keep each process's new lines in order, and join or interleave the logs in any way. |
+| `history.skipped()` | Says how many lines were skipped as repeats, in all. |
 | `history.missing()` | Lists the events that some line has heard of but that aren't logged, as the longest possible ranges, sorted by name and then number. An `EventRange { process, first, last }` includes both ends, and prints as `bob#3 to bob#5`, or `bob#3`. |
 | `history.precedes(a, b)`, `compare(a, b)` | Order two logged lines, even if the chain between them is missing. They fail with `NoSuchEvent` for an event that isn't logged. |
 | `history.nearest_cuts(cut)` | Returns `after`, which holds just what the lines inside the cut have heard of, and `before`, which holds just what's been heard of by the lines that have heard of nothing outside it. Either may stop at missing events. |
@@ -126,10 +127,19 @@ fn main() {
 | `history.full_cut()` | Stops each log at its last line. **It needn't be consistent.** |
 | `history.processes()`, `log(name)`, `event(id)` | Read back the processes that have lines, a log's lines, and a line by its number. |
 
+**Copies may overlap, but each log's new lines must still come in order.** A line that was already
+given is a repeat, and is skipped wherever and however often it comes again. All of the checks and
+answers are about the lines that are kept. So bob#1, bob#3, bob#1 is accepted, but a bob#2 after
+those is out of order. `History.of` skips nothing.
+
+A repeat has to have the same kind and stamp as the first line with its process and number. One that
+differs isn't a copy, and may be another event, as after a restart without `resume`. It's kept, so
+it's rejected by the first rule below.
+
 A cut still counts from each process's true start. It may stop a process at 0, or at any event that
 a line inside the cut has heard of. Any other stopping point fails with `NoSuchEvent`.
 
-Partial logs are rejected, with `Impossible`, exactly when:
+Partial logs are rejected, with `Impossible`, exactly when, among the lines that are kept:
 1. A line's number is 0, or isn't above that of the line before it in its log.
 2. A line has heard of another logged line, but not of all that this one had heard of. Or two lines
    have heard of each other.
@@ -162,7 +172,8 @@ named is where the damage began.
 In bench/partial.stet, a million events from 8 processes with every tenth line removed are checked
 in about a second. A line beside a gap is compared with up to one line of each other log, so it can
 cost as much as the square of the number of processes. Finding or comparing lines needs a binary
-search, and a range costs the same however long it is.
+search, and a range costs the same however long it is. In bench/repeats.stet, 500,000 events that are
+all given twice also load in about a second.
 
 ## How names are printed
 Any text is a name. In an id, a stamp, a cut or a failure, a name is bare if it isn't empty and has
@@ -224,8 +235,13 @@ These hold on any input, unless memory runs out.
   for any number of crashes, whether the messages arrived before them or after.
 
 **Partial logs**
-- They're accepted exactly when they break none of the four rules. No line is lost or moved within
-  its log, and a line is found by its number exactly when it's logged.
+- A line is skipped exactly when an earlier one is the first with its process and number, and has
+  the same kind and stamp. `skipped` counts just those. No other line is lost or moved within its
+  log, and a line is found by its number exactly when it's logged.
+- They're accepted exactly when the lines that are kept break none of the four rules. Each line that
+  was given then reads back with its own kind and stamp, so skipping never hides a different one.
+- Give any lines of accepted logs again, anywhere after the first time and as often as you like.
+  They're still accepted, and no answer changes but `skipped`, which rises by the number added.
 - If they're rejected, the line that's named breaks a rule, and what its fault says is true. If it's
   a receipt, the fault gives its send. Once the numbers are in order, it's never a line that a
   working clock would write, given the event just before it and its send, if both are logged.
@@ -252,9 +268,10 @@ These hold on any input, unless memory runs out.
   clock whose own counter would pass the largest Int. A clock starts at 2^56 at most and only counts
   by one, so no input can bring that about.
 
-The laws that span several calls are in proved.stet and removal.stet, and crashes.stet plays the
-runs that lose lines. blame.stet and damage.stet define the right event to name, and
-partial_rules.stet the rules of partial logs. reading.stet defines how printed text reads back.
+The laws that span several calls are in proved.stet, removal.stet and repetition.stet, and
+crashes.stet plays the runs that lose lines. blame.stet and damage.stet define the right event to
+name, partial_rules.stet the rules of partial logs, and repeats.stet the lines that are kept.
+reading.stet defines how printed text reads back.
 
 ## What's only tested
 - That an event reads back from JSON as it was written, and the form of that JSON. What's proved is
@@ -270,7 +287,9 @@ partial_rules.stet the rules of partial logs. reading.stet defines how printed t
   lost send had the id that the fault gives.
 - That in partial logs the line that's named is where the damage began. Generated runs change one
   stamp or kind among missing lines, or two stamps with none missing.
-- That a million events with lines missing take under ten seconds, in test/million.sh.
+- That repeats don't change which fault is given for logs that are rejected.
+- That a million events with lines missing take under ten seconds, in test/million.sh, and so do
+  500,000 that are given twice, in test/repeats.sh.
 
 ## What's checked at run time
 - That a clock's own counter doesn't overflow.
