@@ -97,23 +97,5 @@ pub proof fn numbered_lines_are_kept(logs: PartialLogs, events: [Event]) {
 
   claim have_distinct_ids(events) and identical(kept_lines(events), events)
 
-  rising_ids_are_distinct(events)
   keeps_distinct_lines(events)
-}
-
-spec fn rises(log: [Event], process: Text) -> Bool {
-  every at, line in log {
-    every before in 0..at { log[before].stamp.get(process) < line.stamp.get(process) }
-  }
-}
-
-proof fn rising_ids_are_distinct(events: [Event]) {
-  require every process: Text {
-    rises(events.filter(event => event.process == process), process)
-  }
-
-  claim have_distinct_ids(events)
-  decreases events.size
-
-  if events.size > 0 { rising_ids_are_distinct(events[..events.size - 1]) }
 }

@@ -55,11 +55,8 @@ proof fn kept_line_is_found(logs: PartialLogs, kept: [Event], line: Event) {
   claim logs.has(line.id()) and logs.event(line.id()) == line
 
   log = logs.log(line.process)
-  prove log.has(line)
   index = log.find(line) else 0
-  prove log[index] == line
   prove logs.id_at(line.process, index) == line.id()
-  is_found_at(logs, line.process, index)
 }
 
 proof fn copy_is_skipped(events: [Event], line: Event, place: Int) {
