@@ -186,9 +186,11 @@ Counters are sorted by the names themselves. JSON, and the names that your code 
 quoted in this way.
 
 ## What's proved
-These hold on any input, unless memory runs out.
+These hold on any input, unless memory runs out. They're about the lines that you give. If damage,
+a crash or a bad restart leaves logs that are still accepted, the answers fit those lines, and may
+not fit what really happened.
 
-**Order and cuts**
+**Order and cuts in whole logs (`History`)**
 - One event precedes another exactly when a chain of local steps and messages links them. Comparing
   their stamps alone gives the same order, and in accepted logs no event is its own cause.
 - A cut is called consistent exactly when it includes no receipt without its send.
@@ -207,7 +209,7 @@ These hold on any input, unless memory runs out.
   logs. It supposes that each process has its own name, logs every event, and resumes from its last
   one.
 
-**Checking the logs**
+**Checking whole logs (`History.of`)**
 - Logs are accepted exactly when every receipt names a logged send that hadn't heard of it, and
   every stamp is the one that the rule of vector clocks gives. No event is lost or moved within its
   log, and `history.processes` lists each process that has an event just once, and no other.
@@ -215,40 +217,45 @@ These hold on any input, unless memory runs out.
   If it's a receipt, the fault gives the send that it names, and otherwise it gives none.
 - That event didn't inherit its damage: every event that could have influenced it obeys the rule.
   There are two exceptions:
-  - Logs whose messages form a cycle have no first event. There it may instead be a line that
-    contradicts itself, or if there's none, any event that breaks the rule. For this, a receipt of a
-    send that's past the end of its log counts as coming after all of that log.
-  - If a receipt looks wrong, but its sender's clock later went back to the send's number or below,
-    it may be a line of the sender's log that contradicts itself, with none out of place before it.
+  - Logs whose messages form a cycle have no first event. A line that contradicts itself may then be
+    named, or if there's none, any event that breaks the rule. For this, a receipt of a send that's
+    past the end of its log counts as coming after all of that log.
+  - A receipt may look wrong because its sender's clock later went back to the send's number or
+    below. A line of the sender's log that contradicts itself may then be named.
+
+  A line contradicts itself if its own counter isn't its place in its log, or if it's a receipt of
+  itself or of a send that it hasn't heard of.
 - A receipt is never named if it's right for the line before it and for a logged send, wherever that
   send is in its log. So a bad restart doesn't get the receiver of a logged message blamed.
-- If possible logs are damaged and then rejected, the rejection points to the damage, cycle or not.
-  Either it names a line that's changed or out of place, with none out of place before it in its
-  log. Or it names an intact receipt, and the fault names a send whose kind was changed or that was
-  lost from the end of its log. That's for any number of lost, repeated and moved lines, changed
-  stamps and changed kinds. It stops at a line that has both a new kind and a new stamp, but still
-  the right own counter, since that can pass for real and get an intact line blamed.
-- Even with such forgeries, an intact line is only named if its fault gives a send that was lost or
-  changed, or if the line just before it has a new stamp that still obeys the rule.
+- Lose, repeat, move or change any lines of accepted logs, without forging one. If they're then
+  rejected, the rejection points to the damage, cycle or not. It names one of these:
+  - A line that's changed or out of place, with none out of place before it in its log.
+  - An intact receipt, along with a send whose kind was changed or that was lost from the end of its
+    log.
+- A forged line has the right own counter, but is made up or has both a new kind and a new stamp. It
+  can pass for real. Even then, an intact line is only named if its fault gives a send that was lost
+  or changed, or if the line just before it has a new stamp that still obeys the rule.
 - If crashes only lost the ends of logs, and each process carried on from its last logged line, the
   fault of any rejection by `History.of` or `PartialHistory.of` gives the id of a lost send. That's
   for any number of crashes, whether the messages arrived before them or after.
 
-**Partial logs**
-- A line is skipped exactly when an earlier one is the first with its process and number, and has
-  the same kind and stamp. `skipped` counts just those. No other line is lost or moved within its
-  log, and a line is found by its number exactly when it's logged.
-- They're accepted exactly when the lines that are kept break none of the four rules. Each line that
-  was given then reads back with its own kind and stamp, so skipping never hides a different one.
+**Partial logs (`PartialHistory`)**
+- A line is skipped exactly when it's a later copy of the first line with its process and number,
+  with the same kind and stamp. `skipped` counts just those. No other line is lost or moved within
+  its log, and a line is found by its number exactly when it's logged.
+- In accepted logs, each line that was given reads back with its own kind and stamp. But two events
+  that left the same line are taken for one, as can happen after a restart without `resume`.
+- They're accepted exactly when the lines that are kept break none of the four rules above. Beside
+  missing lines, those rules let through some stamps that no run could have.
 - Give any lines of accepted logs again, anywhere after the first time and as often as you like.
   They're still accepted, and no answer changes but `skipped`, which rises by the number added.
 - If they're rejected, the line that's named breaks a rule, and what its fault says is true. If it's
-  a receipt, the fault gives its send. Once the numbers are in order, it's never a line that a
-  working clock would write, given the event just before it and its send, if both are logged.
+  a receipt, the fault gives its send. If the numbers are in order, a line is never named when the
+  event just before it and its send are logged, and it's what a working clock would write next.
 - `missing` lists just the events that were heard of and aren't logged. Its ranges are sorted, none
   is empty, and no two could be joined.
 - Two lines compare as their stamps do. The full cut, both nearest cuts, whether a cut is
-  consistent, and which questions are refused are just as described above.
+  consistent, and which questions are refused are just as [Partial logs](#partial-logs) describes.
 - Neither nearest cut includes a logged receipt without its send, and no cut that's called
   consistent is nearer.
 - Remove any lines from logs that `History.of` accepts, and the rest are accepted. Any two of them
@@ -258,11 +265,13 @@ These hold on any input, unless memory runs out.
 **Printing**
 - Whatever the names are, an id, a range, a stamp, a cut and each of the package's three failures
   print as one line, with no control character.
-- Two different ids, or two different stamps or cuts, never print as the same text.
+- Two different ids, or two different stamps or cuts, never print as the same text. They may still
+  look alike, since a name can have characters that are invisible or that reorder the line.
 
 **Panics and endless loops**
 - No log, message or question can cause a panic, and nor can reading an event from any bytes,
-  writing one, or printing a failure. Every call ends, even if the messages form a cycle.
+  writing one, or printing a failure. Every call ends, even if the messages form a cycle. A negative
+  count that your own code puts in a cut or a stamp does panic.
 - `stet add` still reports 1 call of `panic` and 2 loops that may not terminate, since it doesn't
   use the proofs. The loops are the two checks of logs, which are proved to end. The panic is for a
   clock whose own counter would pass the largest Int. A clock starts at 2^56 at most and only counts
