@@ -1,0 +1,32 @@
+// News only leaves a process in a send, which is the fifth rule of partial logs.
+
+import vclock { Event, EventId, PartialHistory }
+import ./partial_samples { line, verdict }
+import ./samples { receipt_of }
+
+test "a receipt can't have heard of a step that came after its sender's last send" {
+  step = line("bob", :local, 0, 2, 0)
+  lines = [step, line("alice", receipt_of("bob", 1), 1, 2, 0)]
+  expect verdict(lines)
+    == "alice#1 receives from bob#1 and has heard of events up to bob#2, which isn't a send"
+  _ = PartialHistory.of(lines) catch found { expect found.fault.send() == EventId("bob", 1) }
+
+  history = PartialHistory.of([step, line("alice", receipt_of("bob", 1), 1, 1, 0)])
+  expect history.compare(EventId("bob", 2), EventId("alice", 1)) == :concurrent
+}
+
+test "the line that first heard of a step is named, and not one that it told" {
+  order = each([0, 1, 2], [0, 2, 1], [1, 0, 2], [1, 2, 0], [2, 0, 1], [2, 1, 0])
+  var lines: List<Event> = [
+    line("carol", :local, 4, 2, 3),
+    line("alice", :send, 4, 2, 0),
+    line("bob", :local, 0, 2, 0),
+  ]
+
+  expect verdict(order.map(index => lines[index]))
+    == "alice#4 has heard of events up to bob#2, which isn't a send"
+
+  lines[2].kind = :send
+  expect verdict(order.map(index => lines[index])) == "accepted"
+  expect verdict(order.filter(index => index != 2).map(index => lines[index])) == "accepted"
+}
