@@ -114,6 +114,16 @@ pub fn PartialHistory.precedes(self, first: EventId, second: EventId) -> Bool fa
     result == (first != second and has_heard_of(@logs, second, first))
   }
 
+  // A message could have taken the news out of the first line's process in time.
+  claim if succeeds and result and first.process != second.process {
+    any send: EventId {
+      send.process == first.process
+        and send.number >= first.number
+        and has_heard_of(@logs, second, send)
+        and @logs.could_be_send(send)
+    }
+  }
+
   if @logs.line(first) is none { fail NoSuchEvent { event: first } }
   line = @logs.line(second) else fail NoSuchEvent { event: second }
   first != second and first.number <= line.stamp.get(first.process)

@@ -190,6 +190,11 @@ pub spec fn PartialLogs.send_of(self, id: EventId) -> EventId? {
   if @has(id) and @event(id).kind is :receive(send) { send } else { none }
 }
 
+// The event is a logged send, or else nothing says what it was.
+pub spec fn PartialLogs.could_be_send(self, id: EventId) -> Bool {
+  not @has(id) or @event(id).kind == :send
+}
+
 pub spec fn PartialLogs.id_at(self, process: Text, index: Int) -> EventId {
   EventId { process, number: @number_at(process, index) }
 }

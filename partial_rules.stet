@@ -6,6 +6,13 @@ import ./events { EventId, Fault, Impossible }
 import ./partial_logs { PartialLogs }
 
 pub spec fn is_possible(logs: PartialLogs) -> Bool {
+  is_coherent(logs) and every id: EventId {
+    if logs.has(id) { hears_from_sends(logs, id) }
+  }
+}
+
+// The first four rules hold, so the stamps put the lines in a causal order.
+pub spec fn is_coherent(logs: PartialLogs) -> Bool {
   logs.is_numbered() and every id: EventId {
     if logs.has(id) { obeys_rules(logs, id) }
   }
@@ -39,6 +46,14 @@ pub spec fn follows_causes(logs: PartialLogs, id: EventId) -> Bool {
     every process: Text {
       logs.heard(id, process) == should_have_heard(logs, id, process)
     }
+  }
+}
+
+// The fifth rule. News only leaves a process in a send.
+pub spec fn hears_from_sends(logs: PartialLogs, id: EventId) -> Bool {
+  every process: Text {
+    process == id.process
+      or logs.could_be_send(EventId { process, number: logs.heard(id, process) })
   }
 }
 

@@ -1,5 +1,5 @@
 import vclock { Event, EventId, History, Impossible, Kind, PartialHistory }
-import ./partial_model { breaks_a_rule, new_lines }
+import ./partial_model { new_lines, offenders }
 import ./partial_samples { kept, line, nine_lines, only, verdict, without }
 import ./runs { Process, Run, Step }
 import ./samples { receipt_of }
@@ -109,22 +109,14 @@ test "a line whose causes are logged has just the stamp that they give it" {
 }
 
 fn agrees_with_the_rules(given: [Event]) {
-  lines = new_lines(given)
-  offenders = List
-    .filled_by(lines.size, index => index)
-    .filter(index => breaks_a_rule(lines, index))
-    .map(
-      index => (
-        lines[index].id(),
-        if lines[index].kind is :receive(send) { some(send) } else { none },
-      )
-    )
+  allowed = offenders(new_lines(given))
+    .map(event => (event.id(), if event.kind is :receive(send) { some(send) } else { none }))
   _ = PartialHistory.of(given) catch found {
-    expect offenders.has((found.event, found.fault.send()))
+    expect allowed.has((found.event, found.fault.send()))
     return
   }
 
-  expect offenders.is_empty()
+  expect allowed.is_empty()
 }
 
 test "a changed counter is rejected exactly when it breaks a rule" (

@@ -18,7 +18,7 @@ pub fn new_lines(given: [Event]) -> List<Event> {
   lines
 }
 
-// Whether the line at this index breaks one of the four rules.
+// Whether the line at this index breaks one of the first four rules.
 pub fn breaks_a_rule(lines: [Event], index: Int) -> Bool {
   line = lines[index]
   before = lines[..index].last_where(other => other.process == line.process)
@@ -52,6 +52,26 @@ fn has_wrong_stamp(lines: [Event], line: Event) -> Bool {
     known = causes.map(cause => cause.stamp.get(process)).max() else 0
     process != line.process and line.stamp.get(process) != known
   })
+}
+
+// The logged lines of other processes that aren't sends, and that this line's counters stop at. By
+// the fifth rule there are none.
+pub fn unsent_news(lines: [Event], line: Event) -> List<EventId> {
+  lines
+    .filter(other => other.process != line.process and other.kind != :send)
+    .map(other => other.id())
+    .filter(id => line.stamp.get(id.process) == id.number)
+}
+
+// The lines that a rejection may name. There are none if the logs should be accepted.
+pub fn offenders(lines: [Event]) -> List<Event> {
+  indexes = List.filled_by(lines.size, index => index).filter(index => breaks_a_rule(lines, index))
+  if not indexes.is_empty() { return indexes.map(index => lines[index]) }
+
+  misinformed = lines.filter(line => not unsent_news(lines, line).is_empty())
+  misinformed.filter(
+    line => not misinformed.any(other => other != line and has_heard_of(line, other.id()))
+  )
 }
 
 // The cuts on each side of one, or none if it stops where it may not.

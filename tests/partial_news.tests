@@ -1,7 +1,9 @@
 // News only leaves a process in a send, which is the fifth rule of partial logs.
 
 import vclock { Event, EventId, PartialHistory }
-import ./partial_samples { line, verdict }
+import ./partial_model { offenders, unsent_news }
+import ./partial_samples { kept, line, partial_rejection, verdict }
+import ./runs { Process, Run, Step }
 import ./samples { receipt_of }
 
 test "a receipt can't have heard of a step that came after its sender's last send" {
@@ -29,4 +31,29 @@ test "the line that first heard of a step is named, and not one that it told" {
   lines[2].kind = :send
   expect verdict(order.map(index => lines[index])) == "accepted"
   expect verdict(order.filter(index => index != 2).map(index => lines[index])) == "accepted"
+}
+
+// With their receipts gone too, only the fifth rule can tell that these were sends.
+test "whichever sends become steps, a line that was the first to hear of one is named" (
+  steps: [Step; 48],
+  keeps: [Bool; 48],
+  changes: [Bool; 48],
+  first: Process,
+) {
+  var events = Run.of(steps).events
+  for index, edit event in events {
+    if changes[index] and event.kind == :send { event.kind = :local }
+  }
+
+  became_steps = events.filter(event => event.kind == :local).map(event => event.id())
+  lines =
+    kept(events, keeps).filter(event => not became_steps.any(id => event.kind == :receive(id)))
+  allowed = offenders(lines)
+  if partial_rejection(lines, first) is some(found) {
+    named = allowed.first_where(event => event.id() == found.event) else panic("named {found}")
+    news = unsent_news(lines, named).sorted_by(id => id.process[..])
+    expect "{found}".ends_with(" has heard of events up to {news[0]}, which isn't a send")
+  } else {
+    expect allowed.is_empty()
+  }
 }
