@@ -43,6 +43,7 @@
 13. Take partial logs that are accepted, and give any of their lines again, anywhere after the first
     time and as often as you like. They're still accepted, and no answer changes but the count of
     skipped lines, which rises by just the number of lines added.
+14. Partial logs are rejected exactly when a kept line breaks one of the five rules in README.md.
 
 ## Other rules
 - "Nearest" means by inclusion: the largest consistent cut inside the proposed one, and the smallest
@@ -68,7 +69,9 @@
 - If a receipt looks wrong, but its sender's clock later went back to the send's number or below,
   the sender's log is blamed. That's so even if the receipt is damaged too.
 - If a send was changed to a step, a receipt of it is named. `History.of` also names one if the send
-  was lost from the end of its log.
+  was lost from the end of its log. In partial logs that hold none of its receipts, a line that has
+  heard of events up to it is named.
+- If several of a line's counters break the fifth rule, the fault gives the first by name.
 - If a cut of partial logs has several stopping points that aren't allowed, only one is named.
 - After a crash, a clock refuses a message that has heard of more of its events than its log has
   left. That refusal names the message's own send, which needn't be one that was lost.

@@ -147,6 +147,8 @@ Partial logs are rejected, with `Impossible`, exactly when, among the lines that
    isn't a send.
 4. A stamp isn't what the rule of vector clocks gives, though the event just before it (if any) and
    its send (if any) are both logged.
+5. A line's counter for another process is the number of a logged line of that process that isn't a
+   send. News only leaves a process in a send.
 
 The fault is one of those above where that fits, though `:missing_send` is only for a number below
 1. Otherwise it's one of these. For a receipt, each gives the send too, and prints it.
@@ -158,9 +160,11 @@ The fault is one of those above where that fits, though `:missing_send` is only 
 | `:unheard_send(send)` | `carol#2 receives from bob#2, which it hasn't heard of` |
 | `:heard_in_part(other, unheard, send)` | `carol#2 receives from bob#2 and has heard of bob#1, but not of its cause alice#1` |
 | `:heard_of_each_other(other, send)` | `alice#2 has heard of bob#3, which has heard of it too` |
+| `:heard_up_to_non_send(other, send)` | `alice#4 has heard of events up to bob#2, which isn't a send` |
 
 The numbers are checked first. Then each line is checked after its causes, so that the one that's
-named is where the damage began.
+named is where the damage began. The fifth rule only applies to logs that pass the other four, and
+names a line that has heard of no other that breaks it.
 
 **Missing lines set two limits.**
 - Beside them, damage can go unnoticed or get a neighbour named. If the event before a line or its
@@ -245,13 +249,17 @@ not fit what really happened.
   its log, and a line is found by its number exactly when it's logged.
 - In accepted logs, each line that was given reads back with its own kind and stamp. But two events
   that left the same line are taken for one, as can happen after a restart without `resume`.
-- They're accepted exactly when the lines that are kept break none of the four rules above. Beside
+- They're accepted exactly when the lines that are kept break none of the five rules above. Beside
   missing lines, those rules let through some stamps that no run could have.
 - Give any lines of accepted logs again, anywhere after the first time and as often as you like.
   They're still accepted, and no answer changes but `skipped`, which rises by the number added.
 - If they're rejected, the line that's named breaks a rule, and what its fault says is true. If it's
   a receipt, the fault gives its send. If the numbers are in order, a line is never named when the
   event just before it and its send are logged, and it's what a working clock would write next.
+- The fifth rule is only reported if the other four hold, and of a line that has heard of no other
+  that breaks it.
+- If a line is said to precede one of another process, that has heard of a send or a missing event
+  of the first one's process, at or after the first line.
 - `missing` lists just the events that were heard of and aren't logged. Its ranges are sorted, none
   is empty, and no two could be joined.
 - Two lines compare as their stamps do. The full cut, both nearest cuts, whether a cut is

@@ -61,6 +61,19 @@ pub proof fn heard_is_logged(logs: Logs, event: EventId, process: Text) {
   }
 }
 
+// A stamp counts each other process up to one of its sends, if it counts it at all.
+pub proof fn heard_is_sent(logs: Logs, event: EventId, news: EventId) {
+  require logs.is_possible() and logs.has(event)
+  require news.process != event.process and 1 <= news.number == logs.heard(event, news.process)
+  claim logs.has(news) and logs.event(news).kind == :send
+  decreases depth(logs, event)
+
+  source = informant(logs, event, news)
+  prove logs.is_well_stamped(event) and logs.is_well_stamped(source)
+  total_rises(logs, source, event, logs.by_process.keys())
+  if source.process != news.process { heard_is_sent(logs, source, news) }
+}
+
 proof fn has_chain(logs: Logs, events: [EventId], first: EventId, last: EventId) {
   require is_chain(logs, events, first, last)
   claim is_linked(logs, first, last)

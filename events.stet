@@ -27,6 +27,7 @@ pub type Fault =
   | unheard_send(EventId)
   | heard_in_part(other: EventId, unheard: EventId, send: EventId?)
   | heard_of_each_other(other: EventId, send: EventId?)
+  | heard_up_to_non_send(other: EventId, send: EventId?)
 
 // An event that no run could have had.
 pub data Impossible { event: EventId, fault: Fault }
@@ -55,6 +56,7 @@ pub fn Fault.send(self) -> EventId? {
     :missing_send(send) | :not_a_send(send) | :received_before_sent(send) => send
     :unheard_send(send) => send
     :heard_in_part(_, _, send) | :heard_of_each_other(_, send) => send
+    :heard_up_to_non_send(_, send) => send
   }
 }
 
@@ -85,6 +87,8 @@ pub Impossible is Shown {
         "{subject(@event, send)} has heard of {other}, but not of its cause {unheard}"
       :heard_of_each_other(other, send) =>
         "{subject(@event, send)} has heard of {other}, which has heard of it too"
+      :heard_up_to_non_send(other, send) =>
+        "{subject(@event, send)} has heard of events up to {other}, which isn't a send"
     }
   }
 }

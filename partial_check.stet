@@ -1,4 +1,4 @@
-// The check of the stamps in partial logs.
+// The check of the stamps in partial logs, by their second, third and fourth rules.
 
 part partial_check_lemmas
 
@@ -7,7 +7,7 @@ import ./events { Event, EventId, Fault, Impossible }
 import ./logs { leaves_fewer }
 import ./partial_logs { PartialLogs, is_found_at, precedes_in_log }
 import ./partial_rules {
-  are_causes_logged, causes_agree, has_heard_of, is_at_fault, is_possible, is_stamped_before,
+  are_causes_logged, causes_agree, has_heard_of, is_at_fault, is_coherent, is_stamped_before,
   just_before, names_possible_send, passes, passing_is_enough, agrees, should_have_heard,
   obeys_rules, is_faithful,
 }
@@ -17,7 +17,7 @@ import ./partial_rules {
 pub fn find_impossible(logs: PartialLogs) -> Impossible? {
   proved require logs.is_numbered()
   claim terminates
-  claim (result is none) == is_possible(logs)
+  claim (result is none) == is_coherent(logs)
   claim if result is some(found) { is_at_fault(logs, found.event, found.fault) }
 
   // How many lines of each log have been checked, and how many have had their causes made goals.
@@ -100,7 +100,7 @@ fn find_fault_of_send(logs: PartialLogs, receipt: Event) -> Impossible? {
 }
 
 // Whether the event just before a line and its send are logged, where it has them.
-fn has_causes(logs: PartialLogs, process: Str, index: Int) -> Bool {
+pub fn has_causes(logs: PartialLogs, process: Str, index: Int) -> Bool {
   proved require logs.is_numbered() and 0 <= index < logs.log(process).size
   claim result == are_causes_logged(logs, logs.id_at(process, index))
 

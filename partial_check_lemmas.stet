@@ -14,7 +14,7 @@ spec fn passes_up_to(logs: PartialLogs, checked: Counters) -> Bool {
 proof fn all_pass(logs: PartialLogs, checked: Counters) {
   require logs.is_numbered() and passes_up_to(logs, checked)
   require every process: Text { checked.get(process) >= logs.log(process).size }
-  claim is_possible(logs)
+  claim is_coherent(logs)
 
   prove every id: EventId {
     if logs.has(id) { obeys_rules(logs, id) }

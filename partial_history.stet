@@ -11,7 +11,10 @@ import ./partial_cuts {
   cut_after, cut_before, is_allowed, is_cut_after, is_cut_before, stops_unheard,
 }
 import ./partial_logs { PartialLogs }
-import ./partial_rules { agrees, has_heard_of, is_at_fault, is_possible }
+import ./partial_news { find_unsent_news }
+import ./partial_rules {
+  agrees, has_heard_of, is_at_fault, is_coherent, is_first_misinformed, is_possible,
+}
 import ./repeats { without_repeats }
 
 pub type PartialHistory { internal readonly logs: PartialLogs, skipped_count: Size }
@@ -28,7 +31,9 @@ pub fn PartialHistory.of(take events: List<Event>) -> PartialHistory fails Impos
   claim terminates
   claim succeeds == is_possible(given)
   claim if fails Impossible { event, fault } {
-    if given.is_numbered() {
+    if is_coherent(given) {
+      is_first_misinformed(given, event, fault)
+    } else if given.is_numbered() {
       is_at_fault(given, event, fault)
     } else {
       given.is_misnumbered(Impossible { event, fault })
@@ -49,6 +54,7 @@ pub fn PartialHistory.of(take events: List<Event>) -> PartialHistory fails Impos
   logs = PartialLogs { lines: Logs.of(lines) }
   if logs.find_misnumbered() is some(impossible) { fail impossible }
   if find_impossible(logs) is some(impossible) { fail impossible }
+  if find_unsent_news(logs) is some(impossible) { fail impossible }
   PartialHistory { logs, skipped_count }
 }
 

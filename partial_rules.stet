@@ -116,7 +116,52 @@ spec fn is_true_of(logs: PartialLogs, fault: Fault, id: EventId) -> Bool {
       and not has_heard_of(logs, id, unheard)
     :heard_of_each_other(other, _) =>
       other != id and has_heard_of(logs, id, other) and has_heard_of(logs, other, id)
-    :unnumbered(_) | :out_of_order(_, _) => false
+    :unnumbered(_) | :out_of_order(_, _) | :heard_up_to_non_send(_, _) => false
+  }
+}
+
+// The line that's named breaks the fifth rule, and has heard of no other that does.
+pub spec fn is_first_misinformed(logs: PartialLogs, id: EventId, fault: Fault) -> Bool {
+  shows_unsent_news(logs, id, fault) and not is_faithful(logs, id) and every other: EventId {
+    if logs.has(other) and other != id and has_heard_of(logs, id, other) {
+      hears_from_sends(logs, other)
+    }
+  }
+}
+
+// The fault gives the line's send, and a line of another process that shows the rule to be broken.
+pub spec fn shows_unsent_news(logs: PartialLogs, id: EventId, fault: Fault) -> Bool {
+  :heard_up_to_non_send(news, send) = fault else return false
+  logs.has(id)
+    and send == logs.send_of(id)
+    and news.process != id.process
+    and news.number == logs.heard(id, news.process)
+    and not logs.could_be_send(news)
+}
+
+// The line breaks the fifth rule, and the event just before it or its send is missing.
+pub spec fn brings_unsent_news(logs: PartialLogs, id: EventId) -> Bool {
+  logs.has(id) and not are_causes_logged(logs, id) and not hears_from_sends(logs, id)
+}
+
+// Any other line can only break the fifth rule if it has heard of one of those.
+pub proof fn unsent_news_is_brought(logs: PartialLogs, id: EventId) {
+  require is_coherent(logs) and logs.has(id)
+  require every other: EventId {
+    if has_heard_of(logs, id, other) { not brings_unsent_news(logs, other) }
+  }
+
+  claim hears_from_sends(logs, id)
+  decreases total_heard(logs, id, logs.lines.by_process.keys())
+
+  prove obeys_rules(logs, id) and has_heard_of(logs, id, id)
+  prove every other: EventId {
+    if logs.has(other) and other != id and has_heard_of(logs, id, other) {
+      hears_from_sends(logs, other)
+    }
+  } by {
+    total_rises(logs, other, id, logs.lines.by_process.keys())
+    unsent_news_is_brought(logs, other)
   }
 }
 

@@ -3,7 +3,7 @@
 part crashes, removal, repetition
 
 import json
-import ./chains { heard_is_logged, stamps_match_chains }
+import ./chains { heard_is_logged, heard_is_sent, stamps_match_chains }
 import ./counters { Counters, at_most }
 import ./cuts { fits, is_consistent, stamp_is_least_cut }
 import ./damage {
@@ -16,7 +16,8 @@ import ./partial_cuts { holds_stamp, is_allowed, is_cut_after, is_cut_before, is
 import ./partial_history { PartialHistory }
 import ./partial_logs { PartialLogs, is_found_at }
 import ./partial_rules {
-  follows_causes, has_heard_of, is_faithful, is_stamped_before, names_possible_send, obeys_rules,
+  follows_causes, has_heard_of, hears_from_sends, is_faithful, is_stamped_before,
+  names_possible_send, obeys_rules,
 }
 import ./reading { is_one_line }
 import ./repeats { have_distinct_ids, is_repeat, kept_lines, numbered_lines_are_kept }

@@ -137,6 +137,20 @@ proof fn part_is_possible(logs: Logs, rest: PartialLogs) {
       stamps_match_chains(logs, other, id)
     }
   }
+
+  prove every id: EventId {
+    if rest.has(id) { hears_from_sends(rest, id) }
+  } by {
+    prove every news: EventId {
+      if rest.has(news)
+          and news.process != id.process
+          and news.number == rest.heard(id, news.process) {
+        rest.could_be_send(news)
+      }
+    } by {
+      heard_is_sent(logs, id, news)
+    }
+  }
 }
 
 // A line that obeys the rule of whole logs obeys it among any of their lines.

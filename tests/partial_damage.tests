@@ -117,7 +117,7 @@ test "wherever a stamp was changed, a rejection names that line or the next in i
   }
 }
 
-test "a line whose kind was changed is named, unless only its receipts look wrong" (
+test "a line whose kind was changed is named, unless only those that heard of it look wrong" (
   steps: [Step; 16],
   drops: [u8; 3],
   first: Process,
@@ -132,8 +132,10 @@ test "a line whose kind was changed is named, unless only its receipts look wron
       found = partial_rejection(damaged, first) else continue
       if breaks_a_rule(damaged, index) {
         expect found.event == original.id()
-      } else {
+      } else if damaged.any(other => other.kind == :receive(original.id())) {
         expect found.fault == :not_a_send(original.id())
+      } else {
+        expect found.fault == :heard_up_to_non_send(original.id(), found.fault.send())
       }
     }
   }

@@ -115,6 +115,7 @@ test "whatever the names are, a failure has no control character" (
     :unheard_send(send),
     :heard_in_part(event, send, none),
     :heard_of_each_other(event, send),
+    :heard_up_to_non_send(event, send),
   ]
 
   var lines = faults.map(fault => "{Impossible { event, fault }}")

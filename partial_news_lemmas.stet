@@ -1,0 +1,51 @@
+// Why the check of the fifth rule names a line that didn't inherit its news. Nothing here is
+// compiled.
+
+part of partial_news
+
+spec fn lists_non_sends(logs: PartialLogs, non_sends: NonSends) -> Bool {
+  every id: EventId {
+    is_listed(non_sends, id.process, id.number) == not logs.could_be_send(id)
+  }
+}
+
+// The fault is true, and no earlier line of its log brings such news.
+spec fn is_first_of_log(logs: PartialLogs, found: Impossible) -> Bool {
+  id = found.event
+  brings_unsent_news(logs, id)
+    and shows_unsent_news(logs, id, found.fault)
+    and every earlier: EventId {
+      if earlier.process == id.process and earlier.number < id.number {
+        not brings_unsent_news(logs, earlier)
+      }
+    }
+}
+
+proof fn is_origin(logs: PartialLogs, found: Impossible) {
+  require is_coherent(logs) and is_first_of_log(logs, found)
+  require every id: EventId {
+    if brings_unsent_news(logs, id) { id == found.event or not has_heard_of(logs, found.event, id) }
+  }
+
+  claim is_first_misinformed(logs, found.event, found.fault)
+
+  prove every other: EventId {
+    if logs.has(other) and other != found.event and has_heard_of(logs, found.event, other) {
+      hears_from_sends(logs, other)
+    }
+  } by {
+    prove agrees(logs, found.event)
+    unsent_news_is_brought(logs, other)
+  }
+}
+
+proof fn has_no_origin(logs: PartialLogs) {
+  require is_coherent(logs) and every id: EventId { not brings_unsent_news(logs, id) }
+  claim is_possible(logs)
+
+  prove every id: EventId {
+    if logs.has(id) { hears_from_sends(logs, id) }
+  } by {
+    unsent_news_is_brought(logs, id)
+  }
+}
