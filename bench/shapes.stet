@@ -1,0 +1,52 @@
+// Runs of many processes in which half of the logged lines, or all of them, are beside a gap.
+
+import vclock { Event, VectorClock }
+
+fn clocks_of(processes: Int) -> List<VectorClock> {
+  List.filled_by(processes, index => VectorClock("n{index}"))
+}
+
+// In each round every worker sends to n0, which receives them all and sends once, and every worker
+// receives that. The log of n0 is lost.
+pub fn without_coordinator(processes: Int, rounds: Int) -> List<Event> {
+  var clocks = clocks_of(processes), lines = List<Event>()
+  for _ in 0..rounds {
+    for worker in 1..processes {
+      report = clocks[worker].send()
+      _ = clocks[0].receive(report)
+      lines.push(report)
+    }
+
+    order = clocks[0].send()
+    for worker in 1..processes { lines.push(clocks[worker].receive(order)) }
+  }
+
+  lines
+}
+
+// The clients take turns to send n0 a request and receive its reply. The log of n0 is lost.
+pub fn without_server(processes: Int, requests: Int) -> List<Event> {
+  var clocks = clocks_of(processes), lines = List<Event>()
+  for turn in 0..requests {
+    client = 1 + turn % (processes - 1)
+    request = clocks[client].send()
+    _ = clocks[0].receive(request)
+    lines.push(request)
+    reply = clocks[0].send()
+    lines.push(clocks[client].receive(reply))
+  }
+
+  lines
+}
+
+// A token goes round a ring, and only the sends are logged.
+pub fn sends_of_ring(processes: Int, laps: Int) -> List<Event> {
+  var clocks = clocks_of(processes), lines = List<Event>()
+  for turn in 0..laps * processes {
+    edit clock = clocks[turn % processes]
+    if lines.last() is some(token) { _ = clock.receive(token) }
+    lines.push(clock.send())
+  }
+
+  lines
+}
