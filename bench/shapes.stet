@@ -1,6 +1,7 @@
 // Runs of many processes in which half of the logged lines, or all of them, are beside a gap.
 
-import vclock { Event, VectorClock }
+import random
+import vclock { Event, Stamp, VectorClock }
 
 fn clocks_of(processes: Int) -> List<VectorClock> {
   List.filled_by(processes, index => VectorClock("n{index}"))
@@ -49,4 +50,33 @@ pub fn sends_of_ring(processes: Int, laps: Int) -> List<Event> {
   }
 
   lines
+}
+
+// The order in which the logs are joined, and in which each stamp lists its counters.
+pub type Order = as_written | sorted | reversed | shuffled
+
+pub fn arranged(take lines: List<Event>, order: Order) -> List<Event> {
+  if order == :as_written { return lines }
+
+  var rng = random.new(1), processes = Set.of(lines.map(line => line.process)).keys()
+  arrange(edit processes, order, edit rng)
+  places = Set.of(processes)
+  lines.sort_by_int(line => places.position(line.process) else panic("each process has a place"))
+  for edit line in lines {
+    var names = line.stamp.counts.keys(), stamp = Stamp.zero()
+    arrange(edit names, order, edit rng)
+    for name in names { stamp.set(name, line.stamp.get(name)) }
+    line.stamp = stamp
+  }
+
+  lines
+}
+
+fn arrange(edit names: [Text], order: Order, edit rng: random.Rng) {
+  match order {
+    :as_written => {}
+    :sorted => names.sort()
+    :reversed => names.reverse()
+    :shuffled => rng.shuffle(edit names)
+  }
 }

@@ -1,8 +1,8 @@
 // Times partial logs of a thousand processes, and checks the answers. It fails if one of them takes
-// ten seconds to load.
+// ten seconds to load, however its logs are joined and its counters listed.
 
 import vclock { Event, EventId, PartialHistory }
-import ./shapes { sends_of_ring, without_coordinator, without_server }
+import ./shapes { Order, arranged, sends_of_ring, without_coordinator, without_server }
 
 fn main() -> u8 {
   match Env.args() {
@@ -38,13 +38,16 @@ fn with_count_of_n7(count: Int) -> List<Event> {
   lines
 }
 
-fn check(take lines: List<Event>, expected: Str) {
-  start = Clock.monotonic()
-  found = verdict(lines)
-  time = Clock.monotonic() - start
-  Console.print("{time}: {found}")
-  if found != expected { panic("the answer should be: {expected}") }
-  if time >= 10s { panic("that's too slow") }
+fn check(written: [Event], expected: Str) {
+  for order in Order.all {
+    lines = arranged(written, order)
+    start = Clock.monotonic()
+    found = verdict(lines)
+    time = Clock.monotonic() - start
+    Console.print("{order}, in {time}: {found}")
+    if found != expected { panic("the answer should be: {expected}") }
+    if time >= 10s { panic("that's too slow") }
+  }
 }
 
 fn verdict(take lines: List<Event>) -> Text {
