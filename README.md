@@ -174,10 +174,19 @@ names a line that has heard of no other that breaks it.
 - The cut before doesn't guess. The whole logs might allow more of the missing events in it.
 
 In bench/partial.stet, a million events from 8 processes with every tenth line removed are checked
-in about a second. A line beside a gap is compared with up to one line of each other log, so it can
-cost as much as the square of the number of processes. Finding or comparing lines needs a binary
-search, and a range costs the same however long it is. In bench/repeats.stet, 500,000 events that are
-all given twice also load in about a second.
+in about a second. In bench/repeats.stet, so are 500,000 events that are all given twice. Finding or
+comparing lines needs a binary search, and a range costs the same however long it is.
+
+**With many processes, some logs are slow to load.** Lines are checked in order of how much they've
+heard of, and one beside a gap builds on the check of the last such line, if it has heard of all
+that came before that one. So in bench/wide.stet, 10,000 lines from 1,000 processes take under two
+seconds, in any order, without a coordinator's log, without a server's, or as the sends of a ring.
+Otherwise a line beside a gap may be compared with a line of each other log, which costs the square
+of the number of processes. At that size, these are slow:
+- The clients of two servers whose logs are both lost, which take half a minute.
+- The clients of a lost server that log a step while they wait for its reply, which take a minute.
+
+A rejection can take as long as a load.
 
 ## How names are printed
 Any text is a name. In an id, a stamp, a cut or a failure, a name is bare if it isn't empty and has
@@ -307,6 +316,7 @@ reading.stet defines how printed text reads back.
 - That repeats don't change which fault is given for logs that are rejected.
 - That a million events with lines missing take under ten seconds, in test/million.sh, and so do
   500,000 that are given twice, in test/repeats.sh.
+- That the three shapes of bench/wide.stet take under ten seconds, each in four orders.
 
 ## What's checked at run time
 - That a clock's own counter doesn't overflow.

@@ -21,7 +21,7 @@ pub fn find_impossible(logs: PartialLogs) -> Impossible? {
   claim if result is some(found) { is_at_fault(logs, found.event, found.fault) }
 
   // How many lines of each log have been checked, and how many have had their causes made goals.
-  var checked = Counters.zero(), followed = Counters.zero()
+  var checked = count_sound_lines(logs), followed = Counters.zero()
 
   for process, _ in logs.lines.by_process {
     invariant every done: Text { _rest.has(done) or checked.get(done) >= logs.log(done).size }
@@ -35,13 +35,13 @@ pub fn find_impossible(logs: PartialLogs) -> Impossible? {
         or goals.first() == EventId(process, Int.max_value())
       decreases (logs.lines.events_past(checked), logs.lines.events_past(followed), goals.size)
 
-      log = logs.log(goal.process)
-      index = checked.get(goal.process)
-      if index >= log.size or log[index].stamp.get(goal.process) > goal.number {
+      if reaches(logs, checked, goal) {
         _ = goals.pop()
         continue
       }
 
+      log = logs.log(goal.process)
+      index = checked.get(goal.process)
       next = EventId(goal.process, log[index].stamp.get(goal.process))
       spec place = EventId(next.process, index + 1)
       if followed.get(next.process) <= index {
@@ -64,6 +64,56 @@ pub fn find_impossible(logs: PartialLogs) -> Impossible? {
 
   proof all_pass(logs, checked)
   none
+}
+
+// How many lines at the start of each log pass their check, as do all of their causes. That leaves
+// the search above only the damage. Its own order would keep apart the lines that have heard of
+// nearly the same events, and this one lets each of them build on the check of the last.
+fn count_sound_lines(logs: PartialLogs) -> Counters {
+  proved require logs.is_numbered()
+  claim passes_up_to(logs, result)
+
+  var checked = Counters.zero(), last_beside_gap: EventId? = none
+  for Place { process, index, .. } in least_informed_first(logs) {
+    invariant passes_up_to(logs, checked) and has_passed(logs, last_beside_gap)
+
+    if index != checked.get(process) { continue }
+    if not causes_of(logs, process, index).all(cause => reaches(logs, checked, cause)) { continue }
+    if fault_of(logs, process, index, last_beside_gap) is not none { continue }
+
+    checked.set(process, index + 1)
+    if not has_causes(logs, process, index) {
+      proof is_found_at(logs, process, index)
+      last_beside_gap = EventId(process, logs.numbers(process)[index])
+    }
+  }
+
+  checked
+}
+
+// Where a line is, and how many events it has heard of.
+data Place { process: Str, index: Size, heard: i128 }
+
+// A sound line has heard of more events than any of its causes, so this puts it after them.
+fn least_informed_first(logs: PartialLogs) -> List<Place> {
+  from logs
+  claim every place in result { place.index < logs.log(place.process).size }
+
+  var places = List<Place>()
+  for process, log in logs.lines.by_process {
+    for index, line in log {
+      places.push(Place { process, index, heard: line.stamp.counts.values().sum(n => i128(n)) })
+    }
+  }
+
+  places.sort_by(place => place.heard)
+  places
+}
+
+// Whether the lines that have been checked include all of a log's lines up to this event.
+fn reaches(logs: PartialLogs, checked: Counters, id: EventId) -> Bool {
+  next = logs.numbers(id.process).get(checked.get(id.process)) else return true
+  next > id.number
 }
 
 // The lines of other logs that a line's check takes on trust.
@@ -104,15 +154,17 @@ pub fn has_causes(logs: PartialLogs, process: Str, index: Int) -> Bool {
   proved require logs.is_numbered() and 0 <= index < logs.log(process).size
   claim result == are_causes_logged(logs, logs.id_at(process, index))
 
-  log = logs.log(process)
-  previous = if index == 0 { 0 } else { log[index - 1].stamp.get(process) }
-  if previous != log[index].stamp.get(process) - 1 { return false }
-  if log[index].kind is :receive(send) { logs.line(send) is not none } else { true }
+  numbers = logs.numbers(process)
+  previous = if index == 0 { 0 } else { numbers[index - 1] }
+  if previous != numbers[index] - 1 { return false }
+  if logs.log(process)[index].kind is :receive(send) { logs.line(send) is not none } else { true }
 }
 
-// Checks one line, taking the lines that it has heard of on trust.
-fn fault_of(logs: PartialLogs, process: Str, index: Int) -> Fault? {
+// Checks one line, taking the lines that it has heard of on trust. A similar line that has passed
+// can save most of the work.
+fn fault_of(logs: PartialLogs, process: Str, index: Int, similar: EventId? = none) -> Fault? {
   proved require logs.is_numbered() and 0 <= index < logs.log(process).size
+  proved require has_passed(logs, similar)
   claim if result is some(fault) {
     is_at_fault(logs, logs.id_at(process, index), fault)
   } else {
@@ -133,7 +185,7 @@ fn fault_of(logs: PartialLogs, process: Str, index: Int) -> Fault? {
     }
   }
 
-  if not has_causes(logs, process, index) { return fault_beside_gap(logs, id, line) }
+  if not has_causes(logs, process, index) { return fault_beside_gap(logs, id, line, similar) }
 
   // A line with the right stamp has heard of just what its causes have, so they answer for it.
   expected.set(process, id.number)
@@ -148,8 +200,8 @@ fn fault_of(logs: PartialLogs, process: Str, index: Int) -> Fault? {
 
 // Nothing says what this line's stamp should be, but it has to agree with the lines that it has
 // heard of.
-fn fault_beside_gap(logs: PartialLogs, id: EventId, line: Event) -> Fault? {
-  proved require is_after_gap(logs, id, line)
+fn fault_beside_gap(logs: PartialLogs, id: EventId, line: Event, similar: EventId?) -> Fault? {
+  proved require is_after_gap(logs, id, line) and has_passed(logs, similar)
   proved require if logs.send_of(id) is some(send) {
     send.number >= 1 and if logs.has(send) { logs.event(send).kind == :send }
   }
@@ -163,7 +215,7 @@ fn fault_beside_gap(logs: PartialLogs, id: EventId, line: Event) -> Fault? {
 
   // A line that agrees with this one answers for all that it has heard of. The logs of the process
   // and its sender go first, since they usually leave few others to compare.
-  var covered = Counters.zero()
+  var covered = shared_past(logs, id, line, similar) else Counters.zero()
   if find_clash(logs, id, line, id.process, edit covered) is some(fault) { return fault }
   if send is some(named)
       and find_clash(logs, id, line, named.process, edit covered) is some(fault) {
@@ -178,6 +230,20 @@ fn fault_beside_gap(logs: PartialLogs, id: EventId, line: Event) -> Fault? {
 
   prove names_possible_send(logs, id)
   none
+}
+
+// The events before a line that has passed, if they're all before this line too. Those needn't be
+// compared again, even if neither line has heard of the other, as with two receipts of one send.
+fn shared_past(logs: PartialLogs, id: EventId, line: Event, similar: EventId?) -> Counters? {
+  proved require is_after_gap(logs, id, line) and has_passed(logs, similar)
+  claim if result is some(past) { is_covered(logs, id, past) }
+
+  other = try similar
+  var past = (try logs.line(other)).stamp
+  past.set(other.process, other.number - 1)
+  if past.get(id.process) >= id.number or not past.is_within(line.stamp) { return none }
+  proof answers_for_past(logs, id, other, past)
+  past
 }
 
 // Compares a line with the last other one that it has heard of in a process's log.

@@ -63,3 +63,25 @@ proof fn faithful_passes(logs: PartialLogs, id: EventId) {
   require logs.is_numbered() and logs.has(id) and is_faithful(logs, id)
   claim passes(logs, id)
 }
+
+spec fn has_passed(logs: PartialLogs, line: EventId?) -> Bool {
+  if line is some(id) { logs.has(id) and passes(logs, id) }
+}
+
+// What's stamped before the other line is stamped before this one, so that line's check took
+// nothing on trust that this one's doesn't.
+proof fn answers_for_past(logs: PartialLogs, id: EventId, other: EventId, past: Counters) {
+  require logs.is_numbered() and logs.has(id) and has_passed(logs, other)
+  require at_most(past, logs.event(id).stamp) and past.get(id.process) < id.number
+  require every process: Text {
+    past.get(process) == logs.heard(other, process) - if process == other.process { 1 } else { 0 }
+  }
+
+  claim is_covered(logs, id, past)
+
+  prove every earlier: EventId {
+    if is_stamped_before(logs, earlier, other) { is_stamped_before(logs, earlier, id) }
+  }
+
+  prove if causes_agree(logs, id) { causes_agree(logs, other) and agrees(logs, other) }
+}

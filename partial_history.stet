@@ -25,7 +25,7 @@ pub type PartialHistory { internal readonly logs: PartialLogs, skipped_count: Si
 // in any way.
 pub fn PartialHistory.of(take events: List<Event>) -> PartialHistory fails Impossible {
   spec kept = without_repeats(old events)
-  spec given = PartialLogs { lines: Logs.of(kept) }
+  spec given = PartialLogs.of(Logs.of(kept))
 
   claim never panics
   claim terminates
@@ -51,7 +51,7 @@ pub fn PartialHistory.of(take events: List<Event>) -> PartialHistory fails Impos
   given_count = events.size
   lines = without_repeats(events)
   skipped_count = given_count - lines.size
-  logs = PartialLogs { lines: Logs.of(lines) }
+  logs = PartialLogs.of(Logs.of(lines))
   if logs.find_misnumbered() is some(impossible) { fail impossible }
   if find_impossible(logs) is some(impossible) { fail impossible }
   if find_unsent_news(logs) is some(impossible) { fail impossible }

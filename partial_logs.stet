@@ -4,12 +4,44 @@ import ./counters { Counters }
 import ./events { Event, EventId, Impossible }
 import ./logs { Logs }
 
-pub data PartialLogs { lines: Logs }
+// Each log's numbers are also kept in a list, which is much quicker to search than its stamps.
+pub type PartialLogs { pub readonly lines: Logs, numbers_by_process: Map<Text, List<Int>> }
+  claim every process: Text { has_numbers_of(@numbers_by_process, @lines, process) }
+
+pub fn PartialLogs.of(take lines: Logs) -> PartialLogs {
+  claim identical(result.lines, old lines)
+
+  var numbers = Map<Text, List<Int>>()
+  for process, log in lines.by_process {
+    invariant every done: Text {
+      if _rest.has(done) { not numbers.has(done) } else { has_numbers_of(numbers, lines, done) }
+    }
+
+    numbers[process] = log.map(line => line.stamp.get(process))
+  }
+
+  PartialLogs { lines, numbers_by_process: numbers }
+}
+
+spec fn has_numbers_of(numbers: Map<Text, List<Int>>, lines: Logs, process: Text) -> Bool {
+  log = lines.log(process)
+  listed = numbers.get(process) else return log.size == 0
+  listed.size == log.size and every index, line in log { listed[index] == line.stamp.get(process) }
+}
 
 pub fn PartialLogs.log(self, process: Str) -> [Event] {
   from self
 
   @lines.log(process)
+}
+
+// The number of each line in a process's log.
+pub fn PartialLogs.numbers(self, process: Str) -> [Int] {
+  from self
+  claim result.size == @log(process).size
+  claim every index, number in result { number == @number_at(process, index) }
+
+  if @numbers_by_process.get(process) is some(numbers) { numbers } else { [] }
 }
 
 // The first line of some log whose number is 0, or isn't above that of the line before it. Lines
@@ -30,14 +62,13 @@ fn PartialLogs.find_misnumbered_in(self, process: Str) -> Impossible? {
   claim if result is some(found) { @is_misnumbered(found) }
 
   var previous = 0
-  for index, line in @log(process) {
+  for index, number in @numbers(process) {
     invariant previous == @number_at(process, index - 1) and @rises_up_to(process, index)
 
-    event = EventId(process, line.stamp.get(process))
-    if event.number <= previous {
-      send = line.kind.named_send()
+    if number <= previous {
+      send = @log(process)[index].kind.named_send()
       found = Impossible {
-        event,
+        event: EventId(process, number),
         fault: if index == 0 {
           :unnumbered(send)
         } else {
@@ -48,7 +79,7 @@ fn PartialLogs.find_misnumbered_in(self, process: Str) -> Impossible? {
       return found
     }
 
-    previous = event.number
+    previous = number
   }
 
   none
@@ -68,12 +99,9 @@ pub fn PartialLogs.index_of(self, id: EventId) -> Size? {
   proved require @is_numbered()
   claim result == @place(id)
 
-  count = @count_up_to(id.process, id.number)
-  if count > 0 and @log(id.process)[count - 1].stamp.get(id.process) == id.number {
-    count - 1
-  } else {
-    none
-  }
+  numbers = @numbers(id.process)
+  index = numbers.partition_point(number => number < id.number)
+  if numbers.get(index) == id.number { index } else { none }
 }
 
 // The last line of a log whose number is this one or lower.
@@ -103,7 +131,7 @@ fn PartialLogs.count_up_to(self, process: Str, number: Int) -> Size {
     (index < result) == (@number_at(process, index) <= number)
   }
 
-  @log(process).partition_point(line => line.stamp.get(process) <= number)
+  @numbers(process).partition_point(logged => logged <= number)
 }
 
 // The cut that stops each log at its last line.

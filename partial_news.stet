@@ -10,9 +10,6 @@ import ./partial_rules {
   is_possible, shows_unsent_news, unsent_news_is_brought,
 }
 
-// The numbers of the lines in each log that aren't sends.
-type NonSends = Map<Text, Set<Int>>
-
 // Finds a line that counts another process up to a line that isn't a send, and has heard of no
 // other line that does.
 pub fn find_unsent_news(logs: PartialLogs) -> Impossible? {
@@ -20,7 +17,6 @@ pub fn find_unsent_news(logs: PartialLogs) -> Impossible? {
   claim (result is none) == is_possible(logs)
   claim if result is some(found) { is_first_misinformed(logs, found.event, found.fault) }
 
-  non_sends = non_sends_of(logs)
   var earliest: Impossible? = none
   for process, _ in logs.lines.by_process {
     invariant if earliest is some(found) { is_first_of_log(logs, found) }
@@ -30,7 +26,7 @@ pub fn find_unsent_news(logs: PartialLogs) -> Impossible? {
       }
     }
 
-    found = find_in_log(logs, non_sends, process) else continue
+    found = find_in_log(logs, process) else continue
     if earliest is some(other)
         and logs.line(other.event) is some(line)
         and line.stamp.get(process) < found.event.number {
@@ -45,8 +41,8 @@ pub fn find_unsent_news(logs: PartialLogs) -> Impossible? {
   earliest
 }
 
-fn find_in_log(logs: PartialLogs, non_sends: NonSends, process: Str) -> Impossible? {
-  proved require logs.is_numbered() and lists_non_sends(logs, non_sends)
+fn find_in_log(logs: PartialLogs, process: Str) -> Impossible? {
+  proved require logs.is_numbered()
   claim if result is some(found) {
     found.event.process == process and is_first_of_log(logs, found)
   } else {
@@ -62,7 +58,7 @@ fn find_in_log(logs: PartialLogs, non_sends: NonSends, process: Str) -> Impossib
     // rule.
     proof is_found_at(logs, process, index)
     if has_causes(logs, process, index) { continue }
-    if unsent_news(non_sends, process, line) is some(news) {
+    if unsent_news(logs, process, line) is some(news) {
       return Impossible {
         event: EventId(process, line.stamp.get(process)),
         fault: :heard_up_to_non_send(news, line.kind.named_send()),
@@ -75,66 +71,24 @@ fn find_in_log(logs: PartialLogs, non_sends: NonSends, process: Str) -> Impossib
 
 // Of the lines of other processes that this one's counters stop at, the first by name that isn't a
 // send.
-fn unsent_news(non_sends: NonSends, process: Str, line: Event) -> EventId? {
+fn unsent_news(logs: PartialLogs, process: Str, line: Event) -> EventId? {
+  proved require logs.is_numbered()
   claim if result is some(news) {
     news.process != process
       and news.number == line.stamp.get(news.process)
-      and is_listed(non_sends, news.process, news.number)
+      and not logs.could_be_send(news)
   } else {
     every other, count in line.stamp.counts {
-      other == process or not is_listed(non_sends, other, count)
+      other == process or logs.could_be_send(EventId { process: other, number: count })
     }
   }
 
   var first: EventId? = none
   for other, count in line.stamp.counts {
-    if other == process or not is_listed(non_sends, other, count) { continue }
-    if first is some(news) and news.process < other { continue }
-    first = EventId(other, count)
+    if other == process or (first is some(found) and found.process < other) { continue }
+    news = EventId(other, count)
+    if logs.line(news) is some(source) and source.kind != :send { first = news }
   }
 
   first
-}
-
-fn is_listed(non_sends: NonSends, process: Str, number: Int) -> Bool {
-  non_sends.get(process) is some(numbers) and numbers.has(number)
-}
-
-// A binary search for each counter would take longer than all of the other checks.
-fn non_sends_of(logs: PartialLogs) -> NonSends {
-  proved require logs.is_numbered()
-  claim lists_non_sends(logs, result)
-
-  var non_sends = NonSends()
-  for process, _ in logs.lines.by_process {
-    invariant every id: EventId {
-      is_listed(non_sends, id.process, id.number)
-        == (not _rest.has(id.process) and not logs.could_be_send(id))
-    }
-
-    non_sends[process] = non_sends_in(logs, process)
-  }
-
-  non_sends
-}
-
-fn non_sends_in(logs: PartialLogs, process: Str) -> Set<Int> {
-  proved require logs.is_numbered()
-  claim every id: EventId {
-    if id.process == process { result.has(id.number) == not logs.could_be_send(id) }
-  }
-
-  var numbers = Set<Int>()
-  for index, line in logs.log(process) {
-    invariant every id: EventId {
-      if id.process == process {
-        numbers.has(id.number) == (not logs.could_be_send(id) and (logs.place(id) else 0) < index)
-      }
-    }
-
-    proof is_found_at(logs, process, index)
-    if line.kind != :send { numbers.add(line.stamp.get(process)) }
-  }
-
-  numbers
 }

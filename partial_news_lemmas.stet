@@ -3,12 +3,6 @@
 
 part of partial_news
 
-spec fn lists_non_sends(logs: PartialLogs, non_sends: NonSends) -> Bool {
-  every id: EventId {
-    is_listed(non_sends, id.process, id.number) == not logs.could_be_send(id)
-  }
-}
-
 // The fault is true, and no earlier line of its log brings such news.
 spec fn is_first_of_log(logs: PartialLogs, found: Impossible) -> Bool {
   id = found.event

@@ -62,7 +62,7 @@ pub fn partial_blames_only_lost_sends(turns: [Turn], joined: [Event]) -> ProofOn
   claim succeeds and result
 
   run = play_with_crashes(turns)
-  given = PartialLogs { lines: Logs.of(joined) }
+  given = PartialLogs.of(Logs.of(joined))
   _ = PartialHistory.of(joined) catch found {
     proof if is_interleaving(joined, run.logs) {
       only_lost_sends_mislead(run, given, found.event)

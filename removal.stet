@@ -14,7 +14,7 @@ pub fn accepts_the_rest(events: [Event], removed: Set<EventId>) -> Loaded? fails
 
   whole = History.of(events) catch _ { return none }
   lines = without(events, removed)
-  rest = PartialLogs { lines: Logs.of(lines) }
+  rest = PartialLogs.of(Logs.of(lines))
   prove every process: Text {
     identical(
       rest.log(process),
