@@ -20,6 +20,7 @@ import ./partial_rules {
   names_possible_send, obeys_rules,
 }
 import ./reading { is_one_line }
+import ./renaming { Renaming, is_renamed, names_either_place }
 import ./repeats { have_distinct_ids, is_repeat, kept_lines, numbered_lines_are_kept }
 import ./stamping { CannotResume, VectorClock }
 
@@ -175,6 +176,19 @@ pub fn blames_beside_damage(original: Logs, events: [Event]) -> Impossible? {
     proof fault_is_beside_damage(original, damaged, found)
     return found
   }
+
+  none
+}
+
+// If the only damage is one line under another process's name, the logs are rejected, and the place
+// where that line now is, or the one that it came from, is named.
+pub fn blames_renamed_line(original: Logs, events: [Event], renaming: Renaming) -> Impossible? {
+  spec damaged = Logs.of(events)
+
+  proved require original.is_possible() and is_renamed(original, damaged, renaming)
+  claim result is some(found) and names_either_place(found, renaming)
+
+  _ = History.of(events) catch found { return found }
 
   none
 }
