@@ -1,12 +1,10 @@
 # Notes
 
 ## Open questions about the spec
-- **Should a line be skipped if it has an earlier line's process and number, but another kind or
-  stamp?** The ticket on repeats goes by process and number alone. But no clock gives two events one
-  number, so rule 4 rejects such logs, and it outranks the ticket. They're what a restart without
-  `resume` leaves. Skipping the later line would hide a real event, and if that's a receipt, rules 1
-  and 2 would break too. So only true copies are skipped, and such a line is still rejected, as in
-  `bob#2 is logged after bob#2, but its number isn't higher`.
+- **Does a receipt's missing send count as naming the place that a renamed line came from?** If the
+  last line of bob's log is a send, and gets another name, the rejection can be
+  `carol#1 receives from bob#2, which isn't in any log`. I took that to meet rule 15, as it meets
+  rule 9, so that answer is as it was. It doesn't say where the line now is.
 
 ## Rules that must always hold
 1. I'm told that one event precedes another exactly when a chain of local steps and messages links
@@ -22,6 +20,9 @@
    - An intact line may be named if the line just before it has a new stamp that still obeys the
      rule. That can't happen unless some line was forged, with a new kind, a new stamp and the
      right own counter.
+
+   In whole logs with a line under the wrong name and other damage too, the send that it pushed out
+   of place may be named, where the logs can't settle which is at fault.
 
    In partial logs, damage beside missing lines can also go unnoticed, or get a neighbour named. A
    line's number is its own counter there, so raising that makes lines seem to be missing.
@@ -44,6 +45,8 @@
     time and as often as you like. They're still accepted, and no answer changes but the count of
     skipped lines, which rises by just the number of lines added.
 14. Partial logs are rejected exactly when a kept line breaks one of the five rules in README.md.
+15. If the only damage to whole logs is one line under another process's name, a rejection names the
+    place where that line now is, or the place that it came from.
 
 ## Other rules
 - "Nearest" means by inclusion: the largest consistent cut inside the proposed one, and the smallest
@@ -58,16 +61,20 @@
   of the logs.
 - If messages form a cycle, `History.of` names a line that contradicts itself ahead of any other in
   or after the cycle. That's a line whose own counter isn't its place in its log, or a receipt that
-  names itself or a send that its stamp hasn't heard of.
+  names itself or a send that its stamp hasn't heard of. But it passes over a send that a line under
+  the wrong name pushed out of place, and names that line if no other log contradicts itself.
 - In partial logs, a line is a repeat if the first line that was given with its process and number
   has the same kind and stamp, in whatever order its counters are listed. Repeats are skipped and
   counted, and every check and answer is about the lines that are kept. `History.of` skips nothing.
+  A line with an earlier one's process and number, but another kind or stamp, is no repeat, and is
+  rejected.
 - In partial logs, a line whose number is 0 or out of order is named ahead of any other fault. Of
   two kept lines that are out of order, the later in the log is the offender, and both are named.
 - In partial logs, a receipt of a number below 1 is told that its send isn't in any log, and a
   receipt of itself that it isn't a send, as `History.of` tells them.
 - If a receipt looks wrong, but its sender's clock later went back to the send's number or below,
-  the sender's log is blamed. That's so even if the receipt is damaged too.
+  the sender's log is blamed. That's so even if the receipt is damaged too. A send that a line under
+  the wrong name pushed out of place isn't a clock going back.
 - If a send was changed to a step, a receipt of it is named. `History.of` also names one if the send
   was lost from the end of its log. In partial logs that hold none of its receipts, a line that has
   heard of events up to it is named.

@@ -81,6 +81,14 @@ One wrong stamp makes later events look wrong too, so each event is checked afte
 one that's named is where the damage began. For a lost line, that's the line which took its place.
 If a clock went back, as after a restart without `resume`, it's the first line that it then wrote.
 
+For a line under another process's name, it's that line, or the one that took its place in its own
+log. If it was a send and the last line there, it may be named as the `:missing_send` of a receipt.
+Such a *stray* can push a send out of place, which then looks as if its clock went back. The stray
+shows by a counter that neither the line before it nor its own send explains. **With other damage
+too, the untouched send may still be named,** since the logs can't always settle which is at fault.
+That can happen if the counter seems to be explained, if an earlier line of that log looks wrong, if
+its clock really did go back later, or if a receipt hasn't heard of the send that it names.
+
 **If a receipt is named, look at its send too.** `fault.send()` gives it, whatever the fault, and is
 none for a step or a send. The receipt may be intact, and the send lost or changed. If a crash loses
 a send and a new one takes its number, the logs are just those that a wrong stamp on the receipt
@@ -231,8 +239,9 @@ not fit what really happened.
 - That event didn't inherit its damage: every event that could have influenced it obeys the rule.
   There are two exceptions:
   - Logs whose messages form a cycle have no first event. A line that contradicts itself may then be
-    named, or if there's none, any event that breaks the rule. For this, a receipt of a send that's
-    past the end of its log counts as coming after all of that log.
+    named, or if there's none, any event that breaks the rule. A line that looks like a stray may be
+    named instead, if each line that contradicts itself comes after a wrong one in its log. In a
+    cycle, a receipt of a send that's past the end of its log counts as after all of that log.
   - A receipt may look wrong because its sender's clock later went back to the send's number or
     below. A line of the sender's log that contradicts itself may then be named.
 
@@ -248,6 +257,9 @@ not fit what really happened.
 - A forged line has the right own counter, but is made up or has both a new kind and a new stamp. It
   can pass for real. Even then, an intact line is only named if its fault gives a send that was lost
   or changed, or if the line just before it has a new stamp that still obeys the rule.
+- If the only damage is that one line is under another process's name, anywhere in that log, the
+  logs are rejected. The event that's named is in the place where that line now is, or the place
+  that it came from, or else it's a receipt whose missing send is the place that it came from.
 - If crashes only lost the ends of logs, and each process carried on from its last logged line, the
   fault of any rejection by `History.of` or `PartialHistory.of` gives the id of a lost send. That's
   for any number of crashes, whether the messages arrived before them or after.
@@ -295,9 +307,9 @@ not fit what really happened.
   by one, so no input can bring that about.
 
 The laws that span several calls are in proved.stet, removal.stet and repetition.stet, and
-crashes.stet plays the runs that lose lines. blame.stet and damage.stet define the right event to
-name, partial_rules.stet the rules of partial logs, and repeats.stet the lines that are kept.
-reading.stet defines how printed text reads back.
+crashes.stet plays the runs that lose lines. blame.stet, damage.stet and renaming.stet define the
+right event to name, partial_rules.stet the rules of partial logs, and repeats.stet the lines that
+are kept. reading.stet defines how printed text reads back.
 
 ## What's only tested
 - That an event reads back from JSON as it was written, and the form of that JSON. What's proved is

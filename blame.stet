@@ -27,17 +27,21 @@ pub spec fn is_true_of(logs: Logs, fault: Fault, id: EventId) -> Bool {
 }
 
 // The event didn't inherit its damage, since all of its causes are well stamped. A cycle has no
-// first event, so there it's a line that contradicts itself, if the logs have one. It's such a line
-// too if it's in a log whose reused numbers have made a receipt look wrong.
+// first event, so there it's a stray or a line that contradicts itself, if the logs have one. It's
+// such a line too if it's in a log whose reused numbers have made a receipt look wrong.
 pub spec fn is_origin(logs: Logs, id: EventId) -> Bool {
   has_sound_causes(logs, id)
-    or (has_cycle(logs) and (is_first_contradiction(logs, id) or has_no_contradiction(logs)))
+    or (has_cycle(logs) and (is_blamed_in_cycle(logs, id) or has_no_contradiction(logs)))
     or (has_misled_a_receipt(logs, id.process) and is_first_contradiction(logs, id))
 }
 
 // Even in a cycle, the earlier lines of its log obey the rule, unless the event contradicts itself.
 pub spec fn is_first_in_its_log(logs: Logs, id: EventId) -> Bool {
-  is_contradiction(logs, id) or every earlier: EventId {
+  is_contradiction(logs, id) or is_well_stamped_before(logs, id)
+}
+
+pub spec fn is_well_stamped_before(logs: Logs, id: EventId) -> Bool {
+  every earlier: EventId {
     if earlier.process == id.process and 1 <= earlier.number < id.number {
       logs.is_well_stamped(earlier)
     }
@@ -50,6 +54,7 @@ spec fn has_misled_a_receipt(logs: Logs, process: Text) -> Bool {
       and send.process == process
       and is_reused(logs, send)
       and not logs.is_well_stamped(receipt)
+      and has_sound_causes(logs, receipt)
   }
 }
 
@@ -127,10 +132,12 @@ pub spec fn is_deadlock(logs: Logs, events: [EventId]) -> Bool {
   }
 }
 
-// The receipt is the event or comes before it in its log, and names one of the sends.
+// The receipt is the event or comes before it in its log, and names one of the sends. The lines
+// before the receipt obey the rule.
 pub spec fn is_waiting(logs: Logs, id: EventId, receipt: EventId, sends: [EventId]) -> Bool {
   receipt.process == id.process
     and receipt.number <= id.number
+    and is_well_stamped_before(logs, receipt)
     and logs.send_of(receipt) is some(send)
     and sends.has(send)
 }
@@ -157,6 +164,65 @@ pub spec fn is_first_contradiction(logs: Logs, id: EventId) -> Bool {
 
 pub spec fn has_no_contradiction(logs: Logs) -> Bool {
   every id: EventId { not is_contradiction(logs, id) }
+}
+
+// A line that a stray pushed out of place isn't blamed, unless a hidden contradiction leaves that
+// in doubt. The stray is blamed if no line that contradicts itself could have made the cycle.
+pub spec fn is_blamed_in_cycle(logs: Logs, id: EventId) -> Bool {
+  (is_first_contradiction(logs, id)
+      and (not follows_stray(logs, id) or has_hidden_contradiction(logs)))
+    or (is_stray(logs, id) and has_no_leading_contradiction(logs))
+}
+
+pub spec fn has_hidden_contradiction(logs: Logs) -> Bool {
+  any id: EventId { is_contradiction(logs, id) and logs.is_well_stamped(id) }
+}
+
+// Each line that contradicts itself comes after one in its log that breaks the rule.
+pub spec fn has_no_leading_contradiction(logs: Logs) -> Bool {
+  every id: EventId {
+    not (is_contradiction(logs, id) and is_well_stamped_before(logs, id))
+  }
+}
+
+// The line is the first in its log to break the rule, the next is a send that's numbered for its
+// place, and it could be a line of another log.
+pub spec fn is_stray(logs: Logs, id: EventId) -> Bool {
+  if not logs.has(id) { return false }
+
+  next = EventId { ..id, number: id.number + 1 }
+  is_well_stamped_before(logs, id)
+    and not logs.is_well_stamped(id)
+    and logs.has(next)
+    and logs.event(next).kind == :send
+    and logs.heard(next, id.process) == id.number
+    and any home: Text { could_come_from(logs, id, home) }
+}
+
+pub spec fn follows_stray(logs: Logs, id: EventId) -> Bool {
+  logs.has(id) and is_stray(logs, EventId { ..id, number: id.number - 1 })
+}
+
+// Its stamp counts an event of that log which it wasn't told of.
+pub spec fn could_come_from(logs: Logs, id: EventId, home: Text) -> Bool {
+  number = logs.heard(id, home)
+  home != id.process and number > 0 and every source: EventId {
+    if could_tell(logs, source, id) { logs.heard(source, home) < number }
+  }
+}
+
+// The source is the line before this one, or a send with the number that it names, in any place.
+pub spec fn could_tell(logs: Logs, source: EventId, id: EventId) -> Bool {
+  if not logs.has(source) { return false }
+
+  named = EventId { ..source, number: logs.heard(source, source.process) }
+  (source.process == id.process and source.number + 1 == id.number)
+    or (logs.event(source).kind == :send and logs.send_of(id) == named)
+}
+
+pub proof fn stray_is_unfaithful(logs: Logs, id: EventId) {
+  require any home: Text { could_come_from(logs, id, home) }
+  claim not is_faithful_receipt(logs, id)
 }
 
 // If an event's causes are sound, no chain leads to it from a badly stamped one.

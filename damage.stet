@@ -2,7 +2,7 @@
 // blamed. Nothing here is compiled.
 
 import ./blame {
-  Cycle, has_causes, has_cycle, has_no_contradiction, has_sound_causes, is_contradiction,
+  Cycle, has_causes, has_cycle, has_no_leading_contradiction, has_sound_causes, is_contradiction,
   is_deadlock, is_first_in_its_log, is_misnumbered, is_origin, is_sound, is_true_of, is_waiting,
 }
 import ./chains { depth, depth_rises }
@@ -97,7 +97,7 @@ pub proof fn origin_is_damaged(original: Logs, damaged: Logs, found: Impossible)
     } by {
       first_fault_is_damage(original, damaged, cut, found)
     }
-  } else if has_no_contradiction(damaged) {
+  } else if has_cycle(damaged) and has_no_leading_contradiction(damaged) {
     makes_no_cycle(original, damaged)
   } else if is_intact(original, damaged, found.event) {
     is_no_contradiction(original, found.event)
@@ -151,12 +151,12 @@ proof fn sound_stamp_is_original(original: Logs, damaged: Logs, cut: Counters, i
   }
 }
 
-// If no line contradicts itself, each receipt names one of its real causes, and those have no
+// If no receipt in a cycle contradicts itself, each names one of its real causes, and those have no
 // cycle.
 proof fn makes_no_cycle(original: Logs, damaged: Logs) {
   require original.is_possible()
     and is_unforged(original, damaged)
-    and has_no_contradiction(damaged)
+    and has_no_leading_contradiction(damaged)
   claim not has_cycle(damaged)
 
   prove every cycle: Cycle { not is_deadlock(damaged, cycle.events) } by {
@@ -179,11 +179,13 @@ proof fn is_not_waiting(
 ) {
   require original.is_possible()
     and is_unforged(original, damaged)
-    and has_no_contradiction(damaged)
+    and has_no_leading_contradiction(damaged)
   claim not (is_deadlock(damaged, events) and is_waiting(damaged, id, receipt, events))
   decreases depth(original, receipt)
 
-  if is_deadlock(damaged, events) and damaged.send_of(receipt) is some(send) and events.has(send) {
+  if is_deadlock(damaged, events)
+      and is_waiting(damaged, id, receipt, events)
+      and damaged.send_of(receipt) is some(send) {
     // The receipt kept its kind, or its stamp counts this send. Either way the send came before it.
     prove original.has(receipt) and send.number <= original.heard(receipt, send.process)
 

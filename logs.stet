@@ -1,11 +1,13 @@
 // Logs as they were given, and the check of each event in them.
 
-part search_lemmas
+part search_lemmas, strays
 
 import ./blame {
-  faithful_is_misled, has_cycle, has_no_contradiction, is_contradiction, is_faithful_receipt,
-  is_first_contradiction, is_first_in_its_log, is_origin, is_reached, is_reused, is_sound,
-  is_true_of, is_waiting, shows_reuse, shows_sound_causes,
+  could_come_from, could_tell, follows_stray, has_hidden_contradiction, is_blamed_in_cycle,
+  is_well_stamped_before, stray_is_unfaithful, faithful_is_misled, has_cycle, has_no_contradiction,
+  is_contradiction, is_faithful_receipt, is_first_contradiction, is_first_in_its_log, is_origin,
+  is_reached, is_reused, is_sound, is_stray, is_true_of, is_waiting, shows_reuse,
+  shows_sound_causes,
 }
 import ./counters { Counters, at_most }
 import ./events { Event, EventId, Fault, Impossible }
@@ -107,7 +109,7 @@ pub fn Logs.find_impossible(self) -> Impossible? {
         proof if not has_met_cycle { shows_sound_causes(self, checked, next) }
 
         if @fault_of(next) is some(fault) {
-          if has_met_cycle and @find_contradiction() is some(found) { return found }
+          if has_met_cycle and @find_fault_in_cycle() is some(found) { return found }
           if @find_fault_of_sender(next) is some(found) { return found }
           proof faithful_is_misled(self, checked, next)
           return Impossible { event: next, fault }
@@ -130,22 +132,43 @@ fn Logs.reaches(self, cut: Counters, id: EventId) -> Bool {
 
 // In a cycle no event can be checked after its causes, so an intact one may look wrong first. It
 // only takes a lost line to make a cycle, since receipts then name later events than they should.
-// So this looks for a line that's wrong whatever the others say.
-fn Logs.find_contradiction(self) -> Impossible? {
+// So this looks for a line that's wrong whatever the others say. It passes over one that a stray
+// line pushed out of place, and names the stray if there's no other.
+fn Logs.find_fault_in_cycle(self) -> Impossible? {
   claim if result is some(found) { @has(found.event) and not @is_well_stamped(found.event) }
   claim if result is some(found) { is_true_of(self, found.fault, found.event) }
   claim if result is some(found) { not is_faithful_receipt(self, found.event) }
   claim if result is some(found) {
-    is_first_contradiction(self, found.event)
+    is_blamed_in_cycle(self, found.event)
   } else {
     has_no_contradiction(self)
   }
 
+  // A hidden contradiction may be what made the cycle, so then a line that looks stray may be
+  // intact.
+  can_tell_strays = not @hides_contradiction()
+  var stray: Impossible? = none
   for process, _ in @by_process {
-    if @find_contradiction_in(process) is some(found) { return found }
+    invariant if stray is some(found) {
+      can_tell_strays
+        and is_stray(self, found.event)
+        and is_true_of(self, found.fault, found.event)
+        and not is_faithful_receipt(self, found.event)
+    }
+
+    invariant every id: EventId {
+      if not _rest.has(id.process) and is_contradiction(self, id) and not @is_well_stamped(id) {
+        stray is not none and not is_well_stamped_before(self, id)
+      }
+    }
+
+    found = @find_contradiction_in(process) else continue
+    if not can_tell_strays { return found }
+    before = @find_stray_before(found.event) else return found
+    if stray is none { stray = before }
   }
 
-  none
+  stray
 }
 
 // The first line of one log that contradicts itself, and breaks the rule.
@@ -155,9 +178,11 @@ fn Logs.find_contradiction_in(self, process: Str) -> Impossible? {
   claim if result is some(found) { not is_faithful_receipt(self, found.event) }
   claim if result is some(found) {
     found.event.process == process and is_first_contradiction(self, found.event)
-  } else {
-    every id: EventId {
-      if id.process == process { not is_contradiction(self, id) or @is_well_stamped(id) }
+  }
+
+  claim every id: EventId {
+    if id.process == process and is_contradiction(self, id) and not @is_well_stamped(id) {
+      result is some(found) and found.event.number <= id.number
     }
   }
 

@@ -20,7 +20,9 @@ import ./partial_rules {
   names_possible_send, obeys_rules,
 }
 import ./reading { is_one_line }
-import ./renaming { Renaming, is_renamed, names_either_place }
+import ./renaming {
+  Renaming, is_renamed, names_either_place, origin_is_either_place, renamed_breaks_rule,
+}
 import ./repeats { have_distinct_ids, is_repeat, kept_lines, numbered_lines_are_kept }
 import ./stamping { CannotResume, VectorClock }
 
@@ -188,7 +190,11 @@ pub fn blames_renamed_line(original: Logs, events: [Event], renaming: Renaming) 
   proved require original.is_possible() and is_renamed(original, damaged, renaming)
   claim result is some(found) and names_either_place(found, renaming)
 
-  _ = History.of(events) catch found { return found }
+  proof renamed_breaks_rule(original, damaged, renaming)
+  _ = History.of(events) catch found {
+    proof origin_is_either_place(original, damaged, renaming, found)
+    return found
+  }
 
   none
 }

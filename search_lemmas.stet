@@ -49,6 +49,7 @@ spec fn Logs.are_followed(self, checked: Counters, followed: Counters, goals: [E
 // If the last goal is held up by another goal, they all wait for each other.
 proof fn closes_cycle(logs: Logs, checked: Counters, goals: [EventId], next: EventId) {
   require logs.are_waiting(checked, goals) and goals.size > 0
+  require logs.is_well_stamped_up_to(checked)
   require is_waiting(logs, goals[goals.size - 1], next, goals)
   claim has_cycle(logs)
 }

@@ -1,10 +1,10 @@
 // A line that's under another process's name leaves a gap in one log, and pushes back the later
 // lines of another. Those did nothing wrong, so these check that they aren't blamed.
 
-import vclock { Event, EventId }
+import vclock { Event, EventId, History, Impossible }
 import ./partial_samples { line }
 import ./runs { Process, Run, Step, rejection }
-import ./samples { receipt_of, verdict }
+import ./samples { event, receipt_of, verdict }
 
 // Alice sends to bob, who sends to carol. Carol's receipt has alice's name, and is given first.
 fn renamed_relay() -> List<Event> {
@@ -20,6 +20,40 @@ test "a line under the wrong name is blamed, and not the send that it pushed out
   lines = renamed_relay()
   expect verdict(each(lines, lines[2..] + lines[..2]))
     == "alice#1 receives from bob#2, which is stamped as after it"
+}
+
+test "it's blamed too if it's a copy, and its own log still has the line" {
+  lines = renamed_relay()
+  expect verdict(lines + [Event { ..lines[0], process: "carol" }])
+    == "alice#1 receives from bob#2, which is stamped as after it"
+}
+
+test "if its own log goes on, the line that took its place there is blamed" {
+  expect verdict(renamed_relay() + [line("carol", :local, 1, 2, 2)])
+    == `carol#1 is stamped {alice: 1, bob: 2, carol: 2}, but should be {carol: 1}`
+}
+
+test "two renamed lines don't get either of the sends after them blamed" {
+  others = [
+    event("a", receipt_of("b", 2), 1, 2, 1),
+    event("a", :send, 1, 0, 0),
+    event("b", receipt_of("a", 1), 1, 1, 0),
+    event("b", :send, 1, 2, 0),
+  ]
+
+  expect History.of(renamed_relay() + others) fails Impossible { event: EventId("alice", 1), .. }
+  expect History.of(others + renamed_relay()) fails Impossible { event: EventId("a", 1), .. }
+}
+
+// README.md gives this limit.
+test "with other damage too, the send that was pushed out of place can still be named" {
+  var hidden = renamed_relay()
+  hidden[2].kind = receipt_of("alice", 2)
+  expect History.of(hidden) fails Impossible { event: EventId("alice", 2), .. }
+
+  var told = renamed_relay()
+  told[3].stamp.set("carol", 1)
+  expect History.of(told) fails Impossible { event: EventId("alice", 2), .. }
 }
 
 test "wherever a renamed line ends up, that place is named, or the one that it came from" (
