@@ -60,6 +60,11 @@ pub fn Fault.send(self) -> EventId? {
   }
 }
 
+// If it's a wrong stamp, its message has a counter to show.
+internal spec fn Fault.has_wrong_counter(self) -> Bool {
+  if self is :wrong_stamp(found, expected, _) { found.compare(expected) != :same }
+}
+
 pub EventId is Shown {
   fn text(self) -> Text {
     claim is_one_line(result)

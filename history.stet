@@ -26,6 +26,7 @@ pub fn History.of(take events: List<Event>) -> History fails Impossible {
   claim if fails Impossible { event, .. } { given.has(event) and not given.is_well_stamped(event) }
   claim if fails Impossible { event, fault } { is_true_of(given, fault, event) }
   claim if fails Impossible { event, fault } { fault.send() == given.send_of(event) }
+  claim if fails Impossible { fault, .. } { fault.has_wrong_counter() }
   claim if fails Impossible { event, .. } { is_origin(given, event) }
   claim if fails Impossible { event, .. } { is_first_in_its_log(given, event) }
   claim if fails Impossible { event, .. } { not is_faithful_receipt(given, event) }

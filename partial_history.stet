@@ -40,6 +40,7 @@ pub fn PartialHistory.of(take events: List<Event>) -> PartialHistory fails Impos
     }
   }
 
+  claim if fails Impossible { fault, .. } { fault.has_wrong_counter() }
   claim if succeeds { identical(result.logs, given) }
   claim if succeeds { result.skipped() == (old events).size - kept.size }
   claim if succeeds {

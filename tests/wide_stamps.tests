@@ -1,6 +1,6 @@
 // A wrong stamp with many counters is too long to print, so its message shows just one of them.
 
-import vclock { Event, Stamp, VectorClock }
+import vclock { Event, EventId, History, Impossible, Stamp, VectorClock }
 import ./partial_samples
 import ./samples
 
@@ -54,4 +54,39 @@ test "stamps are printed whole if neither has more than eight counters" {
     == `hub#8 is stamped {hub: 8, node0: 1, node1: 1, node2: 1, node3: 1, node4: 1, node6: 1}, `
       + `but should be `
       + `{hub: 8, node0: 1, node1: 1, node2: 1, node3: 1, node4: 1, node5: 1, node6: 1}`
+}
+
+// These come before and after the hub's own name, and two of them are quoted.
+const names: List<Text> = [
+  "node9", "node10", "node2", "node1", "node0", "hub", "a b", "Z", "!", "zoe",
+]
+
+test "whichever counters are wrong, the message shows one, with what it is and should be" (
+  nodes: u8,
+  changes: List<(u8, u8)>,
+) {
+  var events = hub_run(Int(nodes) % 16)
+  step = events.size - 1
+  expected = copy events[step].stamp
+  for (pick, count) in changes {
+    events[step].stamp.set(names[Int(pick) % names.size], count % 3)
+  }
+
+  found = events[step].stamp
+  if found == expected { return }
+
+  event = EventId("hub", expected.get("hub"))
+  expect History.of(events) fails Impossible { event, fault: :wrong_stamp(found, expected, none) }
+
+  wrong = names.filter(name => found.get(name) != expected.get(name))
+  shown = if wrong.has("hub") { "hub" } else { wrong.sorted()[0] }
+  message = if shown == "hub" { samples.verdict(events) } else { verdict(events) }
+  if found.counts.size <= 8 and expected.counts.size <= 8 {
+    expect message == "{event} is stamped {found}, but should be {expected}"
+  } else {
+    name = "{EventId(shown, 1)}".trim_suffix("#1")
+    others = if wrong.size > 1 { "; other counters that differ: {wrong.size - 1}" } else { "" }
+    expect message
+      == "{event} has {found.get(shown)} for {name}, but should have {expected.get(shown)}{others}"
+  }
 }
