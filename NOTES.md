@@ -47,6 +47,8 @@
 14. Partial logs are rejected exactly when a kept line breaks one of the five rules in README.md.
 15. If the only damage to whole logs is one line under another process's name, a rejection names the
     place where that line now is, or the place that it came from.
+16. A message about a wrong stamp always shows a counter that's really wrong, with what it is and
+    what it should be.
 
 ## Other rules
 - "Nearest" means by inclusion: the largest consistent cut inside the proposed one, and the smallest

@@ -77,6 +77,11 @@ A question about an event that isn't there, or a cut past the end of a log, fail
 | `:not_a_send(send)` | `bob#2 receives from alice#1, which isn't a send` |
 | `:received_before_sent(send)` | `bob#2 receives from alice#3, which is stamped as after it` |
 
+If either stamp has more than eight counters that aren't 0, the message shows just one that differs,
+as in `hub#101 has 0 for node50, but should have 1`. That's the line's own if it differs, and
+otherwise the first by name. Any others are counted, as in `; other counters that differ: 3`. The
+fault still has both whole stamps.
+
 One wrong stamp makes later events look wrong too, so each event is checked after its causes, and the
 one that's named is where the damage began. For a lost line, that's the line which took its place.
 If a clock went back, as after a restart without `resume`, it's the first line that it then wrote.
@@ -296,6 +301,7 @@ not fit what really happened.
   print as one line, with no control character.
 - Two different ids, or two different stamps or cuts, never print as the same text. They may still
   look alike, since a name can have characters that are invisible or that reorder the line.
+- When either loader reports a wrong stamp, the two stamps that it gives differ in some counter.
 
 **Panics and endless loops**
 - No log, message or question can cause a panic, and nor can reading an event from any bytes,
@@ -318,6 +324,7 @@ are kept. reading.stet defines how printed text reads back.
 - The wording of what's printed, including that a receipt's send is in it. Just which names are
   quoted and how, which is tried for every character. The order of printed counters, and of
   `history.processes`.
+- That a message about a wide stamp shows the right counter, with what it is and what it should be.
 - Generated runs, with restarts, also check the order and the cuts against a model that never looks
   at a stamp, and check which event is named after one or two faults.
 - That after bad restarts, the line that's named is the first that a clock wrote once it went back.

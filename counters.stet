@@ -78,6 +78,15 @@ pub fn Counters.compare(self, other: Counters) -> Order {
   }
 }
 
+// The processes whose counters aren't the same as the other's, sorted by name.
+internal fn Counters.differences(self, other: Counters) -> List<Text> {
+  claim every process: Text { result.has(process) == (@get(process) != other.get(process)) }
+
+  var both = copy self
+  both.merge(other)
+  both.counts.keys().filter(process => @get(process) != other.get(process)).sorted()
+}
+
 pub spec fn at_most(low: Counters, high: Counters) -> Bool {
   every process: Text { low.get(process) <= high.get(process) }
 }

@@ -80,7 +80,7 @@ pub Impossible is Shown {
   fn text(self) -> Text {
     match @fault {
       :wrong_stamp(found, expected, send) =>
-        "{subject(@event, send)} is stamped {found}, but should be {expected}"
+        "{subject(@event, send)} {mismatch(@event.process, found, expected)}"
       :missing_send(send) => "{@event} receives from {send}, which isn't in any log"
       :not_a_send(send) => "{@event} receives from {send}, which isn't a send"
       :received_before_sent(send) => "{@event} receives from {send}, which is stamped as after it"
@@ -101,6 +101,24 @@ pub Impossible is Shown {
 // How a rejection begins, so that a receipt is never named without its send.
 fn subject(event: EventId, send: EventId?) -> Text {
   if send is some(named) { "{event} receives from {named} and" } else { "{event}" }
+}
+
+// Any more counters than this would bury the one that's wrong.
+const max_printed_counters = 8
+
+// What's wrong with the stamp of one of a process's events.
+fn mismatch(process: Str, found: Counters, expected: Counters) -> Text {
+  claim is_one_line(result)
+
+  wrong = found.differences(expected)
+  if wrong.is_empty() or max(found.counts.size, expected.counts.size) <= max_printed_counters {
+    return "is stamped {found}, but should be {expected}"
+  }
+
+  name = if wrong.has(process) { process } else { wrong[0] }
+  prove found.get(name) != expected.get(name)
+  shown = "has {found.get(name)} for {printed(name)}, but should have {expected.get(name)}"
+  if wrong.size == 1 { shown } else { "{shown}; other counters that differ: {wrong.size - 1}" }
 }
 
 pub NoSuchEvent is Shown {

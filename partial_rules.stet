@@ -99,6 +99,7 @@ pub spec fn is_at_fault(logs: PartialLogs, id: EventId, fault: Fault) -> Bool {
     and not is_faithful(logs, id)
     and fault.send() == logs.send_of(id)
     and is_true_of(logs, fault, id)
+    and fault.has_wrong_counter()
 }
 
 spec fn is_true_of(logs: PartialLogs, fault: Fault, id: EventId) -> Bool {
