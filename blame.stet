@@ -220,11 +220,6 @@ pub spec fn could_tell(logs: Logs, source: EventId, id: EventId) -> Bool {
     or (logs.event(source).kind == :send and logs.send_of(id) == named)
 }
 
-pub proof fn stray_is_unfaithful(logs: Logs, id: EventId) {
-  require any home: Text { could_come_from(logs, id, home) }
-  claim not is_faithful_receipt(logs, id)
-}
-
 // If an event's causes are sound, no chain leads to it from a badly stamped one.
 pub proof fn nothing_was_inherited(logs: Logs, cause: EventId, id: EventId) {
   require has_sound_causes(logs, id) and is_linked(logs, cause, id)

@@ -116,6 +116,8 @@ fn mismatch(process: Str, found: Counters, expected: Counters) -> Text {
   }
 
   name = if wrong.has(process) { process } else { wrong[0] }
+
+  // The counter that's shown is really wrong.
   prove found.get(name) != expected.get(name)
   shown = "has {found.get(name)} for {printed(name)}, but should have {expected.get(name)}"
   if wrong.size == 1 { shown } else { "{shown}; other counters that differ: {wrong.size - 1}" }

@@ -4,10 +4,9 @@ part search_lemmas, strays
 
 import ./blame {
   could_come_from, could_tell, follows_stray, has_hidden_contradiction, is_blamed_in_cycle,
-  is_well_stamped_before, stray_is_unfaithful, faithful_is_misled, has_cycle, has_no_contradiction,
-  is_contradiction, is_faithful_receipt, is_first_contradiction, is_first_in_its_log, is_origin,
-  is_reached, is_reused, is_sound, is_stray, is_true_of, is_waiting, shows_reuse,
-  shows_sound_causes,
+  is_well_stamped_before, faithful_is_misled, has_cycle, has_no_contradiction, is_contradiction,
+  is_faithful_receipt, is_first_contradiction, is_first_in_its_log, is_origin, is_reached,
+  is_reused, is_sound, is_stray, is_true_of, is_waiting, shows_reuse, shows_sound_causes,
 }
 import ./counters { Counters, at_most }
 import ./events { Event, EventId, Fault, Impossible }

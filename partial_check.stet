@@ -66,15 +66,16 @@ pub fn find_impossible(logs: PartialLogs) -> Impossible? {
   none
 }
 
-// How many lines at the start of each log pass their check, as do all of their causes. That leaves
-// the search above only the damage. Its own order would keep apart the lines that have heard of
-// nearly the same events, and this one lets each of them build on the check of the last.
+// How many lines at the start of each log pass their check, as do all of their causes. Lines that
+// have heard of nearly the same events are checked one after another, so that each can build on the
+// last. A line that fails is left for `find_impossible`, whose order decides which one is named.
 fn count_sound_lines(logs: PartialLogs) -> Counters {
   proved require logs.is_numbered()
   claim passes_up_to(logs, result)
 
   var checked = Counters.zero(), last_beside_gap: EventId? = none
   for Place { process, index, .. } in least_informed_first(logs) {
+    // The order only affects the speed. A line is counted because it passed, whenever that was.
     invariant passes_up_to(logs, checked) and has_passed(logs, last_beside_gap)
 
     if index != checked.get(process) { continue }
@@ -83,7 +84,6 @@ fn count_sound_lines(logs: PartialLogs) -> Counters {
 
     checked.set(process, index + 1)
     if not has_causes(logs, process, index) {
-      proof is_found_at(logs, process, index)
       last_beside_gap = EventId(process, logs.numbers(process)[index])
     }
   }

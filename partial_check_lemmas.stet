@@ -82,6 +82,4 @@ proof fn answers_for_past(logs: PartialLogs, id: EventId, other: EventId, past: 
   prove every earlier: EventId {
     if is_stamped_before(logs, earlier, other) { is_stamped_before(logs, earlier, id) }
   }
-
-  prove if causes_agree(logs, id) { causes_agree(logs, other) and agrees(logs, other) }
 }

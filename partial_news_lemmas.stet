@@ -28,7 +28,6 @@ proof fn is_origin(logs: PartialLogs, found: Impossible) {
       hears_from_sends(logs, other)
     }
   } by {
-    prove agrees(logs, found.event)
     unsent_news_is_brought(logs, other)
   }
 }

@@ -2,10 +2,9 @@
 // here is compiled.
 
 import ./blame {
-  could_come_from, could_tell, follows_stray, has_causes, has_cycle, has_hidden_contradiction,
+  could_come_from, could_tell, has_causes, has_cycle, has_hidden_contradiction,
   has_no_contradiction, has_sound_causes, is_blamed_in_cycle, is_contradiction,
   is_first_contradiction, is_misnumbered, is_origin, is_reused, is_sound, is_stray, is_true_of,
-  is_well_stamped_before,
 }
 import ./chains { heard_is_logged, heard_is_sent, stamps_match_chains }
 import ./counters { Counters }
@@ -53,6 +52,7 @@ pub spec fn names_either_place(found: Impossible, renaming: Renaming) -> Bool {
     or found.fault == :missing_send(renaming.from)
 }
 
+// This takes each kind of event that `History.of` may name in turn.
 pub proof fn origin_is_either_place(
   original: Logs,
   damaged: Logs,
@@ -82,9 +82,10 @@ pub proof fn origin_is_either_place(
     first_contradiction_is_near(original, damaged, renaming, id)
   } else if has_no_contradiction(damaged) {
     if not is_misnumbered(damaged, renaming.to) { renamed_is_stray(original, damaged, renaming) }
-    prove is_contradiction(damaged, renaming.to) or is_contradiction(damaged, after(renaming.to))
   } else {
     first_contradiction_is_near(original, damaged, renaming, id)
+
+    // The send is before the renamed line, so only that line's own counter can seem to reuse it.
     prove every receipt: EventId {
       if damaged.send_of(receipt) is some(send)
           and is_reused(damaged, send)
@@ -122,15 +123,6 @@ proof fn shows_numbers(original: Logs, damaged: Logs, renaming: Renaming) {
       damaged.heard(id, id.process) == old_place(renaming, id).number
     }
   }
-
-  prove is_same_line(original, renaming.from, damaged, renaming.to)
-  prove every id: EventId {
-    if damaged.has(id) and id != renaming.to {
-      damaged.heard(id, id.process) == old_place(renaming, id).number
-    }
-  } by {
-    prove original.is_well_stamped(old_place(renaming, id))
-  }
 }
 
 proof fn unmoved_is_sound(original: Logs, damaged: Logs, renaming: Renaming, id: EventId) {
@@ -160,17 +152,12 @@ proof fn renamed_is_stray(original: Logs, damaged: Logs, renaming: Renaming) {
 
   Renaming { from, to } = renaming
   shows_numbers(original, damaged, renaming)
-  prove is_same_line(original, from, damaged, to) and original.is_well_stamped(from)
   heard_is_sent(original, from, to)
-  prove is_same_line(original, to, damaged, after(to))
 
   prove every source: EventId {
     if could_tell(damaged, source, to) { damaged.heard(source, from.process) < from.number }
   } by {
-    place = old_place(renaming, source)
-    prove is_same_line(original, place, damaged, source)
-    if original.send_of(from) is some(send) { prove original.is_well_stamped(send) }
-    if source != to { stamps_match_chains(original, place, from) }
+    stamps_match_chains(original, old_place(renaming, source), from)
   }
 
   prove could_come_from(damaged, to, from.process)
@@ -192,31 +179,21 @@ proof fn cause_is_sound(original: Logs, damaged: Logs, renaming: Renaming, id: E
   require id.number <= original.heard(renaming.from, id.process)
   claim damaged.is_well_stamped(id)
 
-  prove is_same_line(original, id, damaged, id) and original.is_well_stamped(id)
-
   unmoved_is_sound(original, damaged, renaming, id)
   stamps_match_chains(original, id, renaming.from)
-  if original.send_of(id) is some(send) { prove original.is_well_stamped(send) }
 }
 
+// Its stamp still counts it in its old log, and none of its causes had heard of that.
 pub proof fn renamed_breaks_rule(original: Logs, damaged: Logs, renaming: Renaming) {
   require original.is_possible() and is_renamed(original, damaged, renaming)
   claim damaged.has(renaming.to) and not damaged.is_well_stamped(renaming.to)
 
   Renaming { from, to } = renaming
   previous = EventId { ..to, number: to.number - 1 }
-  prove is_same_line(original, from, damaged, to) and original.is_well_stamped(from)
   if damaged.is_well_stamped(to) {
     prove damaged.heard(to, to.process) == to.number
-    prove is_same_line(original, previous, damaged, previous)
     if original.has(previous) { stamps_match_chains(original, previous, from) }
-    if original.send_of(from) is some(send) {
-      prove original.is_well_stamped(send)
-      prove send == to or is_unmoved(renaming, send)
-      prove send == to or is_same_line(original, send, damaged, send)
-    }
-
-    prove damaged.should_have_heard(to, from.process) < from.number
+    if original.send_of(from) is some(send) { prove original.is_well_stamped(send) }
   }
 }
 
@@ -228,7 +205,6 @@ proof fn sound_cut_stops_short(original: Logs, damaged: Logs, renaming: Renaming
 
   renamed_breaks_rule(original, damaged, renaming)
   shows_numbers(original, damaged, renaming)
-  prove not damaged.is_well_stamped(renaming.from)
 }
 
 proof fn first_fault_is_either_place(
@@ -244,11 +220,8 @@ proof fn first_fault_is_either_place(
   claim names_either_place(found, renaming)
 
   sound_cut_stops_short(original, damaged, renaming, cut)
-  shows_numbers(original, damaged, renaming)
   if is_unmoved(renaming, found.event) {
     unmoved_is_sound(original, damaged, renaming, found.event)
-    prove is_same_line(original, after(renaming.from), damaged, renaming.from)
-    prove damaged.send_of(found.event) == renaming.from and not damaged.has(renaming.from)
   }
 }
 
@@ -259,22 +232,16 @@ proof fn stray_is_renamed(original: Logs, damaged: Logs, renaming: Renaming, id:
 
   shows_numbers(original, damaged, renaming)
   renamed_breaks_rule(original, damaged, renaming)
-  if after(id) == renaming.to {
-    prove is_same_line(original, renaming.from, damaged, renaming.to)
-    cause_is_sound(original, damaged, renaming, id)
-  }
+  if after(id) == renaming.to { cause_is_sound(original, damaged, renaming, id) }
 }
 
 proof fn hides_no_contradiction(original: Logs, damaged: Logs, renaming: Renaming) {
   require original.is_possible() and is_renamed(original, damaged, renaming)
   claim not has_hidden_contradiction(damaged)
 
-  shows_numbers(original, damaged, renaming)
-  renamed_breaks_rule(original, damaged, renaming)
   prove every id: EventId {
     if damaged.is_well_stamped(id) { not is_contradiction(damaged, id) }
   } by {
-    prove damaged.heard(id, id.process) == id.number
     unmoved_is_sound(original, damaged, renaming, id)
   }
 }
@@ -293,6 +260,4 @@ proof fn first_contradiction_is_near(
 
   shows_numbers(original, damaged, renaming)
   if is_unmoved(renaming, id) { unmoved_is_sound(original, damaged, renaming, id) }
-  prove if damaged.has(renaming.from) { is_misnumbered(damaged, renaming.from) }
-  prove if damaged.has(after(renaming.to)) { is_misnumbered(damaged, after(renaming.to)) }
 }

@@ -22,7 +22,6 @@ fn Logs.find_stray_before(self, pushed: EventId) -> Impossible? {
     if @fault_of(EventId { ..id, number }) is not none { return none }
   }
 
-  proof stray_is_unfaithful(self, id)
   Impossible { event: id, fault: try @fault_of(id) }
 }
 
@@ -37,10 +36,7 @@ fn Logs.has_untold_news(self, id: EventId) -> Bool {
   for home, number in stamp.counts {
     invariant every done: Text { _rest.has(done) or not could_come_from(self, id, done) }
 
-    if home != id.process and number > told.get(home) {
-      prove could_come_from(self, id, home)
-      return true
-    }
+    if home != id.process and number > told.get(home) { return true }
   }
 
   false
