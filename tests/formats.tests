@@ -1,5 +1,5 @@
 import json
-import vclock { Event, History, Stamp }
+import vclock { Event, History, PartialHistory, Stamp }
 import ./runs { Run, Step }
 import ./samples { event, receipt_of }
 
@@ -17,6 +17,23 @@ test "a line may have zeros, and fields of the program's own" {
 test "a counter has to be one whole number that isn't negative" {
   text = each(`{"a":-1}`, `{"a":1.5}`, `{"a":"1"}`, `{"a":9223372036854775808}`, `{"a":1,"a":2}`)
   expect json.decode<Stamp>(text) fails json.Error { .. }
+}
+
+test "a whole number may be written as 1.0, and is written back as 1" {
+  decoded = json.decode<Event>(`{"process":"bob","kind":"local","stamp":{"bob":1.0}}`)
+  expect json.encode(decoded) == `{"process":"bob","kind":"local","stamp":{"bob":1}}`
+}
+
+// README.md gives this limit.
+test "half a surrogate pair reads as U+FFFD, so two names can become one" {
+  lines = [
+    `{"process":"x\ud800","kind":"local","stamp":{"x\ud800":1}}`,
+    `{"process":"x\ud801","kind":"local","stamp":{"x\ud801":1}}`,
+  ]
+
+  history = PartialHistory.of(lines.map(text => json.decode<Event>(text)))
+  expect history.skipped() == 1 and history.processes() == ["x\u{fffd}"]
+  expect lines.all(text => json.has_lone_surrogate(text))
 }
 
 test "any name and any count reads back" (process: Text, count: Int) {

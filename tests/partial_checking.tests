@@ -46,6 +46,16 @@ test "a line whose number doesn't rise is named, with the one before it" {
   }
 }
 
+test "numbers are checked before stamps, even those of a log that's given earlier" {
+  wrong = line("alice", :local, 1, 0, 1)
+  second = line("bob", :local, 0, 2, 0)
+  third = line("bob", :local, 0, 3, 0)
+  expect verdict([wrong, third, second])
+    == "bob#2 is logged after bob#3, but its number isn't higher"
+  expect verdict([wrong, second, third])
+    == `alice#1 is stamped {alice: 1, carol: 1}, but should be {alice: 1}`
+}
+
 test "a line has to count itself" {
   expect verdict([line("bob", :local, 1, 0, 0)]) == "bob#0 doesn't count itself in its stamp"
   expect verdict([line("bob", receipt_of("alice", 1), 1, 0, 0)])

@@ -1,7 +1,8 @@
 import vclock { Event, EventId, EventRange, PartialHistory, Stamp }
 import ./partial_model { has_heard_of }
-import ./partial_samples { kept, nine_lines, without }
+import ./partial_samples { kept, line, nine_lines, without }
 import ./runs { Process, Run, Step }
+import ./samples { verdict }
 
 fn missing(lines: [Event]) -> List<Text> {
   PartialHistory.of(lines).missing().map(range => "{range}")
@@ -15,6 +16,13 @@ expect missing(without("alice#1 bob#1 carol#1 carol#2"))
 expect missing(without("alice#2 carol#2 carol#3")) == ["alice#2", "carol#2 to carol#3"]
 expect missing(nine_lines()).is_empty()
 expect missing([]).is_empty()
+
+// README.md gives this limit.
+test "a raised own counter is a fault in whole logs, but just a gap in partial ones" {
+  lines = [line("bob", :local, 0, 1, 0), line("bob", :local, 0, 200, 0)]
+  expect verdict(lines) == `bob#2 is stamped {bob: 200}, but should be {bob: 2}`
+  expect missing(lines) == ["bob#2 to bob#199"]
+}
 
 test "a range may be as long as an Int can count" {
   most = Int.max_value()

@@ -41,6 +41,13 @@ test "a repeat needn't come straight after the first" {
   expect missing(history) == ["alice#1", "bob#2"]
 }
 
+test "processes are listed in the order of their first lines, whatever is repeated" {
+  carol = line("carol", :local, 0, 0, 2)
+  history =
+    PartialHistory.of([carol, line("alice", :local, 1, 0, 0), carol, line("bob", :local, 0, 5, 0)])
+  expect history.skipped() == 1 and history.processes() == ["carol", "alice", "bob"]
+}
+
 test "a new line's number has to be above that of the last line kept" {
   expect verdict(only("bob#1 bob#3 bob#1 bob#2"))
     == "bob#2 is logged after bob#3, but its number isn't higher"

@@ -77,3 +77,16 @@ test "wherever a renamed line ends up, that place is named, or the one that it c
     }
   }
 }
+
+test "a renamed send that ended its log is named as missing, unless its new log is given first" {
+  others = [
+    line("alice", :send, 1, 0, 0),
+    line("bob", receipt_of("alice", 1), 1, 1, 0),
+    line("carol", receipt_of("bob", 2), 1, 2, 1),
+  ]
+
+  renamed = line("dave", :send, 1, 2, 0)
+  expect verdict(others + [renamed]) == "carol#1 receives from bob#2, which isn't in any log"
+  expect verdict([renamed] + others)
+    == `dave#1 is stamped {alice: 1, bob: 2}, but should be {dave: 1}`
+}

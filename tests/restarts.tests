@@ -2,7 +2,9 @@
 // that receive those messages did nothing wrong, so these check that they aren't blamed.
 
 import vclock { Event, EventId, History, Impossible, Stamp, VectorClock }
+import ./partial_samples { line }
 import ./runs { Process, Step, rejection }
+import ./samples { receipt_of, verdict }
 
 test "a restart with a new clock is blamed, and not a receipt of its next message" {
   var alice = VectorClock("alice"), bob = VectorClock("bob"), restarted = VectorClock("bob")
@@ -37,6 +39,17 @@ test "a restart is blamed, even if the log stops before the send that was receiv
     event: EventId("bob", 3),
     ..,
   }
+}
+
+test "a clock that went back is blamed, even if the receipt of its message is damaged too" {
+  receipt = line("alice", receipt_of("bob", 1), 1, 1, 5)
+  sent = line("bob", :send, 0, 1, 0)
+  step = line("bob", :local, 0, 1, 0)
+  expect verdict(each([receipt, sent, step], [sent, step, receipt]))
+    == `bob#2 is stamped {bob: 1}, but should be {bob: 2}`
+  expect verdict(each([receipt, sent], [sent, receipt]))
+    == "alice#1 receives from bob#1 and is stamped "
+      + `{alice: 1, bob: 1, carol: 5}, but should be {alice: 1, bob: 1}`
 }
 
 // Before one of the steps, its process swaps its clock for a new one, or for one that's resumed
