@@ -1,75 +1,81 @@
 import vclock { Event, EventId, History, Impossible, Stamp, VectorClock }
+import ./loaders { verdict }
 import ./runs { Run, Step }
-import ./samples { event, receipt_of, relay, stamp, verdict }
+import ./samples { counts, line, receipt_of, relay }
 
 test "possible logs are kept as they were given" {
   history = History.of(relay())
-  expect history.processes() == ["a", "b", "c"]
-  expect history.log("b") == relay()[3..6] and history.log("z").is_empty()
-  expect history.event(EventId("c", 2)) == relay()[7]
-  expect history.event(EventId("c", each(Int.min_value(), 0, 4, Int.max_value()))) is none
+  expect history.processes() == ["alice", "bob", "carol"]
+  expect history.log("bob") == relay()[3..6] and history.log("z").is_empty()
+  expect history.event(EventId("carol", 2)) == relay()[7]
+  expect history.event(EventId("carol", each(Int.min_value(), 0, 4, Int.max_value()))) is none
 }
 
 expect History.of([]).processes().is_empty()
-expect History.of(relay()[6..] + relay()[..6]).processes() == ["c", "a", "b"]
+expect History.of(relay()[6..] + relay()[..6]).processes() == ["carol", "alice", "bob"]
 
 test "an event has to count itself" {
   count = each(0, 1, 3, Int.max_value())
   expect History.of([
-    event("a", :local, 1, 0, 0),
-    event("a", :local, count, 0, 0),
+    line("alice", :local, 1, 0, 0),
+    line("alice", :local, count, 0, 0),
   ]) fails Impossible {
-    event: EventId("a", 2),
-    fault: :wrong_stamp(stamp(count, 0, 0), stamp(2, 0, 0), none),
+    event: EventId("alice", 2),
+    fault: :wrong_stamp(counts(count, 0, 0), counts(2, 0, 0), none),
   }
 }
 
 test "nothing is learned without a message" {
-  expect verdict([event("a", :send, 1, 0, 0), event("b", :local, 1, 1, 0)])
-    == `b#1 is stamped {a: 1, b: 1}, but should be {b: 1}`
-  expect verdict([Event { process: "a", kind: :local, stamp: Stamp.of([("a", 1), ("z", 1)]) }])
-    == `a#1 is stamped {a: 1, z: 1}, but should be {a: 1}`
+  expect verdict(:whole, [line("alice", :send, 1, 0, 0), line("bob", :local, 1, 1, 0)])
+    == `bob#1 is stamped {alice: 1, bob: 1}, but should be {bob: 1}`
+  expect verdict(:whole, [
+    Event { process: "alice", kind: :local, stamp: Stamp.of([("alice", 1), ("z", 1)]) },
+  ]) == `alice#1 is stamped {alice: 1, z: 1}, but should be {alice: 1}`
 }
 
 test "nothing is forgotten" {
-  expect verdict(relay() + [event("b", :local, 0, 4, 0)])
-    == `b#4 is stamped {b: 4}, but should be {a: 1, b: 4}`
+  expect verdict(:whole, relay() + [line("bob", :local, 0, 4, 0)])
+    == `bob#4 is stamped {bob: 4}, but should be {alice: 1, bob: 4}`
 }
 
 test "a receipt learns all that its send knew" {
   var events = relay()
-  events[2].stamp = stamp(3, 0, 3)
-  expect verdict(events)
-    == `a#3 receives from c#3 and is stamped {a: 3, c: 3}, but should be {a: 3, b: 3, c: 3}`
+  events[2].stamp = counts(3, 0, 3)
+  expect verdict(:whole, events)
+    == `alice#3 receives from carol#3 and is stamped {alice: 3, carol: 3}, `
+      + `but should be {alice: 3, bob: 3, carol: 3}`
 }
 
 test "a receipt has to name a send that's in the logs" {
   number = each(Int.min_value(), 0, 4, Int.max_value())
-  expect verdict(relay() + [event("b", receipt_of("a", number), 1, 4, 0)])
-    == "b#4 receives from a#{number}, which isn't in any log"
-  expect verdict(relay()[3..]) == "b#2 receives from a#1, which isn't in any log"
-  expect verdict(relay() + [event("b", receipt_of("a", 2), 2, 4, 0)])
-    == "b#4 receives from a#2, which isn't a send"
+  expect verdict(:whole, relay() + [line("bob", receipt_of("alice", number), 1, 4, 0)])
+    == "bob#4 receives from alice#{number}, which isn't in any log"
+  expect verdict(:whole, relay()[3..]) == "bob#2 receives from alice#1, which isn't in any log"
+  expect verdict(:whole, relay() + [line("bob", receipt_of("alice", 2), 2, 4, 0)])
+    == "bob#4 receives from alice#2, which isn't a send"
 }
 
 test "a process can't receive its own later message" {
-  expect verdict([event("a", receipt_of("a", 2), 1, 0, 0), event("a", :send, 2, 0, 0)])
-    == "a#1 receives from a#2, which is stamped as after it"
+  expect verdict(:whole, [
+    line("alice", receipt_of("alice", 2), 1, 0, 0),
+    line("alice", :send, 2, 0, 0),
+  ]) == "alice#1 receives from alice#2, which is stamped as after it"
 }
 
 test "two messages can't each be the cause of the other" {
   events = [
-    event("a", receipt_of("b", 2), 1, 2, 0),
-    event("a", :send, 2, 2, 0),
-    event("b", receipt_of("a", 2), 2, 1, 0),
-    event("b", :send, 2, 2, 0),
+    line("alice", receipt_of("bob", 2), 1, 2, 0),
+    line("alice", :send, 2, 2, 0),
+    line("bob", receipt_of("alice", 2), 2, 1, 0),
+    line("bob", :send, 2, 2, 0),
   ]
 
   expect History.of(events) fails Impossible { fault: :received_before_sent(_), .. }
 }
 
 test "a log that's given twice is rejected" {
-  expect verdict(relay() + relay()[3..6]) == `b#4 is stamped {b: 1}, but should be {a: 1, b: 4}`
+  expect verdict(:whole, relay() + relay()[3..6])
+    == `bob#4 is stamped {bob: 1}, but should be {alice: 1, bob: 4}`
 }
 
 test "a restart leaves no trace in the logs" (steps: List<Step>) {
@@ -78,13 +84,13 @@ test "a restart leaves no trace in the logs" (steps: List<Step>) {
 }
 
 test "a process that restarts with a new clock is caught" {
-  var forgetful = VectorClock("b")
-  expect verdict(relay() + [forgetful.step()])
-    == `b#4 is stamped {b: 1}, but should be {a: 1, b: 4}`
+  var forgetful = VectorClock("bob")
+  expect verdict(:whole, relay() + [forgetful.step()])
+    == `bob#4 is stamped {bob: 1}, but should be {alice: 1, bob: 4}`
 }
 
 test "a process that resumes from an earlier line than its last is caught" {
   var behind = VectorClock.resume(relay()[4])
-  expect verdict(relay() + [behind.step()])
-    == `b#4 is stamped {a: 1, b: 3}, but should be {a: 1, b: 4}`
+  expect verdict(:whole, relay() + [behind.step()])
+    == `bob#4 is stamped {alice: 1, bob: 3}, but should be {alice: 1, bob: 4}`
 }

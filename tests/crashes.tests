@@ -3,9 +3,8 @@
 // has to name both.
 
 import vclock { Event, EventId, History, Impossible, Stamp, VectorClock }
-import ./partial_samples { partial_rejection }
-import ./runs { Process, Step, rejection }
-import ./samples { verdict }
+import ./loaders { rejection, verdict }
+import ./runs { Process, Step }
 
 test "a receipt of a send that a crash replaced is named with that send" {
   var alice = VectorClock("alice"), bob = VectorClock("bob"), carol = VectorClock("carol")
@@ -16,7 +15,7 @@ test "a receipt of a send that a crash replaced is named with that send" {
   logs: List<List<Event>> = [[received], [bob.step(), bob.send()], [news]]
   order = each([0, 1, 2], [0, 2, 1], [1, 0, 2], [1, 2, 0], [2, 0, 1], [2, 1, 0])
   events = order.flat_map(index => logs[index])
-  expect verdict(events)
+  expect verdict(:whole, events)
     == "alice#1 receives from bob#2 and is stamped "
       + `{alice: 1, bob: 2, carol: 1}, but should be {alice: 1, bob: 2}`
   expect History.of(events) fails Impossible {
@@ -34,13 +33,13 @@ test "a receipt whose own stamp is wrong is named with its send too" {
   }
 
   events = [alice.send(), bob.step(), receipt]
-  expect verdict(events)
+  expect verdict(:whole, events)
     == `bob#2 receives from alice#1 and is stamped {bob: 2}, but should be {alice: 1, bob: 2}`
 }
 
 test "a step or a send with a wrong stamp is named alone" {
   events = [Event { process: "bob", kind: each(:local, :send), stamp: Stamp.of([("bob", 2)]) }]
-  expect verdict(events) == `bob#1 is stamped {bob: 2}, but should be {bob: 1}`
+  expect verdict(:whole, events) == `bob#1 is stamped {bob: 2}, but should be {bob: 1}`
   expect History.of(events) fails Impossible { fault: :wrong_stamp(_, _, none), .. }
 }
 
@@ -96,7 +95,7 @@ test "whichever logs lose their ends, a rejection names a receipt and the lost s
   lines = play(steps, crashes)
   logged = lines.filter(line => not line.is_lost)
   for first in Process.all {
-    found = rejection(logged.map(line => line.event), first) else continue
+    found = rejection(:whole, logged.map(line => line.event), first) else continue
     index = logged.first_where(line => line.event.id() == found.event)?.send
     send = lines[index else panic("{found.event} isn't a receipt")]
     expect send.is_lost and found.fault.send() == send.event.id()
@@ -111,7 +110,7 @@ test "as partial logs too, a rejection names a receipt and the lost send that it
   lines = play(steps, crashes)
   logged = lines.filter(line => not line.is_lost)
   for first in Process.all {
-    found = partial_rejection(logged.map(line => line.event), first) else continue
+    found = rejection(:partial, logged.map(line => line.event), first) else continue
     index = logged.first_where(line => line.event.id() == found.event)?.send
     send = lines[index else panic("{found.event} isn't a receipt")]
     expect send.is_lost and found.fault.send() == send.event.id()

@@ -1,78 +1,79 @@
 // One wrong record makes later ones look wrong too, so these check which event gets the blame.
 
 import vclock { Event, EventId, Fault, History, Impossible, Kind }
-import ./runs { Process, Run, Step, rejection }
-import ./samples { event, receipt_of, relay, stamp }
+import ./loaders { rejection }
+import ./runs { Process, Run, Step }
+import ./samples { counts, line, receipt_of, relay }
 
 test "a wrong send is blamed, and not a receipt in a log that's given earlier" {
   var events = relay()
-  events[8].stamp = stamp(1, 2, 3)
-  expect History.of(events) fails Impossible { event: EventId("c", 3), .. }
+  events[8].stamp = counts(1, 2, 3)
+  expect History.of(events) fails Impossible { event: EventId("carol", 3), .. }
 }
 
 test "a gap in a log is blamed, and not a receipt that names an event past it" {
   var events = relay()
   _ = events.remove(6)
-  expect History.of(events) fails Impossible { event: EventId("c", 1), .. }
+  expect History.of(events) fails Impossible { event: EventId("carol", 1), .. }
 }
 
-// Without a's first line, b's receipt seems to name the receipt of b's own reply.
+// Without alice's first line, bob's receipt seems to name the receipt of his own reply.
 test "a lost line that makes a cycle is blamed, and not the receipt that names it" {
   events = [
-    event("b", receipt_of("a", 1), 1, 1, 0),
-    event("b", :send, 1, 2, 0),
-    event("a", receipt_of("b", 2), 2, 2, 0),
+    line("bob", receipt_of("alice", 1), 1, 1, 0),
+    line("bob", :send, 1, 2, 0),
+    line("alice", receipt_of("bob", 2), 2, 2, 0),
   ]
 
-  expect rejection(events, each(Process.a, :b))?.event == EventId("a", 1)
+  expect rejection(:whole, events, each(Process.alice, :bob))?.event == EventId("alice", 1)
 }
 
 test "two lines that were swapped into a cycle are blamed, and not the receipt between them" {
   var events = relay()
   events.swap(0, 2)
-  expect rejection(events, each(Process.a, :b, :c))?.event == EventId("a", 1)
+  expect rejection(:whole, events, each(Process.alice, :bob, :carol))?.event == EventId("alice", 1)
 }
 
 test "a send that was changed to a receipt of its own reply is blamed" {
   var events = relay()
-  events[0].kind = receipt_of("c", 3)
-  expect rejection(events, each(Process.a, :b, :c))
-    == Impossible { event: EventId("a", 1), fault: :received_before_sent(EventId("c", 3)) }
+  events[0].kind = receipt_of("carol", 3)
+  expect rejection(:whole, events, each(Process.alice, :bob, :carol))
+    == Impossible { event: EventId("alice", 1), fault: :received_before_sent(EventId("carol", 3)) }
 }
 
 test "a cycle doesn't get the receipt of a wrongly stamped send blamed" {
   var events = relay()
-  events[3].kind = receipt_of("c", 3)
-  events[5].stamp = stamp(2, 3, 0)
-  expect rejection(events, each(Process.a, :b, :c))?.event == EventId("b", 1)
+  events[3].kind = receipt_of("carol", 3)
+  events[5].stamp = counts(2, 3, 0)
+  expect rejection(:whole, events, each(Process.alice, :bob, :carol))?.event == EventId("bob", 1)
 }
 
 test "if no line of a cycle contradicts itself, one of them is still named, and not one after it" {
   events = [
-    event("a", receipt_of("b", 2), 1, 2, 0),
-    event("a", :send, 2, 2, 0),
-    event("b", receipt_of("a", 2), 2, 1, 0),
-    event("b", :send, 2, 2, 0),
-    event("c", receipt_of("a", 2), 2, 0, 1),
+    line("alice", receipt_of("bob", 2), 1, 2, 0),
+    line("alice", :send, 2, 2, 0),
+    line("bob", receipt_of("alice", 2), 2, 1, 0),
+    line("bob", :send, 2, 2, 0),
+    line("carol", receipt_of("alice", 2), 2, 0, 1),
   ]
 
-  named = rejection(events, each(Process.a, :b, :c))?.event
-  expect named == EventId("a", 1) or named == EventId("b", 1)
+  named = rejection(:whole, events, each(Process.alice, :bob, :carol))?.event
+  expect named == EventId("alice", 1) or named == EventId("bob", 1)
 }
 
 // Another tool's clock might merge such a stamp, where this package's would refuse the message.
 test "a wrong number that came in a message is blamed on the send" {
-  events = [event("a", receipt_of("b", 1), 8, 1, 0), event("b", :send, 7, 1, 0)]
-  expect rejection(events, each(Process.a, :b))?.event == EventId("b", 1)
+  events = [line("alice", receipt_of("bob", 1), 8, 1, 0), line("bob", :send, 7, 1, 0)]
+  expect rejection(:whole, events, each(Process.alice, :bob))?.event == EventId("bob", 1)
 }
 
 // Nothing tells this line from a real step.
 test "a line whose kind and stamp were both forged gets the next one blamed" {
   var events = relay()
-  events[4] = event("b", :local, 0, 2, 0)
-  expect rejection(events, each(Process.a, :b, :c)) == Impossible {
-    event: EventId("b", 3),
-    fault: :wrong_stamp(stamp(1, 3, 0), stamp(0, 3, 0), none),
+  events[4] = line("bob", :local, 0, 2, 0)
+  expect rejection(:whole, events, each(Process.alice, :bob, :carol)) == Impossible {
+    event: EventId("bob", 3),
+    fault: :wrong_stamp(counts(1, 3, 0), counts(0, 3, 0), none),
   }
 }
 
@@ -119,7 +120,7 @@ test "the place where a line was lost is named" (steps: [Step; 16], first: Proce
   for index, id in run.ids {
     var events = copy run.events
     _ = events.remove(index)
-    found = rejection(events, first)
+    found = rejection(:whole, events, first)
     if run.next_in_log(index) is not none {
       expect found?.event == id
     } else if events.any(line => line.kind == :receive(id)) {
@@ -137,7 +138,7 @@ test "a line that's repeated is named the second time" (steps: [Step; 16], first
       var events = copy run.events
       events.insert(at, run.events[index])
       number = events[..=at].count(line => line.process == id.process)
-      expect rejection(events, first)?.event == EventId(id.process, number)
+      expect rejection(:whole, events, first)?.event == EventId(id.process, number)
     }
   }
 }
@@ -149,7 +150,7 @@ test "the first of two lines that were swapped is named" (steps: [Step; 16], fir
       if run.ids[later].process != id.process { continue }
       var events = copy run.events
       events.swap(index, later)
-      expect rejection(events, first)?.event == id
+      expect rejection(:whole, events, first)?.event == id
     }
   }
 }
@@ -159,7 +160,7 @@ test "a line whose kind was changed is named, or else a receipt's fault names it
   first: Process,
 ) {
   run = Run.of(steps)
-  var kinds: List<Kind> = [:local, :send, :receive(EventId("a", 99)), :receive(EventId("z", 1))]
+  var kinds: List<Kind> = [:local, :send, :receive(EventId("alice", 99)), :receive(EventId("z", 1))]
   for id in run.ids { kinds.push(:receive(id)) }
   for index, id in run.ids {
     was_received = run.events.any(line => line.kind == :receive(id))
@@ -167,7 +168,7 @@ test "a line whose kind was changed is named, or else a receipt's fault names it
       if kind == run.events[index].kind { continue }
       var events = copy run.events
       events[index].kind = kind
-      found = rejection(events, first)
+      found = rejection(:whole, events, first)
       if not run.could_be(index, kind) {
         expect found?.event == id
       } else if was_received {
@@ -209,7 +210,7 @@ test "a wrong stamp and a send from the future don't get a third event blamed" (
         var events = copy run.events
         events[receipt].kind = :receive(send)
         events[other].stamp.set("z", 1)
-        named = rejection(events, first)?.event
+        named = rejection(:whole, events, first)?.event
         expect named == run.ids[receipt] or named == id
       }
     }
@@ -231,7 +232,7 @@ test "of two lines whose stamps were changed, one that doesn't follow from the o
         changed.set(process.name, changed.get(process.name) + 1)
       }
 
-      named = rejection(events, first)?.event
+      named = rejection(:whole, events, first)?.event
       expect named == id or (named == second and not causes.has(earlier))
     }
   }
@@ -249,7 +250,7 @@ test "if two logs each lost a line, one of those places is named" (
       var events = copy run.events
       _ = events.remove(later)
       _ = events.remove(earlier)
-      named = rejection(events, first)?.event
+      named = rejection(:whole, events, first)?.event
       expect named == id or named == second
     }
   }

@@ -1,17 +1,19 @@
 import json
 import vclock { Event, History, PartialHistory, Stamp }
 import ./runs { Run, Step }
-import ./samples { event, receipt_of }
+import ./samples { line, receipt_of }
 
 test "an event is one line of JSON" {
-  expect json.encode(event("a", :send, 1, 0, 0)) == `{"process":"a","kind":"send","stamp":{"a":1}}`
-  expect json.encode(event("b", receipt_of("a", 1), 1, 2, 0))
-    == `{"process":"b","kind":{"receive":{"process":"a","number":1}},"stamp":{"a":1,"b":2}}`
+  expect json.encode(line("alice", :send, 1, 0, 0))
+    == `{"process":"alice","kind":"send","stamp":{"alice":1}}`
+  expect json.encode(line("bob", receipt_of("alice", 1), 1, 2, 0))
+    == `{"process":"bob","kind":{"receive":{"process":"alice","number":1}},`
+      + `"stamp":{"alice":1,"bob":2}}`
 }
 
 test "a line may have zeros, and fields of the program's own" {
-  line = `{"text":"started","process":"b","kind":"local","stamp":{"a":0,"b":1}}`
-  expect json.decode<Event>(line) == event("b", :local, 0, 1, 0)
+  text = `{"text":"started","process":"bob","kind":"local","stamp":{"alice":0,"bob":1}}`
+  expect json.decode<Event>(text) == line("bob", :local, 0, 1, 0)
 }
 
 test "a counter has to be one whole number that isn't negative" {

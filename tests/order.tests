@@ -4,23 +4,28 @@ import ./samples { relay }
 
 test "influence follows messages, and nothing else" {
   history = History.of(relay())
-  expect history.compare(EventId("a", 1), EventId("c", 2)) == :before
-  expect history.compare(EventId("a", 3), EventId("b", 1)) == :after
-  expect history.compare(EventId("a", 2), EventId("c", 3)) == :concurrent
-  expect history.compare(EventId("a", 1), EventId("b", 1)) == :concurrent
-  expect history.compare(EventId("b", 2), EventId("b", 2)) == :same
+  expect history.compare(EventId("alice", 1), EventId("carol", 2)) == :before
+  expect history.compare(EventId("alice", 3), EventId("bob", 1)) == :after
+  expect history.compare(EventId("alice", 2), EventId("carol", 3)) == :concurrent
+  expect history.compare(EventId("alice", 1), EventId("bob", 1)) == :concurrent
+  expect history.compare(EventId("bob", 2), EventId("bob", 2)) == :same
 }
 
 test "a question about an event that isn't there is refused" {
   history = History.of(relay())
-  event = each(EventId("a", 0), EventId("a", 4), EventId("a", Int.min_value()), EventId("z", 1))
-  expect history.precedes(event, EventId("a", 1)) fails NoSuchEvent { event }
-  expect history.compare(EventId("a", 1), event) fails NoSuchEvent { event }
+  event = each(
+    EventId("alice", 0),
+    EventId("alice", 4),
+    EventId("alice", Int.min_value()),
+    EventId("z", 1),
+  )
+  expect history.precedes(event, EventId("alice", 1)) fails NoSuchEvent { event }
+  expect history.compare(EventId("alice", 1), event) fails NoSuchEvent { event }
   expect history.compare(event, event) fails NoSuchEvent { event }
   expect history.compare(event, EventId("y", 1)) fails NoSuchEvent { event }
 }
 
-expect "{NoSuchEvent { event: EventId("a", 4) }}" == "a#4 isn't in any log"
+expect "{NoSuchEvent { event: EventId("alice", 4) }}" == "alice#4 isn't in any log"
 
 test "one event precedes another exactly when a chain links them" (steps: List<Step>) {
   run = Run.of(steps)

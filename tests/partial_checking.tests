@@ -1,8 +1,8 @@
 import vclock { Event, EventId, History, Impossible, Kind, PartialHistory }
+import ./loaders { verdict }
 import ./partial_model { new_lines, offenders }
-import ./partial_samples { kept, line, nine_lines, only, verdict, without }
 import ./runs { Process, Run, Step }
-import ./samples { receipt_of }
+import ./samples { kept, line, nine_lines, only, receipt_of, without }
 
 test "a log that's lost isn't listed" {
   history = PartialHistory.of(without("bob#1 bob#2 bob#3"))
@@ -35,10 +35,11 @@ test "whichever lines are removed, the rest are accepted and read back" (
 }
 
 test "a line whose number doesn't rise is named, with the one before it" {
-  expect verdict(only("bob#3 bob#2")) == "bob#2 is logged after bob#3, but its number isn't higher"
-  expect verdict(only("bob#2") + [line("bob", :local, 1, 2, 0)])
+  expect verdict(:partial, only("bob#3 bob#2"))
+    == "bob#2 is logged after bob#3, but its number isn't higher"
+  expect verdict(:partial, only("bob#2") + [line("bob", :local, 1, 2, 0)])
     == "bob#2 is logged after bob#2, but its number isn't higher"
-  expect verdict(only("bob#3 bob#1"))
+  expect verdict(:partial, only("bob#3 bob#1"))
     == "bob#1 receives from alice#1 and is logged after bob#3, but its number isn't higher"
   expect PartialHistory.of(only("bob#3 bob#1")) fails Impossible {
     event: EventId("bob", 1),
@@ -50,17 +51,18 @@ test "numbers are checked before stamps, even those of a log that's given earlie
   wrong = line("alice", :local, 1, 0, 1)
   second = line("bob", :local, 0, 2, 0)
   third = line("bob", :local, 0, 3, 0)
-  expect verdict([wrong, third, second])
+  expect verdict(:partial, [wrong, third, second])
     == "bob#2 is logged after bob#3, but its number isn't higher"
-  expect verdict([wrong, second, third])
+  expect verdict(:partial, [wrong, second, third])
     == `alice#1 is stamped {alice: 1, carol: 1}, but should be {alice: 1}`
 }
 
 test "a line has to count itself" {
-  expect verdict([line("bob", :local, 1, 0, 0)]) == "bob#0 doesn't count itself in its stamp"
-  expect verdict([line("bob", receipt_of("alice", 1), 1, 0, 0)])
+  expect verdict(:partial, [line("bob", :local, 1, 0, 0)])
+    == "bob#0 doesn't count itself in its stamp"
+  expect verdict(:partial, [line("bob", receipt_of("alice", 1), 1, 0, 0)])
     == "bob#0 receives from alice#1 and doesn't count itself in its stamp"
-  expect verdict(only("bob#2") + [line("bob", :local, 1, 0, 0)])
+  expect verdict(:partial, only("bob#2") + [line("bob", :local, 1, 0, 0)])
     == "bob#0 is logged after bob#2, but its number isn't higher"
 }
 
@@ -75,7 +77,7 @@ test "the strict check still rejects logs with a lost send" {
 
 test "a line that has heard of another has heard of all its causes" {
   lines = only("bob#1") + [line("carol", receipt_of("bob", 2), 0, 2, 2)]
-  expect verdict(lines)
+  expect verdict(:partial, lines)
     == "carol#2 receives from bob#2 and has heard of bob#1, but not of its cause alice#1"
   expect PartialHistory.of(lines) fails Impossible {
     event: EventId("carol", 2),
@@ -84,37 +86,37 @@ test "a line that has heard of another has heard of all its causes" {
 }
 
 test "nothing is forgotten across a gap" {
-  expect verdict(only("bob#1") + [line("bob", :local, 0, 3, 0)])
+  expect verdict(:partial, only("bob#1") + [line("bob", :local, 0, 3, 0)])
     == "bob#3 has heard of bob#1, but not of its cause alice#1"
 }
 
 test "two lines can't have heard of each other" {
-  expect verdict([line("alice", :local, 2, 3, 0), line("bob", :local, 2, 3, 0)])
+  expect verdict(:partial, [line("alice", :local, 2, 3, 0), line("bob", :local, 2, 3, 0)])
     == "alice#2 has heard of bob#3, which has heard of it too"
 }
 
 test "a receipt has heard of its send, even if that's missing" {
-  expect verdict([line("carol", receipt_of("bob", 2), 0, 1, 2)])
+  expect verdict(:partial, [line("carol", receipt_of("bob", 2), 0, 1, 2)])
     == "carol#2 receives from bob#2, which it hasn't heard of"
-  expect verdict([line("carol", receipt_of("carol", 3), 0, 0, 2)])
+  expect verdict(:partial, [line("carol", receipt_of("carol", 3), 0, 0, 2)])
     == "carol#2 receives from carol#3, which it hasn't heard of"
 }
 
 test "a receipt has to name what could be a send" {
-  expect verdict([line("bob", :local, 1, 2, 0)] + only("carol#2"))
+  expect verdict(:partial, [line("bob", :local, 1, 2, 0)] + only("carol#2"))
     == "carol#2 receives from bob#2, which isn't a send"
-  expect verdict([line("carol", receipt_of("carol", 2), 0, 0, 2)])
+  expect verdict(:partial, [line("carol", receipt_of("carol", 2), 0, 0, 2)])
     == "carol#2 receives from carol#2, which isn't a send"
 
   number = each(0, -1, Int.min_value())
-  expect verdict([line("carol", receipt_of("bob", number), 0, 1, 2)])
+  expect verdict(:partial, [line("carol", receipt_of("bob", number), 0, 1, 2)])
     == "carol#2 receives from bob#{number}, which isn't in any log"
 }
 
 test "a line whose causes are logged has just the stamp that they give it" {
-  expect verdict(only("carol#2") + [line("carol", :send, 2, 2, 3)])
+  expect verdict(:partial, only("carol#2") + [line("carol", :send, 2, 2, 3)])
     == `carol#3 is stamped {alice: 2, bob: 2, carol: 3}, but should be {alice: 1, bob: 2, carol: 3}`
-  expect verdict([line("bob", :local, 1, 1, 0)])
+  expect verdict(:partial, [line("bob", :local, 1, 1, 0)])
     == `bob#1 is stamped {alice: 1, bob: 1}, but should be {bob: 1}`
 }
 
@@ -173,6 +175,6 @@ test "made-up lines are rejected exactly when they break a rule" (forgeries: [Fo
     for other in Process.all { forged.stamp.set(other.name, counts[Int(other)]) }
     longer = (lines + [forged]).sorted_by(event => event.id().number)
     agrees_with_the_rules(longer)
-    if verdict(longer) == "accepted" { lines = longer }
+    if verdict(:partial, longer) == "accepted" { lines = longer }
   }
 }

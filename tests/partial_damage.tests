@@ -2,10 +2,10 @@
 // logs.
 
 import vclock { Event, EventId, Impossible, Kind, PartialHistory }
+import ./loaders { rejection }
 import ./partial_model { breaks_a_rule }
-import ./partial_samples { kept, line, only, partial_rejection, without }
-import ./runs { Process, Run, Step, rejection }
-import ./samples { event, receipt_of }
+import ./runs { Process, Run, Step }
+import ./samples { kept, line, only, receipt_of, without }
 
 test "a wrong send is blamed, and not its receipt in a log that's given earlier" {
   lines = without("bob#1 bob#2 bob#3 carol#3") + [line("carol", :send, 1, 1, 3)]
@@ -18,20 +18,20 @@ test "a wrong line is blamed, and not one that heard of it through missing lines
 }
 
 test "a send that has heard of its own receipt is blamed, even after a gap" {
-  lines = [event("a", :send, 2, 1, 0), event("b", receipt_of("a", 2), 2, 1, 0)]
-  expect partial_rejection(lines, each(Process.a, :b))?.event == EventId("a", 2)
+  lines = [line("alice", :send, 2, 1, 0), line("bob", receipt_of("alice", 2), 2, 1, 0)]
+  expect rejection(:partial, lines, each(Process.alice, :bob))?.event == EventId("alice", 2)
 }
 
-// With its 9, a#2 seems to have heard of c#1, which waits for b#2, and so for b#1.
+// With its 9, alice#2 seems to have heard of carol#1, which waits for bob#2, and so for bob#1.
 test "a send is blamed, and not its receipt, however long a cycle it makes" {
   lines = [
-    event("a", :send, 2, 0, 9),
-    event("b", receipt_of("a", 2), 2, 1, 0),
-    event("b", :send, 2, 2, 0),
-    event("c", receipt_of("b", 2), 2, 2, 1),
+    line("alice", :send, 2, 0, 9),
+    line("bob", receipt_of("alice", 2), 2, 1, 0),
+    line("bob", :send, 2, 2, 0),
+    line("carol", receipt_of("bob", 2), 2, 2, 1),
   ]
 
-  expect partial_rejection(lines, each(Process.a, :b, :c))?.event == EventId("a", 2)
+  expect rejection(:partial, lines, each(Process.alice, :bob, :carol))?.event == EventId("alice", 2)
 }
 
 // README.md gives these limits.
@@ -66,7 +66,7 @@ test "a line whose stamp was changed is the one that's named, unless it's beside
       var damaged = copy lines
       damaged[index].stamp.set(process.name, count)
       send: EventId? = if original.kind is :receive(named) { named } else { none }
-      expect partial_rejection(damaged, first) == Impossible {
+      expect rejection(:partial, damaged, first) == Impossible {
         event: original.id(),
         fault: :wrong_stamp(damaged[index].stamp, original.stamp, send),
       }
@@ -105,7 +105,7 @@ test "wherever a stamp was changed, a rejection names that line or the next in i
     for count in [0, 1, 2, 4, 99] {
       var damaged = copy lines
       damaged[index].stamp.set(process.name, count)
-      found = partial_rejection(damaged, first) else continue
+      found = rejection(:partial, damaged, first) else continue
       expect points_to(found, original.id())
 
       // If it breaks a rule itself, it's only passed over for another line beside a gap.
@@ -129,7 +129,7 @@ test "a line whose kind was changed is named, unless only those that heard of it
     for index, original in lines {
       var damaged = copy lines
       damaged[index].kind = kind
-      found = partial_rejection(damaged, first) else continue
+      found = rejection(:partial, damaged, first) else continue
       if breaks_a_rule(damaged, index) {
         expect found.event == original.id()
       } else if damaged.any(other => other.kind == :receive(original.id())) {
@@ -156,7 +156,7 @@ test "with no line missing, two changed stamps get the rejection that the strict
         changed.set(process.name, changed.get(process.name) + 1)
       }
 
-      expect partial_rejection(events, first) == rejection(events, first)
+      expect rejection(:partial, events, first) == rejection(:whole, events, first)
     }
   }
 }

@@ -1,8 +1,8 @@
 import vclock { Event, EventId, EventRange, PartialHistory, Stamp }
+import ./loaders { verdict }
 import ./partial_model { has_heard_of }
-import ./partial_samples { kept, line, nine_lines, without }
 import ./runs { Process, Run, Step }
-import ./samples { verdict }
+import ./samples { kept, line, nine_lines, without }
 
 fn missing(lines: [Event]) -> List<Text> {
   PartialHistory.of(lines).missing().map(range => "{range}")
@@ -20,7 +20,7 @@ expect missing([]).is_empty()
 // README.md gives this limit.
 test "a raised own counter is a fault in whole logs, but just a gap in partial ones" {
   lines = [line("bob", :local, 0, 1, 0), line("bob", :local, 0, 200, 0)]
-  expect verdict(lines) == `bob#2 is stamped {bob: 200}, but should be {bob: 2}`
+  expect verdict(:whole, lines) == `bob#2 is stamped {bob: 200}, but should be {bob: 2}`
   expect missing(lines) == ["bob#2 to bob#199"]
 }
 

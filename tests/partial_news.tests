@@ -1,15 +1,15 @@
 // News only leaves a process in a send, which is the fifth rule of partial logs.
 
 import vclock { Event, EventId, PartialHistory }
+import ./loaders { rejection, verdict }
 import ./partial_model { offenders, unsent_news }
-import ./partial_samples { kept, line, partial_rejection, verdict }
 import ./runs { Process, Run, Step }
-import ./samples { receipt_of }
+import ./samples { kept, line, receipt_of }
 
 test "a receipt can't have heard of a step that came after its sender's last send" {
   step = line("bob", :local, 0, 2, 0)
   lines = [step, line("alice", receipt_of("bob", 1), 1, 2, 0)]
-  expect verdict(lines)
+  expect verdict(:partial, lines)
     == "alice#1 receives from bob#1 and has heard of events up to bob#2, which isn't a send"
   _ = PartialHistory.of(lines) catch found { expect found.fault.send() == EventId("bob", 1) }
 
@@ -25,12 +25,13 @@ test "the line that first heard of a step is named, and not one that it told" {
     line("bob", :local, 0, 2, 0),
   ]
 
-  expect verdict(order.map(index => lines[index]))
+  expect verdict(:partial, order.map(index => lines[index]))
     == "alice#4 has heard of events up to bob#2, which isn't a send"
 
   lines[2].kind = :send
-  expect verdict(order.map(index => lines[index])) == "accepted"
-  expect verdict(order.filter(index => index != 2).map(index => lines[index])) == "accepted"
+  expect verdict(:partial, order.map(index => lines[index])) == "accepted"
+  expect verdict(:partial, order.filter(index => index != 2).map(index => lines[index]))
+    == "accepted"
 }
 
 // With their receipts gone too, only the fifth rule can tell that these were sends.
@@ -49,7 +50,7 @@ test "whichever sends become steps, a line that was the first to hear of one is 
   lines =
     kept(events, keeps).filter(event => not became_steps.any(id => event.kind == :receive(id)))
   allowed = offenders(lines)
-  if partial_rejection(lines, first) is some(found) {
+  if rejection(:partial, lines, first) is some(found) {
     named = allowed.first_where(event => event.id() == found.event) else panic("named {found}")
     news = unsent_news(lines, named).sorted_by(id => id.process[..])
     expect "{found}".ends_with(" has heard of events up to {news[0]}, which isn't a send")

@@ -1,6 +1,6 @@
 import vclock { EventId, History, NoSuchEvent, PartialHistory }
-import ./partial_samples { kept, nine_lines, without }
 import ./runs { Run, Step }
+import ./samples { kept, nine_lines, without }
 
 test "lines compare even if the log between them is lost" {
   history = PartialHistory.of(without("bob#1 bob#2 bob#3"))

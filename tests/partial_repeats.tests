@@ -2,10 +2,10 @@
 
 import json
 import vclock { Event, EventId, NearestCuts, PartialHistory, VectorClock }
+import ./loaders { verdict }
 import ./partial_model { new_lines }
-import ./partial_samples { counts, kept, line, nine_lines, only, verdict }
 import ./runs { Process, Run, Step }
-import ./samples
+import ./samples { counts, kept, line, nine_lines, only }
 
 fn bob_2_twice() -> List<Event> {
   only("alice#1 alice#2 alice#3 bob#1 bob#2 bob#2 bob#3 carol#1 carol#2 carol#3")
@@ -49,17 +49,17 @@ test "processes are listed in the order of their first lines, whatever is repeat
 }
 
 test "a new line's number has to be above that of the last line kept" {
-  expect verdict(only("bob#1 bob#3 bob#1 bob#2"))
+  expect verdict(:partial, only("bob#1 bob#3 bob#1 bob#2"))
     == "bob#2 is logged after bob#3, but its number isn't higher"
 }
 
 test "the lines that are kept have their stamps checked" {
-  expect verdict(only("carol#2 carol#2") + [line("carol", :send, 2, 2, 3)])
+  expect verdict(:partial, only("carol#2 carol#2") + [line("carol", :send, 2, 2, 3)])
     == `carol#3 is stamped {alice: 2, bob: 2, carol: 3}, but should be {alice: 1, bob: 2, carol: 3}`
 }
 
 test "the strict check still rejects a repeat" {
-  expect samples.verdict(bob_2_twice())
+  expect verdict(:whole, bob_2_twice())
     == `bob#3 is stamped {alice: 1, bob: 2}, but should be {alice: 1, bob: 3}`
 }
 
@@ -72,9 +72,9 @@ test "a copy may list its counters in another order, or have other fields" {
 
 test "a line with an earlier one's number, but another kind or stamp, is rejected" {
   other = each(line("bob", :local, 1, 2, 0), line("bob", :send, 1, 2, 1))
-  expect verdict(only("bob#2 bob#2") + [other])
+  expect verdict(:partial, only("bob#2 bob#2") + [other])
     == "bob#2 is logged after bob#2, but its number isn't higher"
-  expect verdict(only("bob#2 bob#3") + [other])
+  expect verdict(:partial, only("bob#2 bob#3") + [other])
     == "bob#2 is logged after bob#3, but its number isn't higher"
 }
 
@@ -84,7 +84,7 @@ test "a receipt that's logged after a restart without resume isn't taken for a r
   sent = alice.send()
   idle = bob.step()
   bob = VectorClock("bob")
-  expect verdict([sent, idle, bob.receive(sent)])
+  expect verdict(:partial, [sent, idle, bob.receive(sent)])
     == "bob#1 receives from alice#1 and is logged after bob#1, but its number isn't higher"
 }
 
@@ -135,7 +135,7 @@ test "repeats don't change what's said of damaged logs" (
     for count in 0..5 {
       var damaged = copy lines
       damaged[index].stamp.set(process.name, count)
-      expect verdict(repeating(damaged, repeats)) == verdict(new_lines(damaged))
+      expect verdict(:partial, repeating(damaged, repeats)) == verdict(:partial, new_lines(damaged))
     }
   }
 }

@@ -1,7 +1,7 @@
 import vclock { Cut, EventId, History, NearestCuts, NoSuchEvent, PartialHistory }
 import ./partial_model { nearest_cuts }
-import ./partial_samples { counts, kept, nine_lines, without }
 import ./runs { Run, Step, includes }
+import ./samples { counts, kept, nine_lines, without }
 
 fn between(before: Cut, after: Cut) -> NearestCuts { NearestCuts { before, after } }
 

@@ -4,7 +4,7 @@ import json
 import vclock {
   CannotResume, Cut, Event, EventId, Fault, History, Impossible, NoSuchEvent, Stamp, VectorClock,
 }
-import ./samples { verdict }
+import ./loaders { verdict }
 
 test "one name can't pass for two" {
   expect "{Stamp.of([("a: 1, b", 2)])}" == `{"a: 1, b": 2}`
@@ -18,7 +18,7 @@ test "counters are sorted by their names, and not by how those print" {
 
 test "a name can't break a rejection's line, or clear the terminal" {
   process = "x\n\u{1b}[2J"
-  expect verdict([Event { process, kind: :local, stamp: Stamp.of([(process, 2)]) }])
+  expect verdict(:whole, [Event { process, kind: :local, stamp: Stamp.of([(process, 2)]) }])
     == `"x\u000a\u001b[2J"#1 is stamped {"x\u000a\u001b[2J": 2}, `
       + `but should be {"x\u000a\u001b[2J": 1}`
 }

@@ -2,9 +2,9 @@
 // that receive those messages did nothing wrong, so these check that they aren't blamed.
 
 import vclock { Event, EventId, History, Impossible, Stamp, VectorClock }
-import ./partial_samples { line }
-import ./runs { Process, Step, rejection }
-import ./samples { receipt_of, verdict }
+import ./loaders { rejection, verdict }
+import ./runs { Process, Step }
+import ./samples { line, receipt_of }
 
 test "a restart with a new clock is blamed, and not a receipt of its next message" {
   var alice = VectorClock("alice"), bob = VectorClock("bob"), restarted = VectorClock("bob")
@@ -45,9 +45,9 @@ test "a clock that went back is blamed, even if the receipt of its message is da
   receipt = line("alice", receipt_of("bob", 1), 1, 1, 5)
   sent = line("bob", :send, 0, 1, 0)
   step = line("bob", :local, 0, 1, 0)
-  expect verdict(each([receipt, sent, step], [sent, step, receipt]))
+  expect verdict(:whole, each([receipt, sent, step], [sent, step, receipt]))
     == `bob#2 is stamped {bob: 1}, but should be {bob: 2}`
-  expect verdict(each([receipt, sent], [sent, receipt]))
+  expect verdict(:whole, each([receipt, sent], [sent, receipt]))
     == "alice#1 receives from bob#1 and is stamped "
       + `{alice: 1, bob: 1, carol: 5}, but should be {alice: 1, bob: 1}`
 }
@@ -102,7 +102,7 @@ test "whichever clocks go back, the first line that one of them wrote is named" 
 ) {
   (events, culprits) = play(steps, restarts)
   for first in Process.all {
-    if rejection(events, first) is some(found) {
+    if rejection(:whole, events, first) is some(found) {
       expect culprits.has(found.event)
     } else {
       expect culprits.is_empty()

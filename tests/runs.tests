@@ -2,9 +2,9 @@
 // made from the steps alone, and never looks at a stamp.
 
 import json
-import vclock { Cut, Event, EventId, History, Impossible, VectorClock }
+import vclock { Cut, Event, EventId, VectorClock }
 
-pub type Process = a | b | c | d
+pub type Process = alice | bob | carol | dave
 
 // A receipt's number picks any message so far, so messages are lost, repeated and reordered.
 pub type Action = work | send | receive(u8)
@@ -92,11 +92,4 @@ pub fn Run.all_cuts(self) -> List<Cut> {
   }
 
   cuts
-}
-
-// What's wrong with the logs, if they're given with this process's log first.
-pub fn rejection(events: [Event], first: Process) -> Impossible? {
-  joined = events.sorted_by(line => (line.process != first.name, line.process[..]))
-  _ = History.of(joined) catch impossible { return impossible }
-  none
 }

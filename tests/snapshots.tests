@@ -1,36 +1,34 @@
-import vclock { Count, Cut, EventId, History, NearestCuts, NoSuchEvent }
+import vclock { Cut, EventId, History, NearestCuts, NoSuchEvent }
 import ./runs { Process, Run, Step }
-import ./samples { relay }
-
-fn cut(a: Count, b: Count, c: Count) -> Cut { Cut.of([("a", a), ("b", b), ("c", c)]) }
+import ./samples { counts, relay }
 
 test "a receipt without its send is dropped before, and gets its send after" {
   history = History.of(relay())
-  expect not history.is_consistent(cut(2, 2, 2))
-  expect history.nearest_cuts(cut(2, 2, 2))
-    == NearestCuts { before: cut(2, 2, 1), after: cut(2, 3, 2) }
+  expect not history.is_consistent(counts(2, 2, 2))
+  expect history.nearest_cuts(counts(2, 2, 2))
+    == NearestCuts { before: counts(2, 2, 1), after: counts(2, 3, 2) }
 }
 
 test "moving one stopping point can move the others" {
   history = History.of(relay())
-  expect history.nearest_cuts(cut(0, 3, 3)).before == cut(0, 1, 1)
-  expect history.nearest_cuts(cut(3, 0, 0)).after == cut(3, 3, 3)
+  expect history.nearest_cuts(counts(0, 3, 3)).before == counts(0, 1, 1)
+  expect history.nearest_cuts(counts(3, 0, 0)).after == counts(3, 3, 3)
 }
 
 test "a consistent cut stays where it is, even with a message on its way" {
   history = History.of(relay())
-  proposed = each(Cut.zero(), cut(2, 1, 1), history.full_cut())
+  proposed = each(Cut.zero(), counts(2, 1, 1), history.full_cut())
   expect history.is_consistent(proposed)
   expect history.nearest_cuts(proposed) == NearestCuts { before: proposed, after: proposed }
 }
 
-expect History.of(relay()).full_cut() == cut(3, 3, 3)
+expect History.of(relay()).full_cut() == counts(3, 3, 3)
 expect History.of([]).is_consistent(Cut.zero())
 
 test "a cut past the end of a log is refused" {
   history = History.of(relay())
-  event = each(EventId("b", 4), EventId("b", Int.max_value()), EventId("z", 1))
-  proposed = Cut.of([("a", 1), (event.process, event.number)])
+  event = each(EventId("bob", 4), EventId("bob", Int.max_value()), EventId("z", 1))
+  proposed = Cut.of([("alice", 1), (event.process, event.number)])
   expect history.nearest_cuts(proposed) fails NoSuchEvent { event }
   expect history.is_consistent(proposed) fails NoSuchEvent { event }
 }

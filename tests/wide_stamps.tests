@@ -1,8 +1,7 @@
 // A wrong stamp with many counters is too long to print, so its message shows just one of them.
 
 import vclock { Event, EventId, History, Impossible, Stamp, VectorClock }
-import ./partial_samples
-import ./samples
+import ./loaders { verdict }
 
 // Each node sends once. The hub receives those in order, and then takes a step.
 fn hub_run(nodes: Int) -> List<Event> {
@@ -16,22 +15,23 @@ fn hub_run(nodes: Int) -> List<Event> {
   events + [hub.step()]
 }
 
-fn verdict(events: [Event]) -> Text {
-  whole = samples.verdict(events)
-  expect partial_samples.verdict(events) == whole
+// What both loaders say, which has to be the same.
+fn shared_verdict(events: [Event]) -> Text {
+  whole = verdict(:whole, events)
+  expect verdict(:partial, events) == whole
   whole
 }
 
 test "the one counter that's wrong is shown" {
   var events = hub_run(100)
   events[200].stamp.set("node50", 0)
-  expect verdict(events) == "hub#101 has 0 for node50, but should have 1"
+  expect shared_verdict(events) == "hub#101 has 0 for node50, but should have 1"
 }
 
 test "of several wrong counters, the first by name is shown, and the others are counted" {
   var events = hub_run(100)
   for name in ["node7", "node50"] { events[199].stamp.set(name, 0) }
-  expect verdict(events)
+  expect shared_verdict(events)
     == "hub#100 receives from node99#1 and has 0 for node50, but should have 1; "
       + "other counters that differ: 1"
 }
@@ -40,17 +40,17 @@ test "of several wrong counters, the first by name is shown, and the others are 
 test "a line's own counter is shown ahead of the others" {
   var events = hub_run(100)
   events[200].stamp = Stamp.of([("hub", 1)])
-  expect samples.verdict(events)
+  expect verdict(:whole, events)
     == "hub#101 has 1 for hub, but should have 101; other counters that differ: 100"
 }
 
 test "stamps are printed whole if neither has more than eight counters" {
   var nine = hub_run(8), eight = hub_run(7)
   nine[16].stamp.set("node5", 0)
-  expect verdict(nine) == "hub#9 has 0 for node5, but should have 1"
+  expect shared_verdict(nine) == "hub#9 has 0 for node5, but should have 1"
 
   eight[14].stamp.set("node5", 0)
-  expect verdict(eight)
+  expect shared_verdict(eight)
     == `hub#8 is stamped {hub: 8, node0: 1, node1: 1, node2: 1, node3: 1, node4: 1, node6: 1}, `
       + `but should be `
       + `{hub: 8, node0: 1, node1: 1, node2: 1, node3: 1, node4: 1, node5: 1, node6: 1}`
@@ -80,7 +80,7 @@ test "whichever counters are wrong, the message shows one, with what it is and s
 
   wrong = names.filter(name => found.get(name) != expected.get(name))
   shown = if wrong.has("hub") { "hub" } else { wrong.sorted()[0] }
-  message = if shown == "hub" { samples.verdict(events) } else { verdict(events) }
+  message = if shown == "hub" { verdict(:whole, events) } else { shared_verdict(events) }
   if found.counts.size <= 8 and expected.counts.size <= 8 {
     expect message == "{event} is stamped {found}, but should be {expected}"
   } else {
