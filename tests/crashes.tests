@@ -3,8 +3,8 @@
 // has to name both.
 
 import vclock { Event, EventId, History, Impossible, Stamp, VectorClock }
-import ./loaders { rejection, verdict }
-import ./runs { Process, Step }
+import ./loaders { Loader, rejection, verdict }
+import ./runs { Process, Run, Step }
 
 test "a receipt of a send that a crash replaced is named with that send" {
   var alice = VectorClock("alice"), bob = VectorClock("bob"), carol = VectorClock("carol")
@@ -46,74 +46,40 @@ test "a step or a send with a wrong stamp is named alone" {
 // Before one of the steps, its process loses up to ten lines, and resumes from what's left.
 data Crash { step: u8, lines: u8 }
 
-// An event, whether its log still has it, and where the send that it received is in the same list.
-data Line { event: Event, is_lost: Bool = false, send: Int? = none }
-
-fn play(steps: [Step], crashes: [Crash]) -> List<Line> {
-  var lines = List<Line>(), sends = List<Int>()
-  var clocks = Process.all.map(process => VectorClock(process.name))
-  for at, step in steps {
-    name = step.process.name
-    edit clock = clocks[Int(step.process)]
+// Returns the run, and the indexes of the events that its logs still have.
+fn run_with_crashes(steps: [Step], crashes: [Crash]) -> (Run, List<Int>) {
+  var run = Run(), logged = List<Int>()
+  for at, Step { process, action, .. } in steps {
     if crashes.first_where(crash => Int(crash.step) % steps.size == at) is some(crash) {
-      for _ in 0..crash.lines % 11 {
-        if last_logged(lines, name) is some(last) { lines[last].is_lost = true }
-      }
-
-      clock = VectorClock(name)
-      if last_logged(lines, name) is some(last) { clock = VectorClock.resume(lines[last].event) }
+      log = logged.filter(index => run.ids[index].process == process.name)
+      lost = log.last_items(Int(crash.lines) % 11)
+      logged.retain(index => not lost.has(index))
+      run.restart(process, log[..log.size - lost.size].last().map(index => run.events[index]))
     }
 
-    match step.action {
-      :work => lines.push(Line { event: clock.step() })
-      :send => {
-        sends.push(lines.size)
-        lines.push(Line { event: clock.send() })
-      }
-      :receive(pick) => {
-        if sends.is_empty() { continue }
-
-        // A clock refuses a message that has heard of more than its log has left.
-        send = sends[sends.size - 1 - Int(pick) % sends.size]
-        if lines[send].event.stamp.get(name) > clock.stamp.get(name) { continue }
-        lines.push(Line { event: clock.receive(lines[send].event), send })
-      }
-    }
+    if run.must_refuse(process, action) { continue }
+    played = run.events.size
+    run.play(process, action)
+    if run.events.size > played { logged.push(played) }
   }
 
-  lines
+  (run, logged)
 }
 
-fn last_logged(lines: [Line], process: Str) -> Int? {
-  lines.find_last_where(line => line.event.process == process and not line.is_lost)
-}
-
-test "whichever logs lose their ends, a rejection names a receipt and the lost send that it got" (
+test "whichever logs lose their ends, either loader names a receipt and the lost send that it got" (
   steps: [Step; 48],
   crashes: [Crash; 4],
 ) {
-  lines = play(steps, crashes)
-  logged = lines.filter(line => not line.is_lost)
-  for first in Process.all {
-    found = rejection(:whole, logged.map(line => line.event), first) else continue
-    index = logged.first_where(line => line.event.id() == found.event)?.send
-    send = lines[index else panic("{found.event} isn't a receipt")]
-    expect send.is_lost and found.fault.send() == send.event.id()
-    expect "{found}".starts_with("{found.event} receives from {send.event.id()}")
-  }
-}
-
-test "as partial logs too, a rejection names a receipt and the lost send that it got" (
-  steps: [Step; 48],
-  crashes: [Crash; 4],
-) {
-  lines = play(steps, crashes)
-  logged = lines.filter(line => not line.is_lost)
-  for first in Process.all {
-    found = rejection(:partial, logged.map(line => line.event), first) else continue
-    index = logged.first_where(line => line.event.id() == found.event)?.send
-    send = lines[index else panic("{found.event} isn't a receipt")]
-    expect send.is_lost and found.fault.send() == send.event.id()
-    expect "{found}".starts_with("{found.event} receives from {send.event.id()}")
+  (run, logged) = run_with_crashes(steps, crashes)
+  for loader in Loader.all {
+    for first in Process.all {
+      found = rejection(loader, logged.map(index => run.events[index]), first) else continue
+      named = logged.first_where(index => run.events[index].id() == found.event)
+      send = run.send_of(named else panic("{found.event} isn't logged"))
+        else panic("{found.event} isn't a receipt")
+      sent = run.events[send].id()
+      expect not logged.has(send) and found.fault.send() == sent
+      expect "{found}".starts_with("{found.event} receives from {sent}")
+    }
   }
 }

@@ -3,7 +3,7 @@
 
 import vclock { Event, EventId, History, Impossible, Stamp, VectorClock }
 import ./loaders { rejection, verdict }
-import ./runs { Process, Step }
+import ./runs { Process, Run, Step }
 import ./samples { line, receipt_of }
 
 test "a restart with a new clock is blamed, and not a receipt of its next message" {
@@ -57,50 +57,35 @@ test "a clock that went back is blamed, even if the receipt of its message is da
 data Restart { step: u8, line: u8 }
 
 // Returns the events, and the first line that each process wrote after its clock went back.
-fn play(steps: [Step], restarts: [Restart]) -> (List<Event>, List<EventId>) {
-  var events = List<Event>(), culprits = List<EventId>(), gone_back = Set<Process>()
-  var clocks = Process.all.map(process => VectorClock(process.name))
-  for at, step in steps {
-    name = step.process.name
-    log = events.filter(event => event.process == name)
-    edit clock = clocks[Int(step.process)]
+fn run_with_restarts(steps: [Step], restarts: [Restart]) -> (List<Event>, List<EventId>) {
+  var run = Run(), culprits = List<EventId>(), gone_back = Set<Process>()
+  for at, Step { process, action, .. } in steps {
+    log = run.log(process)
     if restarts.first_where(restart => Int(restart.step) % steps.size == at) is some(restart) {
-      kept = Int(restart.line) % (log.size + 1)
-      clock = if kept == 0 { VectorClock(name) } else { VectorClock.resume(log[kept - 1]) }
-      if kept < log.size {
-        gone_back.add(step.process)
+      remembered = Int(restart.line) % (log.size + 1)
+      run.restart(process, log[..remembered].last())
+      if remembered < log.size {
+        gone_back.add(process)
       } else {
-        _ = gone_back.swap_remove(step.process)
+        _ = gone_back.swap_remove(process)
       }
     }
 
-    sends = events.filter(event => event.kind == :send)
-    match step.action {
-      :work => events.push(clock.step())
-      :send => events.push(clock.send())
-      :receive(pick) => {
-        if sends.is_empty() { continue }
-
-        // A clock that went back refuses a message that has heard of what it forgot.
-        sent = sends[sends.size - 1 - Int(pick) % sends.size]
-        if sent.stamp.get(name) > clock.stamp.get(name) { continue }
-        events.push(clock.receive(sent))
-      }
-    }
-
-    if gone_back.has(step.process) and not culprits.any(id => id.process == name) {
-      culprits.push(EventId(name, log.size + 1))
-    }
+    if run.must_refuse(process, action) { continue }
+    run.play(process, action)
+    next = EventId(process.name, log.size + 1)
+    is_first = not culprits.any(id => id.process == process.name)
+    if gone_back.has(process) and run.ids.has(next) and is_first { culprits.push(next) }
   }
 
-  (events, culprits)
+  (run.events, culprits)
 }
 
 test "whichever clocks go back, the first line that one of them wrote is named" (
   steps: [Step; 32],
   restarts: [Restart; 3],
 ) {
-  (events, culprits) = play(steps, restarts)
+  (events, culprits) = run_with_restarts(steps, restarts)
   for first in Process.all {
     if rejection(:whole, events, first) is some(found) {
       expect culprits.has(found.event)

@@ -13,40 +13,48 @@ pub data Step { process: Process, action: Action, restarts_first: Bool }
 
 // The events are in the order that they happened, and `ids` and `links` use the same indexes.
 pub data Run {
+  clocks: List<VectorClock>,
   events: List<Event> = [],
   ids: List<EventId> = [],
 
-  // For each event, the one before it in its process and the send that it received.
+  // For each event, the send that it received and then the one before it in its process.
   links: List<List<Int>> = [],
+  sends: List<Int> = [],
 }
 
+pub fn Run.new() -> Run {
+  Run { clocks: Process.all.map(process => VectorClock(process.name)) }
+}
+
+// A run in which nothing goes wrong, since each restart is from the last line of its log.
 pub fn Run.of(steps: [Step]) -> Run {
-  var run = Run {}, sends = List<Int>()
-  var clocks = Process.all.map(process => VectorClock(process.name))
+  var run = Run()
   for Step { process, action, restarts_first } in steps {
-    edit clock = clocks[Int(process)]
-    if restarts_first { clock = run.restarted(process) }
-    match action {
-      :work => run.record(process, clock.step(), [])
-      :send => {
-        sends.push(run.events.size)
-        run.record(process, clock.send(), [])
-      }
-      :receive(pick) => if not sends.is_empty() {
-        send = sends[sends.size - 1 - Int(pick) % sends.size]
-        run.record(process, clock.receive(run.events[send]), [send])
-      }
-    }
+    if restarts_first { run.restart(process, run.log(process).last()) }
+    run.play(process, action)
   }
 
   run
 }
 
-// All that survives a restart is the last line of the process's log file.
-fn Run.restarted(self, process: Process) -> VectorClock {
-  last =
-    @events.last_where(event => event.process == process.name) else return VectorClock(process.name)
-  VectorClock.resume(json.decode<Event>(json.encode(last)))
+// Has the process act, and logs its event. This fails if its clock refuses the message.
+pub fn Run.play(edit self, process: Process, action: Action) {
+  clock = Int(process)
+  match action {
+    :work => @record(process, @clocks[clock].step(), [])
+    :send => {
+      @sends.push(@events.size)
+      @record(process, @clocks[clock].send(), [])
+    }
+    :receive(pick) => if @picked_send(pick) is some(send) {
+      @record(process, @clocks[clock].receive(@events[send]), [send])
+    }
+  }
+}
+
+fn Run.picked_send(self, pick: u8) -> Int? {
+  if @sends.is_empty() { return none }
+  @sends[@sends.size - 1 - Int(pick) % @sends.size]
 }
 
 fn Run.record(edit self, process: Process, event: Event, take links: List<Int>) {
@@ -54,6 +62,31 @@ fn Run.record(edit self, process: Process, event: Event, take links: List<Int>) 
   @ids.push(EventId(process.name, @ids.count(id => id.process == process.name) + 1))
   @events.push(event)
   @links.push(links)
+}
+
+// All that survives a restart is one line of the process's log file, or none at all.
+pub fn Run.restart(edit self, process: Process, from: Event?) {
+  @clocks[Int(process)] = if from is some(line) {
+    VectorClock.resume(json.decode<Event>(json.encode(line)))
+  } else {
+    VectorClock(process.name)
+  }
+}
+
+// A clock that went back has to refuse a message that has heard of what it forgot.
+pub fn Run.must_refuse(self, process: Process, action: Action) -> Bool {
+  :receive(pick) = action else return false
+  send = @picked_send(pick) else return false
+  @events[send].stamp.get(process.name) > @clocks[Int(process)].stamp.get(process.name)
+}
+
+pub fn Run.log(self, process: Process) -> List<Event> {
+  @events.filter(event => event.process == process.name)
+}
+
+// The send whose message this event really got.
+pub fn Run.send_of(self, index: Int) -> Int? {
+  if @events[index].kind is :receive(_) { @links[index][0] } else { none }
 }
 
 // The separate logs, one after another, so that a receipt may come before its send.

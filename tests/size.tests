@@ -17,7 +17,8 @@ test "a long exchange is checked and cut" {
     == NearestCuts { before: Cut.of([("ping", 101), ("pong", 101)]), after: history.full_cut() }
 }
 
-test "a message can pass through many processes, whose logs are given last first" {
+// Process 0 sends a message, and each of 299 others receives it and passes it on.
+fn long_relay() -> List<Event> {
   var first = VectorClock("0")
   var events: List<Event> = [first.send()]
   for index in 1..300 {
@@ -26,20 +27,18 @@ test "a message can pass through many processes, whose logs are given last first
     events.push(clock.send())
   }
 
-  history = History.of(events.sorted_by(event => -event.stamp.counts.size))
+  events
+}
+
+test "a message can pass through many processes, whose logs are given last first" {
+  history = History.of(long_relay().sorted_by(event => -event.stamp.counts.size))
   expect history.nearest_cuts(Cut.of([("299", 2)]))
     == NearestCuts { before: Cut.zero(), after: history.full_cut() }
 }
 
 test "a lost line is found in a cycle through many processes" {
-  var first = VectorClock("0")
-  var events: List<Event> = [first.send()]
-  for index in 1..300 {
-    var clock = VectorClock("{index}")
-    events.push(clock.receive(events[events.size - 1]))
-    events.push(clock.send())
-  }
-
+  var events = long_relay()
+  var first = VectorClock.resume(events[0])
   events.push(first.receive(events[events.size - 1]))
   expect History.of(events[1..]) fails Impossible { event: EventId("0", 1), .. }
 }
