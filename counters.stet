@@ -1,10 +1,9 @@
 // A counter for each process. Stamps and cuts are both made of these.
 
 import json { Json }
+import ./definitions/printed_text { count_among, is_entry, is_one_line, read_count }
 import ./names { printed }
-import ./reading {
-  count_among, entries_read_back, is_entry, is_one_line, joins_entries, read_count,
-}
+import ./proofs/printing_lemmas { entries_read_back, joins_entries }
 
 pub type Count = Int where it >= 0
 

@@ -2,8 +2,9 @@
 
 import json { Json }
 import ./counters { Counters }
+import ./definitions/printed_text { is_one_line, read_id }
 import ./names { printed }
-import ./reading { is_one_line, name_reads_back, read_id }
+import ./proofs/printing_lemmas { name_reads_back }
 
 // An event's place in its process's log. The first is number 1.
 pub data EventId is Json { process: Text, number: Int }

@@ -1,13 +1,13 @@
 // The checked logs of one run, and the questions that they answer.
 
-import ./blame { is_faithful_receipt, is_first_in_its_log, is_origin, is_true_of }
-import ./chains { is_linked, stamps_match_chains }
 import ./counters { Counters, Order }
-import ./cuts {
+import ./definitions/chains { is_linked, stamps_match_chains }
+import ./definitions/fair_blame { is_faithful_receipt, is_first_in_its_log, is_origin, is_true_of }
+import ./events { Event, EventId, Impossible, NoSuchEvent }
+import ./whole/cuts {
   cut_after, cut_before, fits, is_consistent, is_nearest_after, is_nearest_before, stops_past_end,
 }
-import ./events { Event, EventId, Impossible, NoSuchEvent }
-import ./logs { Logs }
+import ./whole/logs { Logs }
 
 pub type History { internal readonly logs: Logs }
   claim @logs.is_possible() and @logs.has_no_empty_log()

@@ -1,6 +1,7 @@
 // How a process's name is printed. Names come from other machines, so any text may be one.
 
-import ./reading { char_is_one_line, is_one_line, spells, unescaped, unescapes_both }
+import ./definitions/printed_text { is_one_line, spells, unescaped }
+import ./proofs/printing_lemmas { char_is_one_line, unescapes_both }
 
 const plain = ascii_set_where(byte => byte.is_letter() or byte.is_digit() or "_-.:/@".has(byte))
 

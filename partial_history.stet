@@ -2,20 +2,20 @@
 // answer.
 
 import ./counters { Counters, Order }
-import ./events { Event, EventId, Impossible, NoSuchEvent }
-import ./gaps { EventRange, are_sorted_and_apart, is_listed, is_missing, missing_ranges }
-import ./history { NearestCuts }
-import ./logs { Logs }
-import ./partial_check { find_impossible }
-import ./partial_cuts {
-  cut_after, cut_before, is_allowed, is_cut_after, is_cut_before, stops_unheard,
-}
-import ./partial_logs { PartialLogs }
-import ./partial_news { find_unsent_news }
-import ./partial_rules {
+import ./definitions/partial_rules {
   agrees, has_heard_of, is_at_fault, is_coherent, is_first_misinformed, is_possible,
 }
-import ./repeats { without_repeats }
+import ./events { Event, EventId, Impossible, NoSuchEvent }
+import ./history { NearestCuts }
+import ./partial/fifth_rule { find_unsent_news }
+import ./partial/gaps { EventRange, are_sorted_and_apart, is_listed, is_missing, missing_ranges }
+import ./partial/partial_check { find_impossible }
+import ./partial/partial_cuts {
+  cut_after, cut_before, is_allowed, is_cut_after, is_cut_before, stops_unheard,
+}
+import ./partial/partial_logs { PartialLogs }
+import ./partial/repeats { without_repeats }
+import ./whole/logs { Logs }
 
 pub type PartialHistory { internal readonly logs: PartialLogs, skipped_count: Size }
   claim is_possible(@logs) and @logs.lines.has_no_empty_log()

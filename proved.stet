@@ -1,30 +1,31 @@
 // Laws about several calls. This file is only here for its proofs, and users can't import it.
 
-part crashes, removal, repetition
+part laws/crash_laws, laws/removal_laws, laws/repeat_laws
 
 import json
-import ./chains { heard_is_logged, heard_is_sent, stamps_match_chains }
 import ./counters { Counters, at_most }
-import ./cuts { fits, is_consistent, stamp_is_least_cut }
-import ./damage {
+import ./definitions/chains { heard_is_logged, heard_is_sent, stamps_match_chains }
+import ./definitions/damage {
   fault_is_beside_damage, is_beside_damage, is_unforged, origin_is_damaged, points_to_damage,
 }
-import ./events { Event, EventId, Impossible, NoSuchEvent }
-import ./history { History }
-import ./logs { Logs }
-import ./partial_cuts { holds_stamp, is_allowed, is_cut_after, is_cut_before, is_early, is_inside }
-import ./partial_history { PartialHistory }
-import ./partial_logs { PartialLogs, is_found_at }
-import ./partial_rules {
+import ./definitions/partial_rules {
   follows_causes, has_heard_of, hears_from_sends, is_faithful, is_stamped_before,
   names_possible_send, obeys_rules,
 }
-import ./reading { is_one_line }
-import ./renaming {
+import ./definitions/printed_text { is_one_line }
+import ./definitions/renaming {
   Renaming, is_renamed, names_either_place, origin_is_either_place, renamed_breaks_rule,
 }
-import ./repeats { have_distinct_ids, is_repeat, kept_lines, numbered_lines_are_kept }
+import ./events { Event, EventId, Impossible, NoSuchEvent }
+import ./history { History }
+import ./partial/partial_cuts { holds_stamp, is_allowed, is_cut_after, is_cut_before, is_inside }
+import ./partial/partial_logs { PartialLogs, is_found_at }
+import ./partial/repeats { have_distinct_ids, is_repeat, kept_lines, numbered_lines_are_kept }
+import ./partial_history { PartialHistory }
+import ./proofs/cut_lemmas { stamp_is_least_cut }
 import ./stamping { CannotResume, VectorClock }
+import ./whole/cuts { fits, is_consistent }
+import ./whole/logs { Logs }
 
 // A receipt may name any send so far, so a message can be lost, delayed, repeated or broadcast.
 pub type Action = work | send | receive(EventId) | restart

@@ -9,8 +9,8 @@ must terminate
 
 import ./counters
 import ./events
-import ./gaps
 import ./history
+import ./partial/gaps
 import ./partial_history
 import ./stamping
 

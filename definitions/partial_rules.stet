@@ -1,9 +1,9 @@
 // The rules that partial logs have to obey, and what each fault says. The first rule, that numbers
 // rise along a log, is `is_numbered` in partial_logs.stet. Nothing here is compiled.
 
-import ./counters { at_most }
-import ./events { EventId, Fault, Impossible }
-import ./partial_logs { PartialLogs }
+import ../counters { at_most }
+import ../events { EventId, Fault }
+import ../partial/partial_logs { PartialLogs }
 
 pub spec fn is_possible(logs: PartialLogs) -> Bool {
   is_coherent(logs) and every id: EventId {

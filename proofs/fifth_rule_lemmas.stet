@@ -1,10 +1,15 @@
 // Why the check of the fifth rule names a line that didn't inherit its news. Nothing here is
 // compiled.
 
-part of partial_news
+import ../definitions/partial_rules {
+  brings_unsent_news, has_heard_of, hears_from_sends, is_coherent, is_first_misinformed,
+  is_possible, shows_unsent_news, unsent_news_is_brought,
+}
+import ../events { EventId, Impossible }
+import ../partial/partial_logs { PartialLogs }
 
 // The fault is true, and no earlier line of its log brings such news.
-spec fn is_first_of_log(logs: PartialLogs, found: Impossible) -> Bool {
+pub spec fn is_first_of_log(logs: PartialLogs, found: Impossible) -> Bool {
   id = found.event
   brings_unsent_news(logs, id)
     and shows_unsent_news(logs, id, found.fault)
@@ -15,7 +20,7 @@ spec fn is_first_of_log(logs: PartialLogs, found: Impossible) -> Bool {
     }
 }
 
-proof fn is_origin(logs: PartialLogs, found: Impossible) {
+pub proof fn is_origin(logs: PartialLogs, found: Impossible) {
   require is_coherent(logs) and is_first_of_log(logs, found)
   require every id: EventId {
     if brings_unsent_news(logs, id) { id == found.event or not has_heard_of(logs, found.event, id) }
@@ -32,7 +37,7 @@ proof fn is_origin(logs: PartialLogs, found: Impossible) {
   }
 }
 
-proof fn has_no_origin(logs: PartialLogs) {
+pub proof fn has_no_origin(logs: PartialLogs) {
   require is_coherent(logs) and every id: EventId { not brings_unsent_news(logs, id) }
   claim is_possible(logs)
 

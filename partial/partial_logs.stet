@@ -1,8 +1,8 @@
 // Logs from which any lines may be missing. A line's number is its own counter, and not its place.
 
-import ./counters { Counters }
-import ./events { Event, EventId, Impossible }
-import ./logs { Logs }
+import ../counters { Counters }
+import ../events { Event, EventId, Impossible }
+import ../whole/logs { Logs }
 
 // Each log's numbers are also kept in a list, which is much quicker to search than its stamps.
 pub type PartialLogs { pub readonly lines: Logs, numbers_by_process: Map<Text, List<Int>> }

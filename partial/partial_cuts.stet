@@ -1,12 +1,10 @@
 // Finds the consistent cuts on each side of a proposed one, in partial logs. A cut still counts
 // each process's events from its true start.
 
-import ./counters { Counters, at_most }
-import ./events { EventId, NoSuchEvent }
+import ../counters { Counters, at_most }
+import ../definitions/partial_rules { has_heard_of, is_possible, stamps_rise_along_log }
+import ../events { EventId, NoSuchEvent }
 import ./partial_logs { PartialLogs, is_found_at }
-import ./partial_rules {
-  agrees, names_possible_send, has_heard_of, is_possible, stamps_rise_along_log,
-}
 
 // All that's been heard of by the lines that have heard of nothing outside the cut.
 pub fn cut_before(logs: PartialLogs, cut: Counters) -> Counters {

@@ -1,8 +1,6 @@
 // What someone can tell from the text that's printed. If an id or a stamp can be read back from its
 // text, no other one prints like it. Nothing here is compiled.
 
-part reading_lemmas
-
 // The text has no control character, and no line or paragraph separator.
 pub spec fn is_one_line(text: [u8]) -> Bool {
   opaque
@@ -34,7 +32,7 @@ pub spec fn count_among(entries: [u8], process: [u8]) -> Int? {
 }
 
 // The name that the text starts with, and what's left after the separator that follows it.
-spec fn read_name(text: [u8], separator: [u8]) -> ([u8], [u8])? {
+pub spec fn read_name(text: [u8], separator: [u8]) -> ([u8], [u8])? {
   claim if result is some((_, rest)) { rest.size < text.size }
 
   if text.size == 0 or separator.size == 0 { return none }
@@ -51,7 +49,7 @@ spec fn read_name(text: [u8], separator: [u8]) -> ([u8], [u8])? {
 }
 
 // How much comes before the closing quote.
-spec fn quoted_size(text: [u8]) -> Int {
+pub spec fn quoted_size(text: [u8]) -> Int {
   claim result >= 0
   decreases text.size
 
@@ -72,6 +70,43 @@ pub spec fn unescaped(text: [u8]) -> [u8]? {
 }
 
 // How many bytes at the start of the text go together.
-spec fn escape_size(text: [u8]) -> Int {
+pub spec fn escape_size(text: [u8]) -> Int {
   if text.get(0) != '\\' { 1 } else if text.get(1) != 'u' { 2 } else { 6 }
+}
+
+// The text is the name in quotes, or else the name itself, with nothing that could end it early.
+pub spec fn spells(text: [u8], name: [u8]) -> Bool {
+  if text.size >= 2 and text[0] == '"' {
+    text[text.size - 1] == '"' and unescaped(text[1..text.size - 1]) == some(name)
+  } else {
+    text == name and text.size > 0 and every byte in text { byte is not ' ' | '#' | '"' }
+  }
+}
+
+// The text is a name and its count, such as `bob: 1`.
+pub spec fn is_entry(text: [u8], name: [u8], count: Int) -> Bool {
+  end = text.size - 2 - signed_decimal(count).size
+  end >= 0 and spells(text[..end], name) and text[end..] == ": " + signed_decimal(count)
+}
+
+// With the next lemma, this shows that a message is one line if all that's put into it is. They
+// apply by themselves, which a lemma can only do from the module of its definition.
+pub proof fn ascii_is_one_line(text: [u8]) {
+  about is_one_line
+
+  require every byte in text { ' ' <= byte <= '~' }
+
+  claim is_one_line(text)
+
+  decreases text.size
+
+  if text.size > 0 { ascii_is_one_line(text[1..]) }
+}
+
+pub proof fn joins_lines(first: [u8], second: [u8]) {
+  about is_one_line(first + second)
+
+  require is_one_line(first) and is_one_line(second)
+
+  claim is_one_line(first + second)
 }

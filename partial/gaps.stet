@@ -1,10 +1,10 @@
 // Lists the events that partial logs have heard of, but don't hold.
 
-import ./events { EventId }
+import ../definitions/partial_rules { has_heard_of, is_possible }
+import ../definitions/printed_text { is_one_line }
+import ../events { EventId }
 import ./partial_cuts { heard_inside }
 import ./partial_logs { PartialLogs, is_found_at }
-import ./partial_rules { has_heard_of, is_possible }
-import ./reading { is_one_line }
 
 // One process's events from number `first` to number `last`, including both.
 pub data EventRange { process: Text, first: Int, last: Int }

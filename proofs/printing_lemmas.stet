@@ -1,26 +1,7 @@
 // Why what's printed is one line, and reads back. Nothing here is compiled.
 
-part of reading
-
-// With the next lemma, this shows that a message is one line if all that's put into it is.
-pub proof fn ascii_is_one_line(text: [u8]) {
-  about is_one_line
-
-  require every byte in text { ' ' <= byte <= '~' }
-
-  claim is_one_line(text)
-
-  decreases text.size
-
-  if text.size > 0 { ascii_is_one_line(text[1..]) }
-}
-
-pub proof fn joins_lines(first: [u8], second: [u8]) {
-  about is_one_line(first + second)
-
-  require is_one_line(first) and is_one_line(second)
-
-  claim is_one_line(first + second)
+import ../definitions/printed_text {
+  count_among, escape_size, is_entry, is_one_line, quoted_size, read_name, spells, unescaped,
 }
 
 pub proof fn char_is_one_line(char: Char) {
@@ -34,15 +15,6 @@ pub proof fn joins_entries(entries: [[u8]]) {
   decreases entries.size
 
   if entries.size > 1 { joins_entries(entries[..entries.size - 1]) }
-}
-
-// The text is the name in quotes, or else the name itself, with nothing that could end it early.
-pub spec fn spells(text: [u8], name: [u8]) -> Bool {
-  if text.size >= 2 and text[0] == '"' {
-    text[text.size - 1] == '"' and unescaped(text[1..text.size - 1]) == some(name)
-  } else {
-    text == name and text.size > 0 and every byte in text { byte is not ' ' | '#' | '"' }
-  }
 }
 
 pub proof fn unescapes_both(first: [u8], second: [u8]) {
@@ -64,12 +36,6 @@ pub proof fn name_reads_back(text: [u8], name: [u8], separator: [u8], rest: [u8]
   claim read_name(text + separator + rest, separator) == some((name, rest))
 
   if text[0] == '"' { ends_at_quote(text[1..text.size - 1], separator + rest) }
-}
-
-// The text is a name and its count, such as `bob: 1`.
-pub spec fn is_entry(text: [u8], name: [u8], count: Int) -> Bool {
-  end = text.size - 2 - signed_decimal(count).size
-  end >= 0 and spells(text[..end], name) and text[end..] == ": " + signed_decimal(count)
 }
 
 proof fn entry_reads_back(entry: [u8], name: [u8], count: Int, others: [u8], process: [u8]) {

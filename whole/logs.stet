@@ -1,15 +1,18 @@
 // Logs as they were given, and the check of each event in them.
 
-part search_lemmas, strays
+part strays
 
-import ./blame {
-  could_come_from, could_tell, follows_stray, has_hidden_contradiction, is_blamed_in_cycle,
-  is_well_stamped_before, faithful_is_misled, has_cycle, has_no_contradiction, is_contradiction,
-  is_faithful_receipt, is_first_contradiction, is_first_in_its_log, is_origin, is_reached,
-  is_reused, is_sound, is_stray, is_true_of, is_waiting, shows_reuse, shows_sound_causes,
+import ../counters { Counters, at_most }
+import ../definitions/fair_blame {
+  could_come_from, could_tell, faithful_is_misled, follows_stray, has_cycle,
+  has_hidden_contradiction, has_no_contradiction, is_blamed_in_cycle, is_contradiction,
+  is_faithful_receipt, is_first_contradiction, is_first_in_its_log, is_origin, is_reused, is_sound,
+  is_stray, is_true_of, is_well_stamped_before, shows_reuse, shows_sound_causes,
 }
-import ./counters { Counters, at_most }
-import ./events { Event, EventId, Fault, Impossible }
+import ../events { Event, EventId, Fault, Impossible }
+import ../proofs/walk_lemmas {
+  are_followed, are_waiting, closes_cycle, events_past, is_well_stamped_up_to, leaves_fewer,
+}
 
 pub data Logs { by_process: Map<Text, List<Event>> }
 
@@ -66,25 +69,25 @@ pub fn Logs.find_impossible(self) -> Impossible? {
   var has_met_cycle = false
 
   for process, log in @by_process {
-    invariant @is_well_stamped_up_to(checked)
+    invariant is_well_stamped_up_to(self, checked)
     invariant every done: Text { _rest.has(done) or checked.get(done) >= @log(done).size }
     invariant if has_met_cycle {
       has_cycle(self)
     } else {
-      is_sound(self, checked) and @are_followed(checked, followed, [])
+      is_sound(self, checked) and are_followed(self, checked, followed, [])
     }
 
     // A log has to be checked as far as each of these, starting with the last.
     var goals: List<EventId> = [EventId(process, log.size)]
     spec at_start = checked
     while goals.last() is some(goal) {
-      invariant @is_well_stamped_up_to(checked) and at_most(at_start, checked)
+      invariant is_well_stamped_up_to(self, checked) and at_most(at_start, checked)
       invariant checked.get(process) >= log.size or goals.first() == EventId(process, log.size)
       invariant if has_met_cycle { has_cycle(self) }
       invariant has_met_cycle or is_sound(self, checked)
-      invariant has_met_cycle or @are_followed(checked, followed, goals)
-      invariant has_met_cycle or @are_waiting(checked, goals)
-      decreases (@events_past(checked), @events_past(followed), goals.size)
+      invariant has_met_cycle or are_followed(self, checked, followed, goals)
+      invariant has_met_cycle or are_waiting(self, checked, goals)
+      decreases (events_past(self, checked), events_past(self, followed), goals.size)
 
       if @reaches(checked, goal) {
         _ = goals.pop()
@@ -269,12 +272,6 @@ pub spec fn Logs.has_no_empty_log(self) -> Bool {
 pub spec fn Logs.is_possible(self) -> Bool {
   every id: EventId {
     if @has(id) { @is_well_stamped(id) }
-  }
-}
-
-spec fn Logs.is_well_stamped_up_to(self, cut: Counters) -> Bool {
-  every id: EventId {
-    if 1 <= id.number <= cut.get(id.process) { @is_well_stamped(id) }
   }
 }
 

@@ -1,9 +1,9 @@
 // What it means for the right event and fault to be named. Nothing here is compiled.
 
+import ../counters { Counters }
+import ../events { EventId, Fault }
+import ../whole/logs { Logs }
 import ./chains { Chain, is_chain, is_linked }
-import ./counters { Counters }
-import ./events { EventId, Fault }
-import ./logs { Logs }
 
 // What the fault says of the event is true, and a stamp is only faulted if its send is in order.
 pub spec fn is_true_of(logs: Logs, fault: Fault, id: EventId) -> Bool {

@@ -1,11 +1,9 @@
 // Finds the consistent cuts on each side of a proposed one. A cut counts the events that it
 // includes from the start of each log.
 
-part cut_lemmas
-
-import ./chains { chain_between, heard_is_logged, is_chain, is_link, stamps_match_chains }
-import ./counters { Counters, at_most }
-import ./events { EventId, NoSuchEvent }
+import ../counters { Counters, at_most }
+import ../events { EventId, NoSuchEvent }
+import ../proofs/cut_lemmas { is_largest_inside, splits_log, stamp_is_least_cut }
 import ./logs { Logs }
 
 // Keeps the events that have heard of nothing outside the cut.
@@ -78,7 +76,7 @@ pub spec fn stops_past_end(logs: Logs, cut: Counters, id: EventId) -> Bool {
   id.number == cut.get(id.process) and id.number > logs.log(id.process).size
 }
 
-spec fn includes(cut: Counters, id: EventId) -> Bool { id.number <= cut.get(id.process) }
+pub spec fn includes(cut: Counters, id: EventId) -> Bool { id.number <= cut.get(id.process) }
 
 // The cut never includes a receipt without its send. This says nothing about stamps.
 pub spec fn is_consistent(logs: Logs, cut: Counters) -> Bool {

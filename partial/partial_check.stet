@@ -1,16 +1,17 @@
 // The check of the stamps in partial logs, by their second, third and fourth rules.
 
-part partial_check_lemmas
-
-import ./counters { Counters, at_most }
-import ./events { Event, EventId, Fault, Impossible }
-import ./logs { leaves_fewer }
-import ./partial_logs { PartialLogs, is_found_at, precedes_in_log }
-import ./partial_rules {
-  are_causes_logged, causes_agree, has_heard_of, is_at_fault, is_coherent, is_stamped_before,
-  just_before, names_possible_send, passes, passing_is_enough, agrees, should_have_heard,
-  obeys_rules, is_faithful,
+import ../counters { Counters, at_most }
+import ../definitions/partial_rules {
+  are_causes_logged, has_heard_of, is_at_fault, is_coherent, is_stamped_before, names_possible_send,
+  passes, should_have_heard,
 }
+import ../events { Event, EventId, Fault, Impossible }
+import ../proofs/partial_check_lemmas {
+  all_pass, answers_for_causes, answers_for_past, covers_log, faithful_passes, has_passed,
+  is_after_gap, is_covered, passes_up_to,
+}
+import ../proofs/walk_lemmas { events_past, leaves_fewer }
+import ./partial_logs { PartialLogs, precedes_in_log }
 
 // Finds a line that its process's clock couldn't have stamped as it is. One wrong stamp makes the
 // lines that follow from it look wrong too, so each line is checked after its causes.
@@ -33,7 +34,7 @@ pub fn find_impossible(logs: PartialLogs) -> Impossible? {
       invariant passes_up_to(logs, checked) and at_most(at_start, checked)
       invariant checked.get(process) >= logs.log(process).size
         or goals.first() == EventId(process, Int.max_value())
-      decreases (logs.lines.events_past(checked), logs.lines.events_past(followed), goals.size)
+      decreases (events_past(logs.lines, checked), events_past(logs.lines, followed), goals.size)
 
       if reaches(logs, checked, goal) {
         _ = goals.pop()

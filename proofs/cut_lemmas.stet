@@ -1,6 +1,10 @@
 // Why stamps are enough to find consistent cuts. Nothing here is compiled.
 
-part of cuts
+import ../counters { Counters, at_most }
+import ../definitions/chains { chain_between, heard_is_logged, is_chain, stamps_match_chains }
+import ../events { EventId }
+import ../whole/cuts { fits, includes, is_consistent, is_nearest_before }
+import ../whole/logs { Logs }
 
 // An event's stamp is the smallest consistent cut that includes the event.
 pub proof fn stamp_is_least_cut(logs: Logs, event: EventId) {
@@ -77,7 +81,7 @@ proof fn includes_chain(
 }
 
 // If one stamp in a log is within a cut and the next isn't, the whole log divides there.
-proof fn splits_log(logs: Logs, process: Text, cut: Counters, count: Size) {
+pub proof fn splits_log(logs: Logs, process: Text, cut: Counters, count: Size) {
   log = logs.log(process)
 
   require logs.is_possible() and count <= log.size
@@ -114,7 +118,7 @@ proof fn stamps_rise_along_log(logs: Logs, first: EventId, last: EventId) {
 }
 
 // The events whose stamps are within a cut make up the largest consistent cut inside it.
-proof fn is_largest_inside(logs: Logs, cut: Counters, before: Counters) {
+pub proof fn is_largest_inside(logs: Logs, cut: Counters, before: Counters) {
   require logs.is_possible() and fits(logs, cut) and at_most(before, cut)
   require every id: EventId {
     if logs.has(id) and cut.get(id.process) > 0 {

@@ -1,14 +1,14 @@
 // Compares damaged logs with the ones that were written, and proves that an intact line isn't
 // blamed. Nothing here is compiled.
 
-import ./blame {
+import ../counters { Counters }
+import ../events { EventId, Impossible }
+import ../whole/logs { Logs }
+import ./chains { depth, depth_rises }
+import ./fair_blame {
   Cycle, has_causes, has_cycle, has_no_leading_contradiction, has_sound_causes, is_contradiction,
   is_deadlock, is_first_in_its_log, is_misnumbered, is_origin, is_sound, is_true_of, is_waiting,
 }
-import ./chains { depth, depth_rises }
-import ./counters { Counters }
-import ./events { EventId, Impossible }
-import ./logs { Logs }
 
 // Any number of lines may be lost, repeated or moved, or have a new kind or a new stamp. What's
 // ruled out is a line that has both, and still gives its own place. It may be a perfect forgery,

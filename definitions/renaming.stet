@@ -1,15 +1,15 @@
 // Logs in which one line has another process's name, for the law `blames_renamed_line`. Nothing
 // here is compiled.
 
-import ./blame {
+import ../counters { Counters }
+import ../events { EventId, Impossible }
+import ../whole/logs { Logs }
+import ./chains { heard_is_sent, stamps_match_chains }
+import ./fair_blame {
   could_come_from, could_tell, has_causes, has_cycle, has_hidden_contradiction,
   has_no_contradiction, has_sound_causes, is_blamed_in_cycle, is_contradiction,
   is_first_contradiction, is_misnumbered, is_origin, is_reused, is_sound, is_stray, is_true_of,
 }
-import ./chains { heard_is_logged, heard_is_sent, stamps_match_chains }
-import ./counters { Counters }
-import ./events { EventId, Impossible }
-import ./logs { Logs }
 
 // The place that the line came from, and the one that it now has in another log.
 pub data Renaming { from: EventId, to: EventId }

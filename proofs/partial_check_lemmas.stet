@@ -1,9 +1,15 @@
 // Why it's enough to compare a line with a few of those that it has heard of. Nothing here is
 // compiled.
 
-part of partial_check
+import ../counters { Counters, at_most }
+import ../definitions/partial_rules {
+  are_causes_logged, causes_agree, has_heard_of, is_coherent, is_faithful, is_stamped_before,
+  obeys_rules, passes, passing_is_enough,
+}
+import ../events { Event, EventId }
+import ../partial/partial_logs { PartialLogs }
 
-spec fn passes_up_to(logs: PartialLogs, checked: Counters) -> Bool {
+pub spec fn passes_up_to(logs: PartialLogs, checked: Counters) -> Bool {
   every process: Text {
     every index in 0..min(checked.get(process), logs.log(process).size) {
       passes(logs, logs.id_at(process, index))
@@ -11,7 +17,7 @@ spec fn passes_up_to(logs: PartialLogs, checked: Counters) -> Bool {
   }
 }
 
-proof fn all_pass(logs: PartialLogs, checked: Counters) {
+pub proof fn all_pass(logs: PartialLogs, checked: Counters) {
   require logs.is_numbered() and passes_up_to(logs, checked)
   require every process: Text { checked.get(process) >= logs.log(process).size }
   claim is_coherent(logs)
@@ -23,7 +29,7 @@ proof fn all_pass(logs: PartialLogs, checked: Counters) {
   }
 }
 
-spec fn is_after_gap(logs: PartialLogs, id: EventId, line: Event) -> Bool {
+pub spec fn is_after_gap(logs: PartialLogs, id: EventId, line: Event) -> Bool {
   logs.is_numbered()
     and logs.has(id)
     and identical(line, logs.event(id))
@@ -31,7 +37,7 @@ spec fn is_after_gap(logs: PartialLogs, id: EventId, line: Event) -> Bool {
 }
 
 // Every line within these counts is stamped before this one, if those that are can be trusted.
-spec fn is_covered(logs: PartialLogs, id: EventId, covered: Counters) -> Bool {
+pub spec fn is_covered(logs: PartialLogs, id: EventId, covered: Counters) -> Bool {
   if causes_agree(logs, id) {
     every other: EventId {
       if logs.has(other) and other.number <= covered.get(other.process) {
@@ -42,7 +48,7 @@ spec fn is_covered(logs: PartialLogs, id: EventId, covered: Counters) -> Bool {
 }
 
 // The counts include each other line of one log that this line has heard of.
-spec fn covers_log(logs: PartialLogs, id: EventId, covered: Counters, process: Text) -> Bool {
+pub spec fn covers_log(logs: PartialLogs, id: EventId, covered: Counters, process: Text) -> Bool {
   every other: EventId {
     if other.process == process
         and logs.has(other)
@@ -54,23 +60,23 @@ spec fn covers_log(logs: PartialLogs, id: EventId, covered: Counters, process: T
 }
 
 // This is why a line's check can skip all that one of its causes has heard of.
-proof fn answers_for_causes(logs: PartialLogs, id: EventId, cause: EventId) {
+pub proof fn answers_for_causes(logs: PartialLogs, id: EventId, cause: EventId) {
   require logs.is_numbered() and logs.has(cause) and is_stamped_before(logs, cause, id)
   claim is_covered(logs, id, logs.event(cause).stamp)
 }
 
-proof fn faithful_passes(logs: PartialLogs, id: EventId) {
+pub proof fn faithful_passes(logs: PartialLogs, id: EventId) {
   require logs.is_numbered() and logs.has(id) and is_faithful(logs, id)
   claim passes(logs, id)
 }
 
-spec fn has_passed(logs: PartialLogs, line: EventId?) -> Bool {
+pub spec fn has_passed(logs: PartialLogs, line: EventId?) -> Bool {
   if line is some(id) { logs.has(id) and passes(logs, id) }
 }
 
 // What's stamped before the other line is stamped before this one, so that line's check took
 // nothing on trust that this one's doesn't.
-proof fn answers_for_past(logs: PartialLogs, id: EventId, other: EventId, past: Counters) {
+pub proof fn answers_for_past(logs: PartialLogs, id: EventId, other: EventId, past: Counters) {
   require logs.is_numbered() and logs.has(id) and has_passed(logs, other)
   require at_most(past, logs.event(id).stamp) and past.get(id.process) < id.number
   require every process: Text {

@@ -1,6 +1,6 @@
 // Skips the lines that overlapping copies of a log give more than once.
 
-import ./events { Event, EventId }
+import ../events { Event, EventId }
 import ./partial_logs { PartialLogs }
 
 // A line that only shares its number with an earlier one is kept, so that the check rejects it. It

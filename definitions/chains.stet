@@ -1,8 +1,8 @@
 // What it means for a chain to link two events, and the proof that possible stamps say just that.
 // Nothing here is compiled.
 
-import ./events { EventId }
-import ./logs { Logs }
+import ../events { EventId }
+import ../whole/logs { Logs }
 
 // One local step, or one message.
 pub spec fn is_link(logs: Logs, first: EventId, second: EventId) -> Bool {
