@@ -1,12 +1,14 @@
 // The checked logs of one run, and the questions that they answer.
 
 import ./counters { Counters, Order }
-import ./definitions/chains { is_linked, stamps_match_chains }
+import ./definitions/chains { is_linked }
+import ./definitions/consistent_cuts {
+  fits, is_consistent, is_nearest_after, is_nearest_before, stops_past_end,
+}
 import ./definitions/fair_blame { is_faithful_receipt, is_first_in_its_log, is_origin, is_true_of }
 import ./events { Event, EventId, Impossible, NoSuchEvent }
-import ./whole/cuts {
-  cut_after, cut_before, fits, is_consistent, is_nearest_after, is_nearest_before, stops_past_end,
-}
+import ./proofs/chain_lemmas { stamps_match_chains }
+import ./whole/cuts { cut_after, cut_before }
 import ./whole/logs { Logs }
 
 pub type History { internal readonly logs: Logs }

@@ -1,9 +1,8 @@
-// What it means for the right event and fault to be named. Nothing here is compiled.
+// What it means for the right event and fault to be named in whole logs.
 
 import ../counters { Counters }
 import ../events { EventId, Fault }
 import ../whole/logs { Logs }
-import ./chains { Chain, is_chain, is_linked }
 
 // What the fault says of the event is true, and a stamp is only faulted if its send is in order.
 pub spec fn is_true_of(logs: Logs, fault: Fault, id: EventId) -> Bool {
@@ -218,59 +217,4 @@ pub spec fn could_tell(logs: Logs, source: EventId, id: EventId) -> Bool {
   named = EventId { ..source, number: logs.heard(source, source.process) }
   (source.process == id.process and source.number + 1 == id.number)
     or (logs.event(source).kind == :send and logs.send_of(id) == named)
-}
-
-// If an event's causes are sound, no chain leads to it from a badly stamped one.
-pub proof fn nothing_was_inherited(logs: Logs, cause: EventId, id: EventId) {
-  require has_sound_causes(logs, id) and is_linked(logs, cause, id)
-  claim logs.is_well_stamped(cause)
-
-  prove every cut: Counters {
-    if is_sound(logs, cut) and has_causes(logs, cut, id) { logs.is_well_stamped(cause) }
-  } by {
-    prove every chain: Chain {
-      if is_chain(logs, chain.events, cause, id) { logs.is_well_stamped(cause) }
-    } by {
-      chain_is_sound(logs, cut, chain.events, cause, id)
-    }
-  }
-}
-
-proof fn chain_is_sound(
-  logs: Logs,
-  cut: Counters,
-  events: [EventId],
-  first: EventId,
-  last: EventId,
-) {
-  require is_sound(logs, cut) and is_chain(logs, events, first, last)
-  require has_causes(logs, cut, last) or last.number <= cut.get(last.process)
-  claim logs.is_well_stamped(first)
-  decreases events.size
-
-  previous = events[events.size - 2]
-  if events.size > 2 {
-    chain_is_sound(logs, cut, events[..events.size - 1], first, previous)
-  }
-}
-
-pub proof fn shows_sound_causes(logs: Logs, cut: Counters, id: EventId) {
-  require is_sound(logs, cut) and has_causes(logs, cut, id)
-  claim has_sound_causes(logs, id)
-}
-
-pub proof fn shows_reuse(logs: Logs, id: EventId, later: EventId) {
-  require logs.has(later) and later.process == id.process
-  require logs.heard(later, id.process) <= id.number < later.number
-  claim is_reused(logs, id)
-}
-
-// If a faithful receipt looks wrong, its message isn't in the place that it names. Nor is it before
-// that place, since those lines are in order. So it's after it.
-pub proof fn faithful_is_misled(logs: Logs, cut: Counters, id: EventId) {
-  require not logs.is_well_stamped(id)
-  require has_no_contradiction(logs) or (is_sound(logs, cut) and has_causes(logs, cut, id))
-  claim if is_faithful_receipt(logs, id) {
-    logs.send_of(id) is some(send) and is_reused(logs, send)
-  }
 }

@@ -1,10 +1,11 @@
 // Why stamps are enough to find consistent cuts. Nothing here is compiled.
 
 import ../counters { Counters, at_most }
-import ../definitions/chains { chain_between, heard_is_logged, is_chain, stamps_match_chains }
+import ../definitions/chains { is_chain }
+import ../definitions/consistent_cuts { fits, includes, is_consistent, is_nearest_before }
 import ../events { EventId }
-import ../whole/cuts { fits, includes, is_consistent, is_nearest_before }
 import ../whole/logs { Logs }
+import ./chain_lemmas { chain_between, heard_is_logged, stamps_match_chains }
 
 // An event's stamp is the smallest consistent cut that includes the event.
 pub proof fn stamp_is_least_cut(logs: Logs, event: EventId) {

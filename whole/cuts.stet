@@ -2,6 +2,9 @@
 // includes from the start of each log.
 
 import ../counters { Counters, at_most }
+import ../definitions/consistent_cuts {
+  fits, includes, is_consistent, is_nearest_after, is_nearest_before, stops_past_end,
+}
 import ../events { EventId, NoSuchEvent }
 import ../proofs/cut_lemmas { is_largest_inside, splits_log, stamp_is_least_cut }
 import ./logs { Logs }
@@ -64,35 +67,4 @@ pub fn cut_after(logs: Logs, cut: Counters) -> Counters fails NoSuchEvent {
   }
 
   after
-}
-
-// The cut doesn't run past the end of any log.
-pub spec fn fits(logs: Logs, cut: Counters) -> Bool {
-  every process: Text { cut.get(process) <= logs.log(process).size }
-}
-
-// The cut stops one of the logs at this event, which is past that log's end.
-pub spec fn stops_past_end(logs: Logs, cut: Counters, id: EventId) -> Bool {
-  id.number == cut.get(id.process) and id.number > logs.log(id.process).size
-}
-
-pub spec fn includes(cut: Counters, id: EventId) -> Bool { id.number <= cut.get(id.process) }
-
-// The cut never includes a receipt without its send. This says nothing about stamps.
-pub spec fn is_consistent(logs: Logs, cut: Counters) -> Bool {
-  fits(logs, cut) and every id: EventId {
-    if includes(cut, id) and logs.send_of(id) is some(send) { includes(cut, send) }
-  }
-}
-
-pub spec fn is_nearest_before(logs: Logs, cut: Counters, before: Counters) -> Bool {
-  is_consistent(logs, before) and at_most(before, cut) and every other: Counters {
-    if is_consistent(logs, other) and at_most(other, cut) { at_most(other, before) }
-  }
-}
-
-pub spec fn is_nearest_after(logs: Logs, cut: Counters, after: Counters) -> Bool {
-  is_consistent(logs, after) and at_most(cut, after) and every other: Counters {
-    if is_consistent(logs, other) and at_most(cut, other) { at_most(after, other) }
-  }
 }

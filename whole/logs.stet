@@ -4,12 +4,13 @@ part strays
 
 import ../counters { Counters, at_most }
 import ../definitions/fair_blame {
-  could_come_from, could_tell, faithful_is_misled, follows_stray, has_cycle,
-  has_hidden_contradiction, has_no_contradiction, is_blamed_in_cycle, is_contradiction,
-  is_faithful_receipt, is_first_contradiction, is_first_in_its_log, is_origin, is_reused, is_sound,
-  is_stray, is_true_of, is_well_stamped_before, shows_reuse, shows_sound_causes,
+  could_come_from, could_tell, follows_stray, has_cycle, has_hidden_contradiction,
+  has_no_contradiction, is_blamed_in_cycle, is_contradiction, is_faithful_receipt,
+  is_first_contradiction, is_first_in_its_log, is_origin, is_reused, is_sound, is_stray, is_true_of,
+  is_well_stamped_before,
 }
 import ../events { Event, EventId, Fault, Impossible }
+import ../proofs/blame_lemmas { faithful_is_misled, shows_reuse, shows_sound_causes }
 import ../proofs/walk_lemmas {
   are_followed, are_waiting, closes_cycle, events_past, is_well_stamped_up_to, leaves_fewer,
 }

@@ -1,0 +1,64 @@
+// Why the lines that the check of whole logs finds are fair ones to name.
+
+import ../counters { Counters }
+import ../definitions/chains { Chain, is_chain, is_linked }
+import ../definitions/fair_blame {
+  has_causes, has_no_contradiction, has_sound_causes, is_faithful_receipt, is_reused, is_sound,
+}
+import ../events { EventId }
+import ../whole/logs { Logs }
+
+// If an event's causes are sound, no chain leads to it from a badly stamped one.
+pub proof fn nothing_was_inherited(logs: Logs, cause: EventId, id: EventId) {
+  require has_sound_causes(logs, id) and is_linked(logs, cause, id)
+  claim logs.is_well_stamped(cause)
+
+  prove every cut: Counters {
+    if is_sound(logs, cut) and has_causes(logs, cut, id) { logs.is_well_stamped(cause) }
+  } by {
+    prove every chain: Chain {
+      if is_chain(logs, chain.events, cause, id) { logs.is_well_stamped(cause) }
+    } by {
+      chain_is_sound(logs, cut, chain.events, cause, id)
+    }
+  }
+}
+
+proof fn chain_is_sound(
+  logs: Logs,
+  cut: Counters,
+  events: [EventId],
+  first: EventId,
+  last: EventId,
+) {
+  require is_sound(logs, cut) and is_chain(logs, events, first, last)
+  require has_causes(logs, cut, last) or last.number <= cut.get(last.process)
+  claim logs.is_well_stamped(first)
+  decreases events.size
+
+  previous = events[events.size - 2]
+  if events.size > 2 {
+    chain_is_sound(logs, cut, events[..events.size - 1], first, previous)
+  }
+}
+
+pub proof fn shows_sound_causes(logs: Logs, cut: Counters, id: EventId) {
+  require is_sound(logs, cut) and has_causes(logs, cut, id)
+  claim has_sound_causes(logs, id)
+}
+
+pub proof fn shows_reuse(logs: Logs, id: EventId, later: EventId) {
+  require logs.has(later) and later.process == id.process
+  require logs.heard(later, id.process) <= id.number < later.number
+  claim is_reused(logs, id)
+}
+
+// If a faithful receipt looks wrong, its message isn't in the place that it names. Nor is it before
+// that place, since those lines are in order. So it's after it.
+pub proof fn faithful_is_misled(logs: Logs, cut: Counters, id: EventId) {
+  require not logs.is_well_stamped(id)
+  require has_no_contradiction(logs) or (is_sound(logs, cut) and has_causes(logs, cut, id))
+  claim if is_faithful_receipt(logs, id) {
+    logs.send_of(id) is some(send) and is_reused(logs, send)
+  }
+}
