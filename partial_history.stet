@@ -2,17 +2,17 @@
 // answer.
 
 import ./counters { Counters, Order }
+import ./definitions/cuts_of_partial_logs { is_allowed, is_cut_after, is_cut_before, stops_unheard }
+import ./definitions/missing_events { are_sorted_and_apart, is_listed, is_missing }
 import ./definitions/partial_rules {
   agrees, has_heard_of, is_at_fault, is_coherent, is_first_misinformed, is_possible,
 }
 import ./events { Event, EventId, Impossible, NoSuchEvent }
 import ./history { NearestCuts }
 import ./partial/fifth_rule { find_unsent_news }
-import ./partial/gaps { EventRange, are_sorted_and_apart, is_listed, is_missing, missing_ranges }
+import ./partial/gaps { EventRange, missing_ranges }
 import ./partial/partial_check { find_impossible }
-import ./partial/partial_cuts {
-  cut_after, cut_before, is_allowed, is_cut_after, is_cut_before, stops_unheard,
-}
+import ./partial/partial_cuts { cut_after, cut_before }
 import ./partial/partial_logs { PartialLogs }
 import ./partial/repeats { without_repeats }
 import ./whole/logs { Logs }

@@ -5,7 +5,11 @@ part laws/crash_laws, laws/removal_laws, laws/repeat_laws
 import json
 import ./counters { Counters, at_most }
 import ./definitions/consistent_cuts { fits, is_consistent }
+import ./definitions/cuts_of_partial_logs {
+  holds_stamp, is_allowed, is_cut_after, is_cut_before, is_inside,
+}
 import ./definitions/damage { is_beside_damage, is_unforged, points_to_damage }
+import ./definitions/kept_lines { kept_lines }
 import ./definitions/partial_rules {
   follows_causes, has_heard_of, hears_from_sends, is_faithful, is_stamped_before,
   names_possible_send, obeys_rules,
@@ -14,14 +18,16 @@ import ./definitions/printed_text { is_one_line }
 import ./definitions/renaming { Renaming, is_renamed, names_either_place }
 import ./events { Event, EventId, Impossible, NoSuchEvent }
 import ./history { History }
-import ./partial/partial_cuts { holds_stamp, is_allowed, is_cut_after, is_cut_before, is_inside }
-import ./partial/partial_logs { PartialLogs, is_found_at }
-import ./partial/repeats { have_distinct_ids, is_repeat, kept_lines, numbered_lines_are_kept }
+import ./partial/partial_logs { PartialLogs }
 import ./partial_history { PartialHistory }
 import ./proofs/chain_lemmas { heard_is_logged, heard_is_sent, stamps_match_chains }
 import ./proofs/cut_lemmas { stamp_is_least_cut }
 import ./proofs/damage_lemmas { fault_is_beside_damage, origin_is_damaged }
+import ./proofs/partial_log_lemmas { is_found_at }
 import ./proofs/renaming_lemmas { origin_is_either_place, renamed_breaks_rule }
+import ./proofs/repeat_lemmas {
+  copy_is_skipped, given_line_is_kept, kept_line_is_found, numbered_lines_are_kept,
+}
 import ./stamping { CannotResume, VectorClock }
 import ./whole/logs { Logs }
 

@@ -1,7 +1,6 @@
 // The rules that partial logs have to obey, and what each fault says. The first rule, that numbers
 // rise along a log, is `is_numbered` in partial_logs.stet. Nothing here is compiled.
 
-import ../counters { at_most }
 import ../events { EventId, Fault }
 import ../partial/partial_logs { PartialLogs }
 
@@ -138,85 +137,4 @@ pub spec fn shows_unsent_news(logs: PartialLogs, id: EventId, fault: Fault) -> B
     and news.process != id.process
     and news.number == logs.heard(id, news.process)
     and not logs.could_be_send(news)
-}
-
-// The line breaks the fifth rule, and the event just before it or its send is missing.
-pub spec fn brings_unsent_news(logs: PartialLogs, id: EventId) -> Bool {
-  logs.has(id) and not are_causes_logged(logs, id) and not hears_from_sends(logs, id)
-}
-
-// Any other line can only break the fifth rule if it has heard of one of those.
-pub proof fn unsent_news_is_brought(logs: PartialLogs, id: EventId) {
-  require is_coherent(logs) and logs.has(id)
-  require every other: EventId {
-    if has_heard_of(logs, id, other) { not brings_unsent_news(logs, other) }
-  }
-
-  claim hears_from_sends(logs, id)
-  decreases total_heard(logs, id, logs.lines.by_process.keys())
-
-  prove obeys_rules(logs, id) and has_heard_of(logs, id, id)
-  prove every other: EventId {
-    if logs.has(other) and other != id and has_heard_of(logs, id, other) {
-      hears_from_sends(logs, other)
-    }
-  } by {
-    total_rises(logs, other, id, logs.lines.by_process.keys())
-    unsent_news_is_brought(logs, other)
-  }
-}
-
-// What the check of one line shows. It takes the lines that are stamped before that one on trust.
-pub spec fn passes(logs: PartialLogs, id: EventId) -> Bool {
-  opaque
-
-  names_possible_send(logs, id)
-    and follows_causes(logs, id)
-    and if causes_agree(logs, id) { agrees(logs, id) }
-}
-
-pub spec fn causes_agree(logs: PartialLogs, id: EventId) -> Bool {
-  every other: EventId {
-    if logs.has(other) and is_stamped_before(logs, other, id) { agrees(logs, other) }
-  }
-}
-
-// That trust is safe, since no line is stamped before itself, however indirectly.
-pub proof fn passing_is_enough(logs: PartialLogs, id: EventId) {
-  require logs.has(id) and every other: EventId {
-    if logs.has(other) { passes(logs, other) }
-  }
-
-  claim obeys_rules(logs, id)
-  decreases total_heard(logs, id, logs.lines.by_process.keys())
-
-  prove every other: EventId {
-    if logs.has(other) and is_stamped_before(logs, other, id) { agrees(logs, other) }
-  } by {
-    total_rises(logs, other, id, logs.lines.by_process.keys())
-    passing_is_enough(logs, other)
-  }
-}
-
-spec fn total_heard(logs: PartialLogs, id: EventId, processes: [Text]) -> Int {
-  claim result >= 0
-
-  process = processes.first() else return 0
-  logs.heard(id, process) + total_heard(logs, id, processes[1..])
-}
-
-proof fn total_rises(logs: PartialLogs, first: EventId, second: EventId, processes: [Text]) {
-  require logs.has(second) and is_stamped_before(logs, first, second)
-  claim total_heard(logs, first, processes) <= total_heard(logs, second, processes)
-  claim if processes.has(second.process) {
-    total_heard(logs, first, processes) < total_heard(logs, second, processes)
-  }
-
-  if not processes.is_empty() { total_rises(logs, first, second, processes[1..]) }
-}
-
-pub proof fn stamps_rise_along_log(logs: PartialLogs, first: EventId, last: EventId) {
-  require is_possible(logs) and logs.has(first) and logs.has(last)
-  require first.process == last.process and first.number <= last.number
-  claim at_most(logs.event(first).stamp, logs.event(last).stamp)
 }

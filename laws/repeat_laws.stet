@@ -39,36 +39,3 @@ pub fn keeps_every_line(events: [Event], line: Event) -> Bool {
   proof kept_line_is_found(history.logs, kept_lines(events), line)
   history.event(line.id()) is some(found) and found == line
 }
-
-proof fn given_line_is_kept(events: [Event], line: Event) {
-  require events.has(line)
-  claim kept_lines(events).has(line)
-  decreases events.size
-
-  earlier = events[..events.size - 1]
-  if earlier.has(line) { given_line_is_kept(earlier, line) }
-}
-
-proof fn kept_line_is_found(logs: PartialLogs, kept: [Event], line: Event) {
-  require logs.is_numbered() and kept.has(line)
-  require identical(logs.log(line.process), kept.filter(event => event.process == line.process))
-  claim logs.has(line.id()) and logs.event(line.id()) == line
-
-  log = logs.log(line.process)
-  index = log.find(line) else 0
-  prove logs.id_at(line.process, index) == line.id()
-}
-
-proof fn copy_is_skipped(events: [Event], line: Event, place: Int) {
-  require 0 <= place <= events.size and events[..place].has(line)
-  require have_distinct_ids(kept_lines(events))
-  claim identical(kept_lines(events[..place] + [line] + events[place..]), kept_lines(events))
-  decreases events.size
-
-  if place == events.size {
-    given_line_is_kept(events, line)
-    prove is_repeat(kept_lines(events), line)
-  } else {
-    copy_is_skipped(events[..events.size - 1], line, place)
-  }
-}

@@ -1,12 +1,13 @@
 // The check of the fifth rule of partial logs, that news only leaves a process in a send.
 
 import ../definitions/partial_rules {
-  agrees, brings_unsent_news, has_heard_of, is_coherent, is_first_misinformed, is_possible,
+  agrees, has_heard_of, is_coherent, is_first_misinformed, is_possible,
 }
 import ../events { Event, EventId, Impossible }
-import ../proofs/fifth_rule_lemmas { has_no_origin, is_first_of_log, is_origin }
+import ../proofs/fifth_rule_lemmas { brings_unsent_news, has_no_origin, is_first_of_log, is_origin }
+import ../proofs/partial_log_lemmas { is_found_at }
 import ./partial_check { has_causes }
-import ./partial_logs { PartialLogs, is_found_at }
+import ./partial_logs { PartialLogs }
 
 // Finds a line that counts another process up to a line that isn't a send, and has heard of no
 // other line that does.

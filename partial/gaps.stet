@@ -1,10 +1,12 @@
 // Lists the events that partial logs have heard of, but don't hold.
 
-import ../definitions/partial_rules { has_heard_of, is_possible }
+import ../definitions/missing_events { are_sorted_and_apart, is_gap, is_listed, is_missing }
+import ../definitions/partial_rules { is_possible }
 import ../definitions/printed_text { is_one_line }
 import ../events { EventId }
+import ../proofs/partial_log_lemmas { is_found_at }
 import ./partial_cuts { heard_inside }
-import ./partial_logs { PartialLogs, is_found_at }
+import ./partial_logs { PartialLogs }
 
 // One process's events from number `first` to number `last`, including both.
 pub data EventRange { process: Text, first: Int, last: Int }
@@ -71,29 +73,4 @@ fn gaps_in(logs: PartialLogs, process: Str, heard: Int) -> List<EventRange> {
   }
 
   gaps
-}
-
-spec fn is_gap(logs: PartialLogs, end: Int, id: EventId) -> Bool {
-  1 <= id.number <= end and not logs.has(id)
-}
-
-pub spec fn is_missing(logs: PartialLogs, id: EventId) -> Bool {
-  not logs.has(id) and any line: EventId { has_heard_of(logs, line, id) }
-}
-
-pub spec fn is_listed(ranges: [EventRange], id: EventId) -> Bool {
-  any range in ranges {
-    range.process == id.process and range.first <= id.number <= range.last
-  }
-}
-
-// No range is empty, and no two could be joined.
-pub spec fn are_sorted_and_apart(ranges: [EventRange]) -> Bool {
-  every at, range in ranges {
-    range.first <= range.last and every before in 0..at {
-      earlier = ranges[before]
-      earlier.process < range.process
-        or (earlier.process == range.process and earlier.last + 1 < range.first)
-    }
-  }
 }

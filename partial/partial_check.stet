@@ -3,15 +3,16 @@
 import ../counters { Counters, at_most }
 import ../definitions/partial_rules {
   are_causes_logged, has_heard_of, is_at_fault, is_coherent, is_stamped_before, names_possible_send,
-  passes, should_have_heard,
+  should_have_heard,
 }
 import ../events { Event, EventId, Fault, Impossible }
 import ../proofs/partial_check_lemmas {
   all_pass, answers_for_causes, answers_for_past, covers_log, faithful_passes, has_passed,
-  is_after_gap, is_covered, passes_up_to,
+  is_after_gap, is_covered, passes, passes_up_to,
 }
+import ../proofs/partial_log_lemmas { precedes_in_log }
 import ../proofs/walk_lemmas { events_past, leaves_fewer }
-import ./partial_logs { PartialLogs, precedes_in_log }
+import ./partial_logs { PartialLogs }
 
 // Finds a line that its process's clock couldn't have stamped as it is. One wrong stamp makes the
 // lines that follow from it look wrong too, so each line is checked after its causes.

@@ -2,9 +2,14 @@
 // each process's events from its true start.
 
 import ../counters { Counters, at_most }
-import ../definitions/partial_rules { has_heard_of, is_possible, stamps_rise_along_log }
+import ../definitions/cuts_of_partial_logs {
+  has_each_send, holds_stamp, is_allowed, is_cut_after, is_cut_before, is_early, is_inside,
+  stops_unheard,
+}
+import ../definitions/partial_rules { is_possible }
 import ../events { EventId, NoSuchEvent }
-import ./partial_logs { PartialLogs, is_found_at }
+import ../proofs/partial_log_lemmas { splits_log, stamps_rise_along_log }
+import ./partial_logs { PartialLogs }
 
 // All that's been heard of by the lines that have heard of nothing outside the cut.
 pub fn cut_before(logs: PartialLogs, cut: Counters) -> Counters {
@@ -83,60 +88,6 @@ pub fn heard_inside(logs: PartialLogs, cut: Counters) -> Counters {
   heard
 }
 
-pub spec fn is_inside(logs: PartialLogs, cut: Counters, id: EventId) -> Bool {
-  logs.has(id) and id.number <= cut.get(id.process)
-}
-
-// The cut holds all that the line has heard of.
-pub spec fn holds_stamp(logs: PartialLogs, cut: Counters, id: EventId) -> Bool {
-  every process: Text { logs.heard(id, process) <= cut.get(process) }
-}
-
-// The line has heard of nothing outside the cut.
-pub spec fn is_early(logs: PartialLogs, cut: Counters, id: EventId) -> Bool {
-  logs.has(id) and holds_stamp(logs, cut, id)
-}
-
-// The cut stops each process at 0, or at an event that a line inside it has heard of.
-pub spec fn is_allowed(logs: PartialLogs, cut: Counters) -> Bool {
-  every process: Text {
-    cut.get(process) == 0 or any id: EventId {
-      is_inside(logs, cut, id) and cut.get(process) <= logs.heard(id, process)
-    }
-  }
-}
-
-// The cut stops a process at this event, which no line inside it has heard of.
-pub spec fn stops_unheard(logs: PartialLogs, cut: Counters, event: EventId) -> Bool {
-  1 <= event.number == cut.get(event.process) and not logs.has(event) and every id: EventId {
-    if is_inside(logs, cut, id) { not has_heard_of(logs, id, event) }
-  }
-}
-
-// It holds just what the lines inside the cut have heard of.
-pub spec fn is_cut_after(logs: PartialLogs, cut: Counters, after: Counters) -> Bool {
-  (every id: EventId {
-    if is_inside(logs, cut, id) { holds_stamp(logs, after, id) }
-  })
-    and every process: Text {
-      after.get(process) == 0 or any id: EventId {
-        is_inside(logs, cut, id) and logs.heard(id, process) == after.get(process)
-      }
-    }
-}
-
-// It holds just what's been heard of by the lines that have heard of nothing outside the cut.
-pub spec fn is_cut_before(logs: PartialLogs, cut: Counters, before: Counters) -> Bool {
-  (every id: EventId {
-    if is_early(logs, cut, id) { holds_stamp(logs, before, id) }
-  })
-    and every process: Text {
-      before.get(process) == 0 or any id: EventId {
-        is_early(logs, cut, id) and logs.heard(id, process) == before.get(process)
-      }
-    }
-}
-
 // Even if they came from no real run, neither nearest cut includes a logged receipt without its
 // send, and no cut that's called consistent is nearer.
 pub proof fn nearest_cuts_are_safe(
@@ -150,47 +101,4 @@ pub proof fn nearest_cuts_are_safe(
   claim has_each_send(logs, before) and has_each_send(logs, after)
   claim if is_cut_after(logs, other, other) and at_most(other, cut) { at_most(other, before) }
   claim if is_cut_after(logs, other, other) and at_most(cut, other) { at_most(after, other) }
-}
-
-spec fn has_each_send(logs: PartialLogs, cut: Counters) -> Bool {
-  every id: EventId {
-    if is_inside(logs, cut, id) and logs.send_of(id) is some(send) {
-      send.number <= cut.get(send.process)
-    }
-  }
-}
-
-// If one stamp in a log is within a cut and the next isn't, the whole log divides there.
-proof fn splits_log(logs: PartialLogs, process: Text, cut: Counters, count: Size) {
-  log = logs.log(process)
-  last = logs.id_at(process, count - 1)
-
-  require is_possible(logs) and count <= log.size
-  require count == 0 or at_most(log[count - 1].stamp, cut)
-  require count == log.size or not at_most(log[count].stamp, cut)
-
-  claim if count > 0 {
-    is_early(logs, cut, last) and identical(logs.event(last), log[count - 1])
-  }
-
-  claim every id: EventId {
-    if is_early(logs, cut, id) and id.process == process {
-      count > 0 and holds_stamp(logs, log[count - 1].stamp, id)
-    }
-  }
-
-  if count > 0 { is_found_at(logs, process, count - 1) }
-  if count < log.size { is_found_at(logs, process, count) }
-  prove every id: EventId {
-    if is_early(logs, cut, id) and id.process == process {
-      count > 0 and holds_stamp(logs, log[count - 1].stamp, id)
-    }
-  } by {
-    // Stamps rise along a log, so each line is settled by the one on its side of the split.
-    if (logs.place(id) else 0) < count {
-      stamps_rise_along_log(logs, id, last)
-    } else {
-      stamps_rise_along_log(logs, logs.id_at(process, count), id)
-    }
-  }
 }

@@ -226,21 +226,3 @@ pub spec fn PartialLogs.could_be_send(self, id: EventId) -> Bool {
 pub spec fn PartialLogs.id_at(self, process: Text, index: Int) -> EventId {
   EventId { process, number: @number_at(process, index) }
 }
-
-// No two lines share a number, so looking one up finds that very line.
-pub proof fn is_found_at(logs: PartialLogs, process: Text, index: Int) {
-  require logs.is_numbered() and 0 <= index < logs.log(process).size
-  claim logs.place(logs.id_at(process, index)) == index
-}
-
-// If the event just before a line is logged, it's the line before it in its log.
-pub proof fn precedes_in_log(logs: PartialLogs, process: Text, index: Int) {
-  require logs.is_numbered() and 0 <= index < logs.log(process).size
-
-  number = logs.number_at(process, index)
-  previous = EventId { process, number: number - 1 }
-  claim logs.place(logs.id_at(process, index)) == index
-  claim logs.has(previous) == (index > 0 and logs.number_at(process, index - 1) == number - 1)
-  claim if logs.has(previous) { logs.place(previous) == index - 1 }
-  claim (number == 1) == (index == 0 and logs.number_at(process, index - 1) == number - 1)
-}

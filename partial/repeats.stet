@@ -1,7 +1,8 @@
 // Skips the lines that overlapping copies of a log give more than once.
 
+import ../definitions/kept_lines { has_id, have_distinct_ids, is_first_with, kept_lines }
 import ../events { Event, EventId }
-import ./partial_logs { PartialLogs }
+import ../proofs/repeat_lemmas { keeps_distinct_lines }
 
 // A line that only shares its number with an earlier one is kept, so that the check rejects it. It
 // may be another event, from a clock that went back, and skipping it would make the answers wrong.
@@ -49,53 +50,4 @@ fn numbers_rise(events: [Event]) -> Bool {
   }
 
   true
-}
-
-// The lines that aren't repeats, in the order that they were given.
-pub spec fn kept_lines(events: [Event]) -> [Event] {
-  claim result.size <= events.size
-
-  last = events.last() else return []
-  kept = kept_lines(events[..events.size - 1])
-  if is_repeat(kept, last) { kept } else { kept + [last] }
-}
-
-// The first line with this one's process and number is just like it.
-pub spec fn is_repeat(earlier: [Event], line: Event) -> Bool {
-  any place, first in earlier { is_first_with(earlier, line.id(), place) and first == line }
-}
-
-spec fn is_first_with(lines: [Event], id: EventId, place: Int) -> Bool {
-  0 <= place < lines.size
-    and has_id(lines[place], id)
-    and every before in 0..place { not has_id(lines[before], id) }
-}
-
-spec fn has_id(line: Event, id: EventId) -> Bool {
-  line.process == id.process and line.stamp.get(line.process) == id.number
-}
-
-pub spec fn have_distinct_ids(lines: [Event]) -> Bool {
-  every at, line in lines {
-    every before in 0..at { not has_id(lines[before], line.id()) }
-  }
-}
-
-proof fn keeps_distinct_lines(events: [Event]) {
-  require have_distinct_ids(events)
-  claim identical(kept_lines(events), events)
-  decreases events.size
-
-  if events.size > 0 { keeps_distinct_lines(events[..events.size - 1]) }
-}
-
-// Logs whose numbers rise have no repeats, so all of their lines are kept.
-pub proof fn numbered_lines_are_kept(logs: PartialLogs, events: [Event]) {
-  require logs.is_numbered() and every process: Text {
-    identical(logs.log(process), events.filter(event => event.process == process))
-  }
-
-  claim have_distinct_ids(events) and identical(kept_lines(events), events)
-
-  keeps_distinct_lines(events)
 }

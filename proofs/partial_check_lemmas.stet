@@ -3,11 +3,12 @@
 
 import ../counters { Counters, at_most }
 import ../definitions/partial_rules {
-  are_causes_logged, causes_agree, has_heard_of, is_coherent, is_faithful, is_stamped_before,
-  obeys_rules, passes, passing_is_enough,
+  agrees, are_causes_logged, follows_causes, has_heard_of, is_coherent, is_faithful,
+  is_stamped_before, names_possible_send, obeys_rules,
 }
 import ../events { Event, EventId }
 import ../partial/partial_logs { PartialLogs }
+import ./partial_log_lemmas { total_heard, total_rises }
 
 pub spec fn passes_up_to(logs: PartialLogs, checked: Counters) -> Bool {
   every process: Text {
@@ -87,5 +88,37 @@ pub proof fn answers_for_past(logs: PartialLogs, id: EventId, other: EventId, pa
 
   prove every earlier: EventId {
     if is_stamped_before(logs, earlier, other) { is_stamped_before(logs, earlier, id) }
+  }
+}
+
+// What the check of one line shows. It takes the lines that are stamped before that one on trust.
+pub spec fn passes(logs: PartialLogs, id: EventId) -> Bool {
+  opaque
+
+  names_possible_send(logs, id)
+    and follows_causes(logs, id)
+    and if causes_agree(logs, id) { agrees(logs, id) }
+}
+
+pub spec fn causes_agree(logs: PartialLogs, id: EventId) -> Bool {
+  every other: EventId {
+    if logs.has(other) and is_stamped_before(logs, other, id) { agrees(logs, other) }
+  }
+}
+
+// That trust is safe, since no line is stamped before itself, however indirectly.
+pub proof fn passing_is_enough(logs: PartialLogs, id: EventId) {
+  require logs.has(id) and every other: EventId {
+    if logs.has(other) { passes(logs, other) }
+  }
+
+  claim obeys_rules(logs, id)
+  decreases total_heard(logs, id, logs.lines.by_process.keys())
+
+  prove every other: EventId {
+    if logs.has(other) and is_stamped_before(logs, other, id) { agrees(logs, other) }
+  } by {
+    total_rises(logs, other, id, logs.lines.by_process.keys())
+    passing_is_enough(logs, other)
   }
 }
