@@ -1,5 +1,5 @@
 test "the steps that the law is about leave real logs" {
-  logs = play([
+  run = play([
     Step { process: "a", action: :send },
     Step { process: "b", action: :restart },
     Step { process: "b", action: :receive(EventId("a", 1)) },
@@ -8,23 +8,24 @@ test "the steps that the law is about leave real logs" {
     Step { process: "b", action: :receive(EventId("a", 1)) },
   ])
 
+  logs = run.logs
   expect logs.log("a").map(event => "{event.stamp}") == [`{a: 1}`]
   expect logs.log("b").map(event => "{event.stamp}")
     == [`{a: 1, b: 1}`, `{a: 1, b: 2}`, `{a: 1, b: 3}`]
   expect is_accepted(logs.log("b") + logs.log("a")) and not is_accepted(logs.log("b"))
 }
 
-test "the turns that the law of crashes is about can replace a send that was received" {
-  run = play_with_crashes([
-    Turn { process: "c", move: :send },
-    Turn { process: "b", move: :receive(EventId("c", 1)) },
-    Turn { process: "b", move: :send },
-    Turn { process: "b", move: :lose_line },
-    Turn { process: "b", move: :lose_line },
-    Turn { process: "b", move: :work },
-    Turn { process: "b", move: :restart },
-    Turn { process: "b", move: :send },
-    Turn { process: "a", move: :receive_lost(0) },
+test "the steps that the law of crashes is about can replace a send that was received" {
+  run = play([
+    Step { process: "c", action: :send },
+    Step { process: "b", action: :receive(EventId("c", 1)) },
+    Step { process: "b", action: :send },
+    Step { process: "b", action: :lose_line },
+    Step { process: "b", action: :lose_line },
+    Step { process: "b", action: :work },
+    Step { process: "b", action: :restart },
+    Step { process: "b", action: :send },
+    Step { process: "a", action: :receive_lost(0) },
   ])
 
   expect run.lost.map(event => "{event.stamp}") == [`{b: 2, c: 1}`, `{b: 1, c: 1}`]
