@@ -151,11 +151,3 @@ pub fn History.nearest_cuts(self, cut: Counters) -> NearestCuts fails NoSuchEven
   after = cut_after(@logs, cut)
   NearestCuts { before: cut_before(@logs, cut), after }
 }
-
-// Logs in which an event is its own cause are never accepted.
-pub proof fn no_event_causes_itself(history: History, event: EventId) {
-  require history.logs.has(event)
-  claim not is_linked(history.logs, event, event)
-
-  stamps_match_chains(history.logs, event, event)
-}

@@ -1,6 +1,14 @@
 // Laws about runs in which crashes lose the ends of logs.
 
-part of proved
+import ../events { Event }
+import ../history { History }
+import ../partial/partial_logs { PartialLogs }
+import ../partial_history { PartialHistory }
+import ../proofs/crash_lemmas { only_lost_sends_mislead }
+import ../proofs/repeat_lemmas { numbered_lines_are_kept }
+import ../stamping { CannotResume }
+import ../whole/logs { Logs }
+import ./player { Step, is_interleaving, play }
 
 // If crashes only lose the ends of logs, and each process carries on from its last logged line, a
 // rejection names a send that was lost.
@@ -39,30 +47,4 @@ pub fn partial_blames_only_lost_sends(steps: [Step], joined: [Event]) -> ProofOn
   }
 
   proof_only(true)
-}
-
-// Such logs have no gaps, so each line's number is its place, as it is in whole logs.
-proof fn only_lost_sends_mislead(run: Run, given: PartialLogs, id: EventId) {
-  require run.is_explained()
-  require every process: Text { identical(given.log(process), run.logs.log(process)) }
-  claim given.is_numbered()
-  claim if given.has(id) {
-    is_faithful(given, id) or (given.send_of(id) is some(send) and run.has_lost(send))
-  }
-
-  prove every process: Text {
-    every index in 0..given.log(process).size { given.number_at(process, index) == index + 1 }
-  } by {
-    prove run.explains(EventId { process, number: index + 1 })
-  }
-
-  prove given.is_numbered()
-  prove every line: EventId {
-    given.has(line) == run.logs.has(line)
-      and if given.has(line) { identical(given.event(line), run.logs.event(line)) }
-  } by {
-    if run.logs.has(line) { is_found_at(given, line.process, line.number - 1) }
-  }
-
-  if given.has(id) { prove run.explains(id) }
 }

@@ -1,6 +1,7 @@
 // Plays any run with real clocks, for the laws about clocks and crashes. It states no law itself.
 
 import ../events { Event, EventId }
+import ../history { History }
 import ../proofs/chain_lemmas { heard_is_logged }
 import ../stamping { CannotResume, VectorClock }
 import ../whole/logs { Logs }
@@ -191,4 +192,9 @@ pub spec fn is_interleaving(events: [Event], logs: Logs) -> Bool {
   every process: Text {
     identical(logs.log(process), events.filter(event => event.process == process))
   }
+}
+
+pub fn is_accepted(events: [Event]) -> Bool {
+  _ = History.of(events) catch _ { return false }
+  true
 }

@@ -1,6 +1,11 @@
 // Laws about partial logs that give some of their lines more than once.
 
-part of proved
+import ../definitions/kept_lines { kept_lines }
+import ../events { Event, Impossible }
+import ../partial_history { PartialHistory }
+import ../proofs/repeat_lemmas {
+  copy_is_skipped, given_line_is_kept, kept_line_is_found, numbered_lines_are_kept,
+}
 
 // A copy of a line, and the place in the input where it's added.
 pub data Repeat { line: Event, place: Size }

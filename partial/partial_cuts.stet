@@ -3,8 +3,7 @@
 
 import ../counters { Counters, at_most }
 import ../definitions/cuts_of_partial_logs {
-  has_each_send, holds_stamp, is_allowed, is_cut_after, is_cut_before, is_early, is_inside,
-  stops_unheard,
+  holds_stamp, is_allowed, is_cut_after, is_cut_before, is_early, is_inside, stops_unheard,
 }
 import ../definitions/partial_rules { is_possible }
 import ../events { EventId, NoSuchEvent }
@@ -86,19 +85,4 @@ pub fn heard_inside(logs: PartialLogs, cut: Counters) -> Counters {
   }
 
   heard
-}
-
-// Even if they came from no real run, neither nearest cut includes a logged receipt without its
-// send, and no cut that's called consistent is nearer.
-pub proof fn nearest_cuts_are_safe(
-  logs: PartialLogs,
-  cut: Counters,
-  before: Counters,
-  after: Counters,
-  other: Counters,
-) {
-  require is_possible(logs) and is_cut_before(logs, cut, before) and is_cut_after(logs, cut, after)
-  claim has_each_send(logs, before) and has_each_send(logs, after)
-  claim if is_cut_after(logs, other, other) and at_most(other, cut) { at_most(other, before) }
-  claim if is_cut_after(logs, other, other) and at_most(cut, other) { at_most(after, other) }
 }

@@ -1,30 +1,14 @@
 // Why the lines that the check of whole logs finds are fair ones to name.
 
 import ../counters { Counters }
-import ../definitions/chains { Chain, is_chain, is_linked }
+import ../definitions/chains { is_chain }
 import ../definitions/fair_blame {
   has_causes, has_no_contradiction, has_sound_causes, is_faithful_receipt, is_reused, is_sound,
 }
 import ../events { EventId }
 import ../whole/logs { Logs }
 
-// If an event's causes are sound, no chain leads to it from a badly stamped one.
-pub proof fn nothing_was_inherited(logs: Logs, cause: EventId, id: EventId) {
-  require has_sound_causes(logs, id) and is_linked(logs, cause, id)
-  claim logs.is_well_stamped(cause)
-
-  prove every cut: Counters {
-    if is_sound(logs, cut) and has_causes(logs, cut, id) { logs.is_well_stamped(cause) }
-  } by {
-    prove every chain: Chain {
-      if is_chain(logs, chain.events, cause, id) { logs.is_well_stamped(cause) }
-    } by {
-      chain_is_sound(logs, cut, chain.events, cause, id)
-    }
-  }
-}
-
-proof fn chain_is_sound(
+pub proof fn chain_is_sound(
   logs: Logs,
   cut: Counters,
   events: [EventId],
