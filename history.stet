@@ -2,17 +2,19 @@
 
 import ./counters { Counters, Order }
 import ./definitions/chains { is_linked }
+import ./definitions/clock_rule { is_possible, is_well_stamped }
 import ./definitions/consistent_cuts {
   fits, is_consistent, is_nearest_after, is_nearest_before, stops_past_end,
 }
 import ./definitions/fair_blame { is_faithful_receipt, is_first_in_its_log, is_origin, is_true_of }
 import ./events { Event, EventId, Impossible, NoSuchEvent }
 import ./proofs/chain_lemmas { stamps_match_chains }
+import ./whole/blame { find_impossible }
 import ./whole/cuts { cut_after, cut_before }
 import ./whole/logs { Logs }
 
 pub type History { internal readonly logs: Logs }
-  claim @logs.is_possible() and @logs.has_no_empty_log()
+  claim is_possible(@logs) and @logs.has_no_empty_log()
 
 // The largest consistent cut inside a proposed one, and the smallest that contains it.
 pub data NearestCuts { before: Counters, after: Counters }
@@ -24,8 +26,8 @@ pub fn History.of(take events: List<Event>) -> History fails Impossible {
 
   claim never panics
   claim terminates
-  claim succeeds == given.is_possible()
-  claim if fails Impossible { event, .. } { given.has(event) and not given.is_well_stamped(event) }
+  claim succeeds == is_possible(given)
+  claim if fails Impossible { event, .. } { given.has(event) and not is_well_stamped(given, event) }
   claim if fails Impossible { event, fault } { is_true_of(given, fault, event) }
   claim if fails Impossible { event, fault } { fault.send() == given.send_of(event) }
   claim if fails Impossible { fault, .. } { fault.has_wrong_counter() }
@@ -40,7 +42,7 @@ pub fn History.of(take events: List<Event>) -> History fails Impossible {
   }
 
   logs = Logs.of(events)
-  if logs.find_impossible() is some(impossible) { fail impossible }
+  if find_impossible(logs) is some(impossible) { fail impossible }
   History { logs }
 }
 

@@ -3,6 +3,7 @@
 
 import ../events { EventId, Impossible }
 import ../whole/logs { Logs }
+import ./clock_rule { is_well_stamped }
 import ./fair_blame { is_misnumbered }
 
 // Any number of lines may be lost, repeated or moved, or have a new kind or a new stamp. What's
@@ -42,7 +43,7 @@ pub spec fn is_beside_damage(original: Logs, damaged: Logs, found: Impossible) -
   if found.fault.send() is some(send) and not is_intact(original, damaged, send) { return true }
 
   previous = EventId { ..found.event, number: found.event.number - 1 }
-  damaged.is_well_stamped(previous) and not keeps_stamp(original, damaged, previous)
+  is_well_stamped(damaged, previous) and not keeps_stamp(original, damaged, previous)
 }
 
 spec fn is_in_place_before(logs: Logs, id: EventId) -> Bool {

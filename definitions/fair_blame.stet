@@ -3,6 +3,7 @@
 import ../counters { Counters }
 import ../events { EventId, Fault }
 import ../whole/logs { Logs }
+import ./clock_rule { has_real_send, is_well_stamped, should_have_heard }
 
 // What the fault says of the event is true, and a stamp is only faulted if its send is in order.
 pub spec fn is_true_of(logs: Logs, fault: Fault, id: EventId) -> Bool {
@@ -15,10 +16,10 @@ pub spec fn is_true_of(logs: Logs, fault: Fault, id: EventId) -> Bool {
       and logs.event(send).kind == :send
       and logs.heard(send, id.process) >= id.number
     :wrong_stamp(found, expected, send) => logs.send_of(id) == send
-      and logs.has_real_send(id)
+      and has_real_send(logs, id)
       and every process: Text {
         found.get(process) == logs.heard(id, process)
-          and expected.get(process) == logs.should_have_heard(id, process)
+          and expected.get(process) == should_have_heard(logs, id, process)
       }
     // Whole logs are never given the faults of partial ones.
     else => false
@@ -42,7 +43,7 @@ pub spec fn is_first_in_its_log(logs: Logs, id: EventId) -> Bool {
 pub spec fn is_well_stamped_before(logs: Logs, id: EventId) -> Bool {
   every earlier: EventId {
     if earlier.process == id.process and 1 <= earlier.number < id.number {
-      logs.is_well_stamped(earlier)
+      is_well_stamped(logs, earlier)
     }
   }
 }
@@ -52,7 +53,7 @@ spec fn has_misled_a_receipt(logs: Logs, process: Text) -> Bool {
     logs.send_of(receipt) is some(send)
       and send.process == process
       and is_reused(logs, send)
-      and not logs.is_well_stamped(receipt)
+      and not is_well_stamped(logs, receipt)
       and has_sound_causes(logs, receipt)
   }
 }
@@ -99,7 +100,7 @@ pub spec fn has_sound_causes(logs: Logs, id: EventId) -> Bool {
 pub spec fn is_sound(logs: Logs, cut: Counters) -> Bool {
   every id: EventId {
     if 1 <= id.number <= cut.get(id.process) {
-      logs.is_well_stamped(id)
+      is_well_stamped(logs, id)
         and if logs.send_of(id) is some(send) { send.number <= cut.get(send.process) }
     }
   }
@@ -174,7 +175,7 @@ pub spec fn is_blamed_in_cycle(logs: Logs, id: EventId) -> Bool {
 }
 
 pub spec fn has_hidden_contradiction(logs: Logs) -> Bool {
-  any id: EventId { is_contradiction(logs, id) and logs.is_well_stamped(id) }
+  any id: EventId { is_contradiction(logs, id) and is_well_stamped(logs, id) }
 }
 
 // Each line that contradicts itself comes after one in its log that breaks the rule.
@@ -191,7 +192,7 @@ pub spec fn is_stray(logs: Logs, id: EventId) -> Bool {
 
   next = EventId { ..id, number: id.number + 1 }
   is_well_stamped_before(logs, id)
-    and not logs.is_well_stamped(id)
+    and not is_well_stamped(logs, id)
     and logs.has(next)
     and logs.event(next).kind == :send
     and logs.heard(next, id.process) == id.number

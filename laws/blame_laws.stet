@@ -2,6 +2,7 @@
 
 import ../counters { Counters }
 import ../definitions/chains { Chain, is_chain, is_linked }
+import ../definitions/clock_rule { is_possible, is_well_stamped }
 import ../definitions/damage { is_beside_damage, is_unforged, points_to_damage }
 import ../definitions/fair_blame { has_causes, has_sound_causes, is_sound }
 import ../definitions/renaming { Renaming, is_renamed, names_either_place }
@@ -16,8 +17,8 @@ import ../whole/logs { Logs }
 pub fn blames_only_damage(original: Logs, events: [Event]) -> Impossible? {
   spec damaged = Logs.of(events)
 
-  proved require original.is_possible() and is_unforged(original, damaged)
-  claim (result is none) == damaged.is_possible()
+  proved require is_possible(original) and is_unforged(original, damaged)
+  claim (result is none) == is_possible(damaged)
   claim if result is some(found) { points_to_damage(original, damaged, found) }
 
   _ = History.of(events) catch found {
@@ -32,8 +33,8 @@ pub fn blames_only_damage(original: Logs, events: [Event]) -> Impossible? {
 pub fn blames_beside_damage(original: Logs, events: [Event]) -> Impossible? {
   spec damaged = Logs.of(events)
 
-  proved require original.is_possible()
-  claim (result is none) == damaged.is_possible()
+  proved require is_possible(original)
+  claim (result is none) == is_possible(damaged)
   claim if result is some(found) { is_beside_damage(original, damaged, found) }
 
   _ = History.of(events) catch found {
@@ -49,7 +50,7 @@ pub fn blames_beside_damage(original: Logs, events: [Event]) -> Impossible? {
 pub fn blames_renamed_line(original: Logs, events: [Event], renaming: Renaming) -> Impossible? {
   spec damaged = Logs.of(events)
 
-  proved require original.is_possible() and is_renamed(original, damaged, renaming)
+  proved require is_possible(original) and is_renamed(original, damaged, renaming)
   claim result is some(found) and names_either_place(found, renaming)
 
   proof renamed_breaks_rule(original, damaged, renaming)
@@ -64,13 +65,13 @@ pub fn blames_renamed_line(original: Logs, events: [Event], renaming: Renaming) 
 // If an event's causes are sound, no chain leads to it from a badly stamped one.
 pub proof fn nothing_was_inherited(logs: Logs, cause: EventId, id: EventId) {
   require has_sound_causes(logs, id) and is_linked(logs, cause, id)
-  claim logs.is_well_stamped(cause)
+  claim is_well_stamped(logs, cause)
 
   prove every cut: Counters {
-    if is_sound(logs, cut) and has_causes(logs, cut, id) { logs.is_well_stamped(cause) }
+    if is_sound(logs, cut) and has_causes(logs, cut, id) { is_well_stamped(logs, cause) }
   } by {
     prove every chain: Chain {
-      if is_chain(logs, chain.events, cause, id) { logs.is_well_stamped(cause) }
+      if is_chain(logs, chain.events, cause, id) { is_well_stamped(logs, cause) }
     } by {
       chain_is_sound(logs, cut, chain.events, cause, id)
     }

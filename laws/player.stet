@@ -1,5 +1,6 @@
 // Plays any run with real clocks, for the laws about clocks and crashes. It states no law itself.
 
+import ../definitions/clock_rule { is_well_stamped }
 import ../events { Event, EventId }
 import ../history { History }
 import ../proofs/chain_lemmas { heard_is_logged }
@@ -167,7 +168,7 @@ pub spec fn Run.explains(self, id: EventId) -> Bool {
   @logs.has(id)
     and @logs.event(id).process == id.process
     and @logs.heard(id, id.process) == id.number
-    and (@logs.is_well_stamped(id) or (@logs.send_of(id) is some(send) and @has_lost(send)))
+    and (is_well_stamped(@logs, id) or (@logs.send_of(id) is some(send) and @has_lost(send)))
 }
 
 // The event follows the rule of vector clocks, if it goes at the end of its log.

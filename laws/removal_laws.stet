@@ -1,6 +1,7 @@
 // Laws about what's left of accepted logs when any of their lines are removed.
 
 import ../counters { Counters }
+import ../definitions/clock_rule { is_possible }
 import ../events { Event, EventId, Impossible, NoSuchEvent }
 import ../history { History }
 import ../partial/partial_logs { PartialLogs }
@@ -16,7 +17,7 @@ data Loaded { whole: History, partial: PartialHistory }
 // Remove any lines from logs that are accepted, and the rest are accepted as partial logs. What
 // this returns meets the requirement of each law below.
 pub fn accepts_the_rest(events: [Event], removed: Set<EventId>) -> Loaded? fails Impossible {
-  claim succeeds and (result is not none) == Logs.of(events).is_possible()
+  claim succeeds and (result is not none) == is_possible(Logs.of(events))
   claim if succeeds and result is some(loaded) {
     is_part_of(loaded.partial.logs, loaded.whole.logs)
   }

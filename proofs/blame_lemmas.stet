@@ -2,6 +2,7 @@
 
 import ../counters { Counters }
 import ../definitions/chains { is_chain }
+import ../definitions/clock_rule { is_well_stamped }
 import ../definitions/fair_blame {
   has_causes, has_no_contradiction, has_sound_causes, is_faithful_receipt, is_reused, is_sound,
 }
@@ -17,7 +18,7 @@ pub proof fn chain_is_sound(
 ) {
   require is_sound(logs, cut) and is_chain(logs, events, first, last)
   require has_causes(logs, cut, last) or last.number <= cut.get(last.process)
-  claim logs.is_well_stamped(first)
+  claim is_well_stamped(logs, first)
   decreases events.size
 
   previous = events[events.size - 2]
@@ -40,7 +41,7 @@ pub proof fn shows_reuse(logs: Logs, id: EventId, later: EventId) {
 // If a faithful receipt looks wrong, its message isn't in the place that it names. Nor is it before
 // that place, since those lines are in order. So it's after it.
 pub proof fn faithful_is_misled(logs: Logs, cut: Counters, id: EventId) {
-  require not logs.is_well_stamped(id)
+  require not is_well_stamped(logs, id)
   require has_no_contradiction(logs) or (is_sound(logs, cut) and has_causes(logs, cut, id))
   claim if is_faithful_receipt(logs, id) {
     logs.send_of(id) is some(send) and is_reused(logs, send)

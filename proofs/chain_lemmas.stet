@@ -1,12 +1,13 @@
 // Why possible stamps say just which events a chain links.
 
 import ../definitions/chains { Chain, is_chain, is_link, is_linked, is_stamped_before }
+import ../definitions/clock_rule { is_possible, is_well_stamped }
 import ../events { EventId }
 import ../whole/logs { Logs }
 
 // The theorem of vector clocks, both for one counter and for whole stamps.
 pub proof fn stamps_match_chains(logs: Logs, first: EventId, last: EventId) {
-  require logs.is_possible() and logs.has(first) and logs.has(last)
+  require is_possible(logs) and logs.has(first) and logs.has(last)
   claim is_linked(logs, first, last)
     == (first != last and first.number <= logs.heard(last, first.process))
   claim is_linked(logs, first, last) == is_stamped_before(logs, first, last)
@@ -24,7 +25,7 @@ pub proof fn stamps_match_chains(logs: Logs, first: EventId, last: EventId) {
 
 // A stamp never counts an event that isn't in the logs.
 pub proof fn heard_is_logged(logs: Logs, event: EventId, process: Text) {
-  require logs.is_possible() and logs.has(event)
+  require is_possible(logs) and logs.has(event)
   claim logs.heard(event, process) <= logs.log(process).size
 
   news = EventId { process, number: logs.event(event).stamp.get(process) }
@@ -36,13 +37,13 @@ pub proof fn heard_is_logged(logs: Logs, event: EventId, process: Text) {
 
 // A stamp counts each other process up to one of its sends, if it counts it at all.
 pub proof fn heard_is_sent(logs: Logs, event: EventId, news: EventId) {
-  require logs.is_possible() and logs.has(event)
+  require is_possible(logs) and logs.has(event)
   require news.process != event.process and 1 <= news.number == logs.heard(event, news.process)
   claim logs.has(news) and logs.event(news).kind == :send
   decreases depth(logs, event)
 
   source = informant(logs, event, news)
-  prove logs.is_well_stamped(event) and logs.is_well_stamped(source)
+  prove is_well_stamped(logs, event) and is_well_stamped(logs, source)
   total_rises(logs, source, event, logs.by_process.keys())
   if source.process != news.process { heard_is_sent(logs, source, news) }
 }
@@ -53,12 +54,12 @@ proof fn has_chain(logs: Logs, events: [EventId], first: EventId, last: EventId)
 }
 
 proof fn stamps_rise_along_link(logs: Logs, first: EventId, second: EventId) {
-  require logs.is_possible() and is_link(logs, first, second)
+  require is_possible(logs) and is_link(logs, first, second)
   claim is_stamped_before(logs, first, second)
 }
 
 proof fn stamps_rise_along_chain(logs: Logs, events: [EventId], first: EventId, last: EventId) {
-  require logs.is_possible() and is_chain(logs, events, first, last)
+  require is_possible(logs) and is_chain(logs, events, first, last)
   claim is_stamped_before(logs, first, last)
   decreases events.size
 
@@ -72,7 +73,7 @@ proof fn stamps_rise_along_chain(logs: Logs, events: [EventId], first: EventId, 
 
 // Walks back from the last event, always to one that has still heard of the first.
 pub spec fn chain_between(logs: Logs, first: EventId, last: EventId) -> [EventId] {
-  require logs.is_possible() and logs.has(last)
+  require is_possible(logs) and logs.has(last)
   require first != last and 1 <= first.number <= logs.heard(last, first.process)
   claim is_chain(logs, result, first, last)
   decreases total_heard(logs, last, logs.by_process.keys())
@@ -84,14 +85,14 @@ pub spec fn chain_between(logs: Logs, first: EventId, last: EventId) -> [EventId
 
 // The event, one link back, from which an event heard of another.
 spec fn informant(logs: Logs, event: EventId, news: EventId) -> EventId {
-  require logs.is_possible() and logs.has(event)
+  require is_possible(logs) and logs.has(event)
   require news != event and 1 <= news.number <= logs.heard(event, news.process)
   claim is_link(logs, result, event) and is_stamped_before(logs, result, event)
   claim news.number <= logs.heard(result, news.process)
 
   previous = EventId { ..event, number: event.number - 1 }
-  prove logs.is_well_stamped(event)
-  prove if logs.has(previous) { logs.is_well_stamped(previous) }
+  prove is_well_stamped(logs, event)
+  prove if logs.has(previous) { is_well_stamped(logs, previous) }
   source = if news.number <= logs.heard(previous, news.process) {
     previous
   } else {
@@ -110,7 +111,7 @@ pub spec fn depth(logs: Logs, event: EventId) -> Int {
 }
 
 pub proof fn depth_rises(logs: Logs, first: EventId, last: EventId) {
-  require logs.is_possible() and logs.has(first) and logs.has(last)
+  require is_possible(logs) and logs.has(first) and logs.has(last)
   require first != last and first.number <= logs.heard(last, first.process)
   claim depth(logs, first) < depth(logs, last)
 
@@ -127,7 +128,7 @@ spec fn total_heard(logs: Logs, event: EventId, processes: [Text]) -> Int {
 }
 
 proof fn total_rises(logs: Logs, first: EventId, second: EventId, processes: [Text]) {
-  require logs.is_well_stamped(second) and is_stamped_before(logs, first, second)
+  require is_well_stamped(logs, second) and is_stamped_before(logs, first, second)
   claim total_heard(logs, first, processes) <= total_heard(logs, second, processes)
   claim if processes.has(second.process) {
     total_heard(logs, first, processes) < total_heard(logs, second, processes)

@@ -2,6 +2,7 @@
 
 import ../counters { Counters, at_most }
 import ../definitions/chains { is_chain }
+import ../definitions/clock_rule { is_possible }
 import ../definitions/consistent_cuts { fits, includes, is_consistent, is_nearest_before }
 import ../events { EventId }
 import ../whole/logs { Logs }
@@ -9,7 +10,7 @@ import ./chain_lemmas { chain_between, heard_is_logged, stamps_match_chains }
 
 // An event's stamp is the smallest consistent cut that includes the event.
 pub proof fn stamp_is_least_cut(logs: Logs, event: EventId) {
-  require logs.is_possible() and logs.has(event)
+  require is_possible(logs) and logs.has(event)
 
   stamp = logs.event(event).stamp
   claim includes(stamp, event) and is_consistent(logs, stamp)
@@ -26,7 +27,7 @@ pub proof fn stamp_is_least_cut(logs: Logs, event: EventId) {
 }
 
 proof fn stamp_is_consistent(logs: Logs, event: EventId) {
-  require logs.is_possible() and logs.has(event)
+  require is_possible(logs) and logs.has(event)
   claim is_consistent(logs, logs.event(event).stamp)
 
   stamp = logs.event(event).stamp
@@ -42,7 +43,7 @@ proof fn stamp_is_consistent(logs: Logs, event: EventId) {
 }
 
 proof fn has_heard_of_send(logs: Logs, receipt: EventId) {
-  require logs.is_possible()
+  require is_possible(logs)
   claim if logs.send_of(receipt) is some(send) {
     logs.has(send)
       and includes(logs.event(receipt).stamp, send)
@@ -51,7 +52,7 @@ proof fn has_heard_of_send(logs: Logs, receipt: EventId) {
 }
 
 proof fn includes_all_heard(logs: Logs, cut: Counters, event: EventId) {
-  require logs.is_possible() and logs.has(event)
+  require is_possible(logs) and logs.has(event)
   require is_consistent(logs, cut) and includes(cut, event)
   claim at_most(logs.event(event).stamp, cut)
 
@@ -85,7 +86,7 @@ proof fn includes_chain(
 pub proof fn splits_log(logs: Logs, process: Text, cut: Counters, count: Size) {
   log = logs.log(process)
 
-  require logs.is_possible() and count <= log.size
+  require is_possible(logs) and count <= log.size
   require count == 0 or at_most(log[count - 1].stamp, cut)
   require count == log.size or not at_most(log[count].stamp, cut)
 
@@ -111,7 +112,7 @@ pub proof fn splits_log(logs: Logs, process: Text, cut: Counters, count: Size) {
 }
 
 proof fn stamps_rise_along_log(logs: Logs, first: EventId, last: EventId) {
-  require logs.is_possible() and logs.has(first) and logs.has(last)
+  require is_possible(logs) and logs.has(first) and logs.has(last)
   require first.process == last.process and first.number <= last.number
   claim at_most(logs.event(first).stamp, logs.event(last).stamp)
 
@@ -120,7 +121,7 @@ proof fn stamps_rise_along_log(logs: Logs, first: EventId, last: EventId) {
 
 // The events whose stamps are within a cut make up the largest consistent cut inside it.
 pub proof fn is_largest_inside(logs: Logs, cut: Counters, before: Counters) {
-  require logs.is_possible() and fits(logs, cut) and at_most(before, cut)
+  require is_possible(logs) and fits(logs, cut) and at_most(before, cut)
   require every id: EventId {
     if logs.has(id) and cut.get(id.process) > 0 {
       includes(before, id) == at_most(logs.event(id).stamp, cut)

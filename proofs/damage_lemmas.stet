@@ -1,6 +1,7 @@
 // Why an intact line of damaged logs isn't blamed.
 
 import ../counters { Counters }
+import ../definitions/clock_rule { is_possible, is_well_stamped }
 import ../definitions/damage {
   is_beside_damage, is_intact, is_unforged, keeps_kind, keeps_stamp, points_to_damage,
 }
@@ -13,20 +14,20 @@ import ../whole/logs { Logs }
 import ./chain_lemmas { depth, depth_rises }
 
 pub proof fn fault_is_beside_damage(original: Logs, damaged: Logs, found: Impossible) {
-  require original.is_possible() and is_true_of(damaged, found.fault, found.event)
-  require not damaged.is_well_stamped(found.event) and is_first_in_its_log(damaged, found.event)
+  require is_possible(original) and is_true_of(damaged, found.fault, found.event)
+  require not is_well_stamped(damaged, found.event) and is_first_in_its_log(damaged, found.event)
   claim is_beside_damage(original, damaged, found)
 
   if is_intact(original, damaged, found.event) {
     is_no_contradiction(original, found.event)
-    prove original.is_well_stamped(found.event)
+    prove is_well_stamped(original, found.event)
   }
 }
 
 pub proof fn origin_is_damaged(original: Logs, damaged: Logs, found: Impossible) {
-  require original.is_possible() and is_unforged(original, damaged)
+  require is_possible(original) and is_unforged(original, damaged)
   require is_origin(damaged, found.event) and is_true_of(damaged, found.fault, found.event)
-  require not damaged.is_well_stamped(found.event)
+  require not is_well_stamped(damaged, found.event)
   claim points_to_damage(original, damaged, found)
 
   if has_sound_causes(damaged, found.event) {
@@ -45,14 +46,15 @@ pub proof fn origin_is_damaged(original: Logs, damaged: Logs, found: Impossible)
 }
 
 proof fn first_fault_is_damage(original: Logs, damaged: Logs, cut: Counters, found: Impossible) {
-  require original.is_possible() and is_unforged(original, damaged)
+  require is_possible(original) and is_unforged(original, damaged)
   require is_sound(damaged, cut) and has_causes(damaged, cut, found.event)
-  require is_true_of(damaged, found.fault, found.event) and not damaged.is_well_stamped(found.event)
+  require is_true_of(damaged, found.fault, found.event)
+    and not is_well_stamped(damaged, found.event)
   claim points_to_damage(original, damaged, found)
 
   id = found.event
   if is_intact(original, damaged, id) {
-    prove original.is_well_stamped(id)
+    prove is_well_stamped(original, id)
     if id.number > 1 {
       sound_stamp_is_original(original, damaged, cut, EventId { ..id, number: id.number - 1 })
     }
@@ -65,15 +67,15 @@ proof fn first_fault_is_damage(original: Logs, damaged: Logs, cut: Counters, fou
 
 // The rule leaves one stamp for each event, so those that obey it from the start haven't changed.
 proof fn sound_stamp_is_original(original: Logs, damaged: Logs, cut: Counters, id: EventId) {
-  require original.is_possible() and is_unforged(original, damaged)
+  require is_possible(original) and is_unforged(original, damaged)
   require is_sound(damaged, cut) and 1 <= id.number <= cut.get(id.process)
   claim keeps_stamp(original, damaged, id)
   decreases depth(original, id)
 
-  prove damaged.is_well_stamped(id)
+  prove is_well_stamped(damaged, id)
 
   if keeps_kind(original, damaged, id) {
-    prove original.is_well_stamped(id)
+    prove is_well_stamped(original, id)
     if id.number > 1 {
       previous = EventId { ..id, number: id.number - 1 }
       depth_rises(original, previous, id)
@@ -94,7 +96,7 @@ proof fn sound_stamp_is_original(original: Logs, damaged: Logs, cut: Counters, i
 // If no receipt in a cycle contradicts itself, each names one of its real causes, and those have no
 // cycle.
 proof fn makes_no_cycle(original: Logs, damaged: Logs) {
-  require original.is_possible()
+  require is_possible(original)
     and is_unforged(original, damaged)
     and has_no_leading_contradiction(damaged)
   claim not has_cycle(damaged)
@@ -117,7 +119,7 @@ proof fn is_not_waiting(
   id: EventId,
   receipt: EventId,
 ) {
-  require original.is_possible()
+  require is_possible(original)
     and is_unforged(original, damaged)
     and has_no_leading_contradiction(damaged)
   claim not (is_deadlock(damaged, events) and is_waiting(damaged, id, receipt, events))
@@ -140,6 +142,6 @@ proof fn is_not_waiting(
 }
 
 proof fn is_no_contradiction(logs: Logs, id: EventId) {
-  require logs.is_possible()
+  require is_possible(logs)
   claim not is_contradiction(logs, id)
 }

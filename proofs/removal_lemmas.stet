@@ -1,6 +1,7 @@
 // Why what's left of accepted logs is possible, and has the same order and cuts.
 
 import ../counters { Counters, at_most }
+import ../definitions/clock_rule { is_possible, is_well_stamped }
 import ../definitions/consistent_cuts { fits, is_consistent }
 import ../definitions/cuts_of_partial_logs {
   holds_stamp, is_allowed, is_cut_after, is_cut_before, is_inside,
@@ -27,7 +28,7 @@ pub proof fn filters_commute(events: [Event], process: Text, removed: Set<EventI
 }
 
 pub proof fn rest_is_part(logs: Logs, rest: PartialLogs, removed: Set<EventId>) {
-  require logs.is_possible()
+  require is_possible(logs)
   require every process: Text {
     identical(rest.log(process), logs.log(process).filter(event => not removed.has(event.id())))
   }
@@ -36,7 +37,7 @@ pub proof fn rest_is_part(logs: Logs, rest: PartialLogs, removed: Set<EventId>) 
 
   prove every process: Text { is_in_order(rest.log(process), logs.log(process), process) } by {
     prove every index, line in logs.log(process) { line.stamp.get(process) == index + 1 } by {
-      prove logs.is_well_stamped(EventId { process, number: index + 1 })
+      prove is_well_stamped(logs, EventId { process, number: index + 1 })
     }
   }
 }
@@ -51,7 +52,7 @@ spec fn is_in_order(lines: [Event], log: [Event], process: Text) -> Bool {
 }
 
 pub proof fn part_is_possible(logs: Logs, rest: PartialLogs) {
-  require logs.is_possible() and is_part_of(rest, logs)
+  require is_possible(logs) and is_part_of(rest, logs)
   claim partial_rules.is_possible(rest)
 
   prove every id: EventId {
@@ -84,12 +85,12 @@ pub proof fn part_is_possible(logs: Logs, rest: PartialLogs) {
 
 // A line that obeys the rule of whole logs obeys it among any of their lines.
 proof fn stays_faithful(logs: Logs, rest: PartialLogs, id: EventId) {
-  require logs.is_possible() and is_part_of(rest, logs) and rest.has(id)
+  require is_possible(logs) and is_part_of(rest, logs) and rest.has(id)
   claim names_possible_send(rest, id) and follows_causes(rest, id)
 
-  prove logs.is_well_stamped(id)
+  prove is_well_stamped(logs, id)
 
-  if logs.send_of(id) is some(send) { prove logs.is_well_stamped(send) }
+  if logs.send_of(id) is some(send) { prove is_well_stamped(logs, send) }
 }
 
 pub proof fn cuts_are_consistent(
@@ -99,7 +100,7 @@ pub proof fn cuts_are_consistent(
   before: Counters,
   after: Counters,
 ) {
-  require logs.is_possible() and is_part_of(rest, logs)
+  require is_possible(logs) and is_part_of(rest, logs)
   require is_allowed(rest, cut)
     and is_cut_before(rest, cut, before)
     and is_cut_after(rest, cut, after)
@@ -113,7 +114,7 @@ pub proof fn cuts_are_consistent(
 
 // A cut is consistent if each stopping point was heard of by an event whose stamp is within it.
 proof fn stamps_make_consistent_cut(logs: Logs, cut: Counters) {
-  require logs.is_possible() and every process: Text {
+  require is_possible(logs) and every process: Text {
     cut.get(process) == 0 or any id: EventId { vouches_for(logs, cut, id, process) }
   }
 
@@ -141,7 +142,7 @@ pub proof fn cuts_match(
   whole_before: Counters,
   whole_after: Counters,
 ) {
-  require logs.is_possible() and is_part_of(rest, logs)
+  require is_possible(logs) and is_part_of(rest, logs)
   require is_cut_before(rest, cut, before) and is_cut_after(rest, cut, after)
   require is_consistent(logs, whole_before) and at_most(whole_before, cut)
   require is_consistent(logs, whole_after) and at_most(cut, whole_after)

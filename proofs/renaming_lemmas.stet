@@ -1,6 +1,7 @@
 // Why a line under another process's name gets one of its two places named.
 
 import ../counters { Counters }
+import ../definitions/clock_rule { is_possible, is_well_stamped }
 import ../definitions/fair_blame {
   could_come_from, could_tell, has_causes, has_cycle, has_hidden_contradiction,
   has_no_contradiction, has_sound_causes, is_blamed_in_cycle, is_contradiction,
@@ -18,9 +19,9 @@ pub proof fn origin_is_either_place(
   renaming: Renaming,
   found: Impossible,
 ) {
-  require original.is_possible() and is_renamed(original, damaged, renaming)
+  require is_possible(original) and is_renamed(original, damaged, renaming)
   require is_origin(damaged, found.event) and is_true_of(damaged, found.fault, found.event)
-  require not damaged.is_well_stamped(found.event)
+  require not is_well_stamped(damaged, found.event)
   claim names_either_place(found, renaming)
 
   id = found.event
@@ -75,7 +76,7 @@ spec fn is_unmoved(renaming: Renaming, id: EventId) -> Bool {
 
 // Every line but the renamed one is numbered for its old place.
 proof fn shows_numbers(original: Logs, damaged: Logs, renaming: Renaming) {
-  require original.is_possible() and is_renamed(original, damaged, renaming)
+  require is_possible(original) and is_renamed(original, damaged, renaming)
   claim damaged.has(renaming.to)
   claim every id: EventId {
     if damaged.has(id) and id != renaming.to {
@@ -85,19 +86,19 @@ proof fn shows_numbers(original: Logs, damaged: Logs, renaming: Renaming) {
 }
 
 proof fn unmoved_is_sound(original: Logs, damaged: Logs, renaming: Renaming, id: EventId) {
-  require original.is_possible() and is_renamed(original, damaged, renaming)
+  require is_possible(original) and is_renamed(original, damaged, renaming)
   require damaged.has(id) and is_unmoved(renaming, id)
   claim not is_contradiction(damaged, id)
   claim if damaged.send_of(id) is some(send) { original.has(send) }
-  claim damaged.is_well_stamped(id)
+  claim is_well_stamped(damaged, id)
     or (damaged.send_of(id) is some(send) and not is_unmoved(renaming, send))
 
   previous = EventId { ..id, number: id.number - 1 }
   prove is_same_line(original, id, damaged, id)
   prove is_same_line(original, previous, damaged, previous)
-  prove original.is_well_stamped(id)
+  prove is_well_stamped(original, id)
   if damaged.send_of(id) is some(send) {
-    prove original.is_well_stamped(send)
+    prove is_well_stamped(original, send)
     prove if is_unmoved(renaming, send) { is_same_line(original, send, damaged, send) }
   }
 }
@@ -105,7 +106,7 @@ proof fn unmoved_is_sound(original: Logs, damaged: Logs, renaming: Renaming, id:
 // A line that's numbered for its new place has heard of the send that had that place, and so of
 // the lines before it. None of those, and none of its own causes, had heard of it.
 proof fn renamed_is_stray(original: Logs, damaged: Logs, renaming: Renaming) {
-  require original.is_possible() and is_renamed(original, damaged, renaming)
+  require is_possible(original) and is_renamed(original, damaged, renaming)
   require not is_misnumbered(damaged, renaming.to)
   claim is_stray(damaged, renaming.to)
 
@@ -124,7 +125,7 @@ proof fn renamed_is_stray(original: Logs, damaged: Logs, renaming: Renaming) {
 
   prove every earlier: EventId {
     if earlier.process == to.process and 1 <= earlier.number < to.number {
-      damaged.is_well_stamped(earlier)
+      is_well_stamped(damaged, earlier)
     }
   } by {
     cause_is_sound(original, damaged, renaming, earlier)
@@ -133,10 +134,10 @@ proof fn renamed_is_stray(original: Logs, damaged: Logs, renaming: Renaming) {
 
 // The lines that the renamed one has heard of in its new log still obey the rule, before its place.
 proof fn cause_is_sound(original: Logs, damaged: Logs, renaming: Renaming, id: EventId) {
-  require original.is_possible() and is_renamed(original, damaged, renaming)
+  require is_possible(original) and is_renamed(original, damaged, renaming)
   require id.process == renaming.to.process and 1 <= id.number < renaming.to.number
   require id.number <= original.heard(renaming.from, id.process)
-  claim damaged.is_well_stamped(id)
+  claim is_well_stamped(damaged, id)
 
   unmoved_is_sound(original, damaged, renaming, id)
   stamps_match_chains(original, id, renaming.from)
@@ -144,20 +145,20 @@ proof fn cause_is_sound(original: Logs, damaged: Logs, renaming: Renaming, id: E
 
 // Its stamp still counts it in its old log, and none of its causes had heard of that.
 pub proof fn renamed_breaks_rule(original: Logs, damaged: Logs, renaming: Renaming) {
-  require original.is_possible() and is_renamed(original, damaged, renaming)
-  claim damaged.has(renaming.to) and not damaged.is_well_stamped(renaming.to)
+  require is_possible(original) and is_renamed(original, damaged, renaming)
+  claim damaged.has(renaming.to) and not is_well_stamped(damaged, renaming.to)
 
   Renaming { from, to } = renaming
   previous = EventId { ..to, number: to.number - 1 }
-  if damaged.is_well_stamped(to) {
+  if is_well_stamped(damaged, to) {
     prove damaged.heard(to, to.process) == to.number
     if original.has(previous) { stamps_match_chains(original, previous, from) }
-    if original.send_of(from) is some(send) { prove original.is_well_stamped(send) }
+    if original.send_of(from) is some(send) { prove is_well_stamped(original, send) }
   }
 }
 
 proof fn sound_cut_stops_short(original: Logs, damaged: Logs, renaming: Renaming, cut: Counters) {
-  require original.is_possible() and is_renamed(original, damaged, renaming)
+  require is_possible(original) and is_renamed(original, damaged, renaming)
   require is_sound(damaged, cut)
   claim cut.get(renaming.to.process) < renaming.to.number
   claim cut.get(renaming.from.process) < renaming.from.number
@@ -173,9 +174,10 @@ proof fn first_fault_is_either_place(
   cut: Counters,
   found: Impossible,
 ) {
-  require original.is_possible() and is_renamed(original, damaged, renaming)
+  require is_possible(original) and is_renamed(original, damaged, renaming)
   require is_sound(damaged, cut) and has_causes(damaged, cut, found.event)
-  require is_true_of(damaged, found.fault, found.event) and not damaged.is_well_stamped(found.event)
+  require is_true_of(damaged, found.fault, found.event)
+    and not is_well_stamped(damaged, found.event)
   claim names_either_place(found, renaming)
 
   sound_cut_stops_short(original, damaged, renaming, cut)
@@ -185,7 +187,7 @@ proof fn first_fault_is_either_place(
 }
 
 proof fn stray_is_renamed(original: Logs, damaged: Logs, renaming: Renaming, id: EventId) {
-  require original.is_possible() and is_renamed(original, damaged, renaming)
+  require is_possible(original) and is_renamed(original, damaged, renaming)
   require is_stray(damaged, id)
   claim id == renaming.to
 
@@ -195,11 +197,11 @@ proof fn stray_is_renamed(original: Logs, damaged: Logs, renaming: Renaming, id:
 }
 
 proof fn hides_no_contradiction(original: Logs, damaged: Logs, renaming: Renaming) {
-  require original.is_possible() and is_renamed(original, damaged, renaming)
+  require is_possible(original) and is_renamed(original, damaged, renaming)
   claim not has_hidden_contradiction(damaged)
 
   prove every id: EventId {
-    if damaged.is_well_stamped(id) { not is_contradiction(damaged, id) }
+    if is_well_stamped(damaged, id) { not is_contradiction(damaged, id) }
   } by {
     unmoved_is_sound(original, damaged, renaming, id)
   }
@@ -211,7 +213,7 @@ proof fn first_contradiction_is_near(
   renaming: Renaming,
   id: EventId,
 ) {
-  require original.is_possible() and is_renamed(original, damaged, renaming)
+  require is_possible(original) and is_renamed(original, damaged, renaming)
   require is_first_contradiction(damaged, id)
   claim id == renaming.from
     or id == renaming.to

@@ -2,6 +2,7 @@
 // compiled.
 
 import ../counters { Counters, at_most }
+import ../definitions/clock_rule { is_well_stamped }
 import ../definitions/fair_blame { has_cycle, is_reached, is_waiting }
 import ../events { EventId }
 import ../whole/logs { Logs }
@@ -64,6 +65,6 @@ pub proof fn closes_cycle(logs: Logs, checked: Counters, goals: [EventId], next:
 
 pub spec fn is_well_stamped_up_to(logs: Logs, cut: Counters) -> Bool {
   every id: EventId {
-    if 1 <= id.number <= cut.get(id.process) { logs.is_well_stamped(id) }
+    if 1 <= id.number <= cut.get(id.process) { is_well_stamped(logs, id) }
   }
 }

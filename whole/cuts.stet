@@ -2,6 +2,7 @@
 // includes from the start of each log.
 
 import ../counters { Counters, at_most }
+import ../definitions/clock_rule { is_possible }
 import ../definitions/consistent_cuts {
   fits, includes, is_consistent, is_nearest_after, is_nearest_before, stops_past_end,
 }
@@ -11,7 +12,7 @@ import ./logs { Logs }
 
 // Keeps the events that have heard of nothing outside the cut.
 pub fn cut_before(logs: Logs, cut: Counters) -> Counters {
-  proved require logs.is_possible() and fits(logs, cut)
+  proved require is_possible(logs) and fits(logs, cut)
   claim is_nearest_before(logs, cut, result)
 
   var before = Counters.zero()
@@ -31,7 +32,7 @@ pub fn cut_before(logs: Logs, cut: Counters) -> Counters {
 
 // Stamps only rise along a log, so the ones that are within the cut come first.
 fn count_within(logs: Logs, process: Str, cut: Counters) -> Size {
-  proved require logs.is_possible()
+  proved require is_possible(logs)
   claim result <= cut.get(process)
   claim every id: EventId {
     if logs.has(id) and id.process == process {
@@ -46,7 +47,7 @@ fn count_within(logs: Logs, process: Str, cut: Counters) -> Size {
 
 // Adds all that the cut's events have heard of. The last one in each log has heard the most.
 pub fn cut_after(logs: Logs, cut: Counters) -> Counters fails NoSuchEvent {
-  proved require logs.is_possible()
+  proved require is_possible(logs)
   claim succeeds == fits(logs, cut)
   claim if fails NoSuchEvent { event } { stops_past_end(logs, cut, event) }
   claim if succeeds { is_nearest_after(logs, cut, result) }
