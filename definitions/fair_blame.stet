@@ -1,9 +1,17 @@
 // What it means for the right event and fault to be named in whole logs.
 
 import ../counters { Counters }
-import ../events { EventId, Fault }
+import ../events { EventId, Fault, Impossible }
 import ../whole/logs { Logs }
 import ./clock_rule { has_real_send, is_well_stamped, should_have_heard }
+
+// The line that's named breaks the rule and isn't a faithful receipt, and its fault is true.
+pub spec fn is_at_fault(logs: Logs, found: Impossible) -> Bool {
+  logs.has(found.event)
+    and not is_well_stamped(logs, found.event)
+    and not is_faithful_receipt(logs, found.event)
+    and is_true_of(logs, found.fault, found.event)
+}
 
 // What the fault says of the event is true, and a stamp is only faulted if its send is in order.
 pub spec fn is_true_of(logs: Logs, fault: Fault, id: EventId) -> Bool {

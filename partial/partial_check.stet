@@ -45,12 +45,11 @@ pub fn find_impossible(logs: PartialLogs) -> Impossible? {
       log = logs.log(goal.process)
       index = checked.get(goal.process)
       next = EventId(goal.process, log[index].stamp.get(goal.process))
-      spec place = EventId(next.process, index + 1)
       if followed.get(next.process) <= index {
         // A line is only put off once, so lines that form a cycle can't keep this going.
         spec was_followed = followed
         followed.set(next.process, index + 1)
-        proof leaves_fewer(logs.lines, was_followed, followed, place)
+        proof leaves_fewer(logs.lines, was_followed, followed, next.process)
         goals.extend(causes_of(logs, next.process, index))
       } else {
         if fault_of(logs, next.process, index) is some(fault) {
@@ -59,7 +58,7 @@ pub fn find_impossible(logs: PartialLogs) -> Impossible? {
 
         spec was_checked = checked
         checked.set(next.process, index + 1)
-        proof leaves_fewer(logs.lines, was_checked, checked, place)
+        proof leaves_fewer(logs.lines, was_checked, checked, next.process)
       }
     }
   }

@@ -40,9 +40,9 @@ pub proof fn shows_reuse(logs: Logs, id: EventId, later: EventId) {
 
 // If a faithful receipt looks wrong, its message isn't in the place that it names. Nor is it before
 // that place, since those lines are in order. So it's after it.
-pub proof fn faithful_is_misled(logs: Logs, cut: Counters, id: EventId) {
+pub proof fn faithful_is_misled(logs: Logs, id: EventId) {
   require not is_well_stamped(logs, id)
-  require has_no_contradiction(logs) or (is_sound(logs, cut) and has_causes(logs, cut, id))
+  require has_no_contradiction(logs) or has_sound_causes(logs, id)
   claim if is_faithful_receipt(logs, id) {
     logs.send_of(id) is some(send) and is_reused(logs, send)
   }

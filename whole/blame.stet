@@ -1,101 +1,38 @@
-// Checks whole logs, and chooses which line to name.
+// Chooses which line of whole logs to name. definitions/fair_blame.stet says what makes that fair.
 
-import ../counters { Counters, at_most }
 import ../definitions/clock_rule { is_possible, is_well_stamped }
 import ../definitions/fair_blame {
-  has_cycle, has_no_contradiction, is_blamed_in_cycle, is_contradiction, is_faithful_receipt,
-  is_first_contradiction, is_first_in_its_log, is_origin, is_reused, is_sound, is_stray, is_true_of,
-  is_well_stamped_before,
+  has_no_contradiction, is_at_fault, is_blamed_in_cycle, is_contradiction, is_first_contradiction,
+  is_first_in_its_log, is_origin, is_reused, is_stray, is_well_stamped_before,
 }
 import ../events { EventId, Impossible }
-import ../proofs/blame_lemmas { faithful_is_misled, shows_reuse, shows_sound_causes }
-import ../proofs/walk_lemmas {
-  are_followed, are_waiting, closes_cycle, events_past, is_well_stamped_up_to, leaves_fewer,
-}
+import ../proofs/blame_lemmas { faithful_is_misled, shows_reuse }
 import ./line_check { contradicts_itself, fault_of }
 import ./logs { Logs }
 import ./strays { find_stray_before, hides_contradiction }
+import ./walk { find_suspect }
 
-// Finds an event that its process's clock couldn't have stamped as it is. One wrong stamp makes the
-// events that follow from it look wrong too, so each event is checked after its causes.
+// Finds a line that its process's clock couldn't have stamped as it is. The walk does the checking,
+// and stops at the first line that looks wrong. That line may be intact, so this names the first of
+// these that there is:
+// 1. If the walk met a cycle, a line that contradicts itself, or the stray that made one do so.
+// 2. If the line is a receipt whose sender's clock went back, a line of the sender's log that
+//    contradicts itself.
+// 3. The line that the walk stopped at.
 pub fn find_impossible(logs: Logs) -> Impossible? {
   claim terminates
   claim (result is none) == is_possible(logs)
   claim if result is some(found) {
-    logs.has(found.event) and not is_well_stamped(logs, found.event)
+    is_at_fault(logs, found)
+      and is_origin(logs, found.event)
+      and is_first_in_its_log(logs, found.event)
   }
 
-  claim if result is some(found) { is_true_of(logs, found.fault, found.event) }
-  claim if result is some(found) { is_origin(logs, found.event) }
-  claim if result is some(found) { is_first_in_its_log(logs, found.event) }
-  claim if result is some(found) { not is_faithful_receipt(logs, found.event) }
-
-  // How far each log has been checked, and the last receipt in it whose send has been made a goal.
-  var checked = Counters.zero(), followed = Counters.zero()
-  var has_met_cycle = false
-
-  for process, log in logs.by_process {
-    invariant is_well_stamped_up_to(logs, checked)
-    invariant every done: Text { _rest.has(done) or checked.get(done) >= logs.log(done).size }
-    invariant if has_met_cycle {
-      has_cycle(logs)
-    } else {
-      is_sound(logs, checked) and are_followed(logs, checked, followed, [])
-    }
-
-    // A log has to be checked as far as each of these, starting with the last.
-    var goals: List<EventId> = [EventId(process, log.size)]
-    spec at_start = checked
-    while goals.last() is some(goal) {
-      invariant is_well_stamped_up_to(logs, checked) and at_most(at_start, checked)
-      invariant checked.get(process) >= log.size or goals.first() == EventId(process, log.size)
-      invariant if has_met_cycle { has_cycle(logs) }
-      invariant has_met_cycle or is_sound(logs, checked)
-      invariant has_met_cycle or are_followed(logs, checked, followed, goals)
-      invariant has_met_cycle or are_waiting(logs, checked, goals)
-      decreases (events_past(logs, checked), events_past(logs, followed), goals.size)
-
-      if reaches(logs, checked, goal) {
-        _ = goals.pop()
-        continue
-      }
-
-      next = EventId(goal.process, checked.get(goal.process) + 1)
-      if logs.event(next).kind is :receive(send) and followed.get(next.process) < next.number {
-        // A receipt is only put off once, so messages that form a cycle can't keep this going.
-        spec was_followed = followed
-        followed.set(next.process, next.number)
-        proof leaves_fewer(logs, was_followed, followed, next)
-        goals.push(send)
-      } else {
-        // A receipt only comes up again before its send if that send is waiting for it.
-        if logs.event(next).kind is :receive(send) and not reaches(logs, checked, send) {
-          proof if not has_met_cycle { closes_cycle(logs, checked, goals, next) }
-          has_met_cycle = true
-        }
-
-        proof if not has_met_cycle { shows_sound_causes(logs, checked, next) }
-
-        if fault_of(logs, next) is some(fault) {
-          if has_met_cycle and find_fault_in_cycle(logs) is some(found) { return found }
-          if find_fault_of_sender(logs, next) is some(found) { return found }
-          proof faithful_is_misled(logs, checked, next)
-          return Impossible { event: next, fault }
-        }
-
-        spec was_checked = checked
-        checked.set(next.process, next.number)
-        proof leaves_fewer(logs, was_checked, checked, next)
-      }
-    }
-  }
-
-  none
-}
-
-// Whether the cut gets as far as the event, or to the end of a log that stops short of it.
-fn reaches(logs: Logs, cut: Counters, id: EventId) -> Bool {
-  cut.get(id.process) >= min(id.number, logs.log(id.process).size)
+  suspect = try find_suspect(logs)
+  if suspect.has_met_cycle and find_fault_in_cycle(logs) is some(found) { return found }
+  if find_fault_of_sender(logs, suspect.found.event) is some(found) { return found }
+  proof faithful_is_misled(logs, suspect.found.event)
+  suspect.found
 }
 
 // In a cycle no event can be checked after its causes, so an intact one may look wrong first. It
@@ -104,13 +41,7 @@ fn reaches(logs: Logs, cut: Counters, id: EventId) -> Bool {
 // line pushed out of place, and names the stray if there's no other.
 fn find_fault_in_cycle(logs: Logs) -> Impossible? {
   claim if result is some(found) {
-    logs.has(found.event) and not is_well_stamped(logs, found.event)
-  }
-
-  claim if result is some(found) { is_true_of(logs, found.fault, found.event) }
-  claim if result is some(found) { not is_faithful_receipt(logs, found.event) }
-  claim if result is some(found) {
-    is_blamed_in_cycle(logs, found.event)
+    is_at_fault(logs, found) and is_blamed_in_cycle(logs, found.event)
   } else {
     has_no_contradiction(logs)
   }
@@ -121,10 +52,7 @@ fn find_fault_in_cycle(logs: Logs) -> Impossible? {
   var stray: Impossible? = none
   for process, _ in logs.by_process {
     invariant if stray is some(found) {
-      can_tell_strays
-        and is_stray(logs, found.event)
-        and is_true_of(logs, found.fault, found.event)
-        and not is_faithful_receipt(logs, found.event)
+      can_tell_strays and is_at_fault(logs, found) and is_stray(logs, found.event)
     }
 
     invariant every id: EventId {
@@ -148,15 +76,12 @@ fn find_fault_in_cycle(logs: Logs) -> Impossible? {
 // those sends looks wrong, since it names an earlier line. So the fault is in the sender's log.
 fn find_fault_of_sender(logs: Logs, receipt: EventId) -> Impossible? {
   require logs.has(receipt)
-  claim if result is some(found) {
-    logs.has(found.event) and not is_well_stamped(logs, found.event)
-  }
-
-  claim if result is some(found) { is_true_of(logs, found.fault, found.event) }
-  claim if result is some(found) { is_first_contradiction(logs, found.event) }
-  claim if result is some(found) { not is_faithful_receipt(logs, found.event) }
   claim (result is not none) == (logs.send_of(receipt) is some(send) and is_reused(logs, send))
-  claim if result is some(found) { logs.send_of(receipt)?.process == found.event.process }
+  claim if result is some(found) {
+    is_at_fault(logs, found)
+      and is_first_contradiction(logs, found.event)
+      and logs.send_of(receipt)?.process == found.event.process
+  }
 
   :receive(send) = logs.event(receipt).kind else return none
   if goes_back_to(logs, send) { find_contradiction_in(logs, send.process) } else { none }
@@ -179,13 +104,9 @@ fn goes_back_to(logs: Logs, id: EventId) -> Bool {
 // The first line of one log that contradicts itself, and breaks the rule.
 fn find_contradiction_in(logs: Logs, process: Str) -> Impossible? {
   claim if result is some(found) {
-    logs.has(found.event) and not is_well_stamped(logs, found.event)
-  }
-
-  claim if result is some(found) { is_true_of(logs, found.fault, found.event) }
-  claim if result is some(found) { not is_faithful_receipt(logs, found.event) }
-  claim if result is some(found) {
-    found.event.process == process and is_first_contradiction(logs, found.event)
+    is_at_fault(logs, found)
+      and is_first_contradiction(logs, found.event)
+      and found.event.process == process
   }
 
   claim every id: EventId {

@@ -4,8 +4,8 @@
 import ../counters { Counters, at_most }
 import ../definitions/clock_rule { is_well_stamped }
 import ../definitions/fair_blame {
-  could_come_from, could_tell, follows_stray, has_hidden_contradiction, is_contradiction,
-  is_faithful_receipt, is_true_of, is_well_stamped_before,
+  could_come_from, could_tell, follows_stray, has_hidden_contradiction, is_at_fault,
+  is_contradiction, is_well_stamped_before,
 }
 import ../events { EventId, Impossible }
 import ./line_check { contradicts_itself, fault_of }
@@ -16,9 +16,7 @@ pub fn find_stray_before(logs: Logs, pushed: EventId) -> Impossible? {
   require logs.has(pushed)
   claim (result is not none) == follows_stray(logs, pushed)
   claim if result is some(found) {
-    found.event == EventId { ..pushed, number: pushed.number - 1 }
-      and is_true_of(logs, found.fault, found.event)
-      and not is_faithful_receipt(logs, found.event)
+    is_at_fault(logs, found) and found.event == EventId { ..pushed, number: pushed.number - 1 }
   }
 
   id = EventId { ..pushed, number: pushed.number - 1 }
