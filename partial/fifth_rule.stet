@@ -6,8 +6,8 @@ import ../definitions/partial_rules {
 import ../events { Event, EventId, Impossible }
 import ../proofs/fifth_rule_lemmas { brings_unsent_news, has_no_origin, is_first_of_log, is_origin }
 import ../proofs/partial_log_lemmas { is_found_at }
-import ./partial_check { has_causes }
-import ./partial_logs { PartialLogs }
+import ./partial_line_check { has_causes }
+import ./partial_logs { PartialLogs, Place }
 
 // Finds a line that counts another process up to a line that isn't a send, and has heard of no
 // other line that does.
@@ -56,7 +56,7 @@ fn find_in_log(logs: PartialLogs, process: Str) -> Impossible? {
     // Any other line has just the counters of its causes, so it can't be the first to break the
     // rule.
     proof is_found_at(logs, process, index)
-    if has_causes(logs, process, index) { continue }
+    if has_causes(logs, Place { process, index }) { continue }
     if unsent_news(logs, process, line) is some(news) {
       return Impossible {
         event: EventId(process, line.stamp.get(process)),

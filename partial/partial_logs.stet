@@ -8,6 +8,10 @@ import ../whole/logs { Logs }
 pub type PartialLogs { pub readonly lines: Logs, numbers_by_process: Map<Text, List<Int>> }
   claim every process: Text { has_numbers_of(@numbers_by_process, @lines, process) }
 
+// Where a line is. The checks go through lines by their places, which need no search. An EventId is
+// what a stamp, a receipt or a fault names, and that event may be missing.
+pub data Place { process: Str, index: Size }
+
 pub fn PartialLogs.of(take lines: Logs) -> PartialLogs {
   claim identical(result.lines, old lines)
 
@@ -92,16 +96,18 @@ pub fn PartialLogs.line(self, id: EventId) -> read Event? {
   claim (result is not none) == @has(id)
   claim if result is some(line) { identical(line, @event(id)) }
 
-  @log(id.process)[try @index_of(id)]
+  @log(id.process)[(try @place_of(id)).index]
 }
 
-pub fn PartialLogs.index_of(self, id: EventId) -> Size? {
+pub fn PartialLogs.place_of(self, id: EventId) -> Place? {
+  from id
   proved require @is_numbered()
-  claim result == @place(id)
+  claim (result is not none) == @has(id)
+  claim if result is some(place) { place.process == id.process and place.index == @index_of(id) }
 
   numbers = @numbers(id.process)
   index = numbers.partition_point(number => number < id.number)
-  if numbers.get(index) == id.number { index } else { none }
+  if numbers.get(index) == id.number { Place { process: id.process, index } } else { none }
 }
 
 // The last line of a log whose number is this one or lower.
@@ -188,7 +194,7 @@ pub spec fn PartialLogs.number_at(self, process: Text, index: Int) -> Int {
 }
 
 // Where in its log the line with this number is.
-pub spec fn PartialLogs.place(self, id: EventId) -> Int? {
+pub spec fn PartialLogs.index_of(self, id: EventId) -> Int? {
   opaque
 
   claim if result is some(index) {
@@ -200,12 +206,12 @@ pub spec fn PartialLogs.place(self, id: EventId) -> Int? {
   @log(id.process).find_where(line => line.stamp.get(id.process) == id.number)
 }
 
-pub spec fn PartialLogs.has(self, id: EventId) -> Bool { @place(id) is not none }
+pub spec fn PartialLogs.has(self, id: EventId) -> Bool { @index_of(id) is not none }
 
 pub spec fn PartialLogs.event(self, id: EventId) -> Event {
   require @has(id)
 
-  @log(id.process)[@place(id) else 0]
+  @log(id.process)[@index_of(id) else 0]
 }
 
 // A line's counter for a process. Nothing is known of an event that isn't logged.
@@ -226,3 +232,9 @@ pub spec fn PartialLogs.could_be_send(self, id: EventId) -> Bool {
 pub spec fn PartialLogs.id_at(self, process: Text, index: Int) -> EventId {
   EventId { process, number: @number_at(process, index) }
 }
+
+pub spec fn PartialLogs.has_place(self, place: Place) -> Bool {
+  place.index < @log(place.process).size
+}
+
+pub spec fn PartialLogs.id_of(self, place: Place) -> EventId { @id_at(place.process, place.index) }

@@ -7,7 +7,7 @@ import ../definitions/partial_rules {
   is_stamped_before, names_possible_send, obeys_rules,
 }
 import ../events { Event, EventId }
-import ../partial/partial_logs { PartialLogs }
+import ../partial/partial_logs { PartialLogs, Place }
 import ./partial_log_lemmas { total_heard, total_rises }
 
 pub spec fn passes_up_to(logs: PartialLogs, checked: Counters) -> Bool {
@@ -71,14 +71,14 @@ pub proof fn faithful_passes(logs: PartialLogs, id: EventId) {
   claim passes(logs, id)
 }
 
-pub spec fn has_passed(logs: PartialLogs, line: EventId?) -> Bool {
-  if line is some(id) { logs.has(id) and passes(logs, id) }
+pub spec fn has_passed(logs: PartialLogs, line: Place?) -> Bool {
+  if line is some(place) { logs.has_place(place) and passes(logs, logs.id_of(place)) }
 }
 
 // What's stamped before the other line is stamped before this one, so that line's check took
 // nothing on trust that this one's doesn't.
 pub proof fn answers_for_past(logs: PartialLogs, id: EventId, other: EventId, past: Counters) {
-  require logs.is_numbered() and logs.has(id) and has_passed(logs, other)
+  require logs.is_numbered() and logs.has(id) and logs.has(other) and passes(logs, other)
   require at_most(past, logs.event(id).stamp) and past.get(id.process) < id.number
   require every process: Text {
     past.get(process) == logs.heard(other, process) - if process == other.process { 1 } else { 0 }

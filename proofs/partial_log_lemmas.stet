@@ -9,7 +9,7 @@ import ../partial/partial_logs { PartialLogs }
 // No two lines share a number, so looking one up finds that very line.
 pub proof fn is_found_at(logs: PartialLogs, process: Text, index: Int) {
   require logs.is_numbered() and 0 <= index < logs.log(process).size
-  claim logs.place(logs.id_at(process, index)) == index
+  claim logs.index_of(logs.id_at(process, index)) == index
 }
 
 // If the event just before a line is logged, it's the line before it in its log.
@@ -18,9 +18,9 @@ pub proof fn precedes_in_log(logs: PartialLogs, process: Text, index: Int) {
 
   number = logs.number_at(process, index)
   previous = EventId { process, number: number - 1 }
-  claim logs.place(logs.id_at(process, index)) == index
+  claim logs.index_of(logs.id_at(process, index)) == index
   claim logs.has(previous) == (index > 0 and logs.number_at(process, index - 1) == number - 1)
-  claim if logs.has(previous) { logs.place(previous) == index - 1 }
+  claim if logs.has(previous) { logs.index_of(previous) == index - 1 }
   claim (number == 1) == (index == 0 and logs.number_at(process, index - 1) == number - 1)
 }
 
@@ -74,7 +74,7 @@ pub proof fn splits_log(logs: PartialLogs, process: Text, cut: Counters, count: 
     }
   } by {
     // Stamps rise along a log, so each line is settled by the one on its side of the split.
-    if (logs.place(id) else 0) < count {
+    if (logs.index_of(id) else 0) < count {
       stamps_rise_along_log(logs, id, last)
     } else {
       stamps_rise_along_log(logs, logs.id_at(process, count), id)
