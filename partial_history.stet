@@ -5,11 +5,11 @@ import ./counters { Counters, Order }
 import ./definitions/cuts_of_partial_logs { is_allowed, is_cut_after, is_cut_before, stops_unheard }
 import ./definitions/missing_events { are_sorted_and_apart, is_listed, is_missing }
 import ./definitions/partial_rules {
-  agrees, has_heard_of, is_at_fault, is_coherent, is_first_misinformed, is_possible,
+  agrees, has_heard_of, is_at_fault, is_coherent, is_first_misinformed, is_first_rule_fault,
+  is_possible,
 }
 import ./events { Event, EventId, Impossible, NoSuchEvent }
 import ./history { NearestCuts }
-import ./partial/fifth_rule { find_unsent_news }
 import ./partial/gaps { EventRange, missing_ranges }
 import ./partial/partial_check { find_impossible }
 import ./partial/partial_cuts { cut_after, cut_before }
@@ -36,7 +36,7 @@ pub fn PartialHistory.of(take events: List<Event>) -> PartialHistory fails Impos
     } else if given.is_numbered() {
       is_at_fault(given, event, fault)
     } else {
-      given.is_misnumbered(Impossible { event, fault })
+      is_first_rule_fault(given, event, fault)
     }
   }
 
@@ -53,9 +53,7 @@ pub fn PartialHistory.of(take events: List<Event>) -> PartialHistory fails Impos
   lines = without_repeats(events)
   skipped_count = given_count - lines.size
   logs = PartialLogs.of(Logs.of(lines))
-  if logs.find_misnumbered() is some(impossible) { fail impossible }
   if find_impossible(logs) is some(impossible) { fail impossible }
-  if find_unsent_news(logs) is some(impossible) { fail impossible }
   PartialHistory { logs, skipped_count }
 }
 

@@ -91,6 +91,28 @@ pub spec fn is_faithful(logs: PartialLogs, id: EventId) -> Bool {
     }
 }
 
+// The line that's named is the first of its log to break the first rule, and its fault gives the
+// one before it and its send.
+pub spec fn is_first_rule_fault(logs: PartialLogs, id: EventId, fault: Fault) -> Bool {
+  any index in 0..logs.log(id.process).size { is_first_rule_fault_at(logs, id, fault, index) }
+}
+
+spec fn is_first_rule_fault_at(logs: PartialLogs, id: EventId, fault: Fault, index: Int) -> Bool {
+  EventId { process, number } = id
+  line = logs.log(process).get(index) else return false
+  number == logs.number_at(process, index)
+    and number <= logs.number_at(process, index - 1)
+    and logs.rises_up_to(process, index)
+    and fault.send() == (if line.kind is :receive(send) { some(send) } else { none })
+    and match fault {
+      :unnumbered(_) => index == 0
+      :out_of_order(previous, _) => index > 0
+        and previous.process == process
+        and previous.number == logs.number_at(process, index - 1)
+      else => false
+    }
+}
+
 // The line that's named breaks a rule and isn't faithful, and its fault is true and gives its send.
 pub spec fn is_at_fault(logs: PartialLogs, id: EventId, fault: Fault) -> Bool {
   logs.has(id)

@@ -25,6 +25,7 @@ pub fn fault_of(logs: PartialLogs, place: Place, similar: Place? = none) -> Faul
   }
 
   Place { process, index } = place
+  proof is_found_at(logs, process, index)
   proof precedes_in_log(logs, process, index)
   log = logs.log(process)
   line = log[index]

@@ -1,7 +1,7 @@
 // Logs from which any lines may be missing. A line's number is its own counter, and not its place.
 
 import ../counters { Counters }
-import ../events { Event, EventId, Impossible }
+import ../events { Event, EventId }
 import ../whole/logs { Logs }
 
 // Each log's numbers are also kept in a list, which is much quicker to search than its stamps.
@@ -46,47 +46,6 @@ pub fn PartialLogs.numbers(self, process: Str) -> [Int] {
   claim every index, number in result { number == @number_at(process, index) }
 
   if @numbers_by_process.get(process) is some(numbers) { numbers } else { [] }
-}
-
-// The first line of some log whose number is 0, or isn't above that of the line before it. Lines
-// are looked up by binary search, so this has to be ruled out before anything else is checked.
-pub fn PartialLogs.find_misnumbered(self) -> Impossible? {
-  claim (result is none) == @is_numbered()
-  claim if result is some(found) { @is_misnumbered(found) }
-
-  for process, _ in @lines.by_process {
-    if @find_misnumbered_in(process) is some(found) { return found }
-  }
-
-  none
-}
-
-fn PartialLogs.find_misnumbered_in(self, process: Str) -> Impossible? {
-  claim (result is none) == @rises_up_to(process, @log(process).size)
-  claim if result is some(found) { @is_misnumbered(found) }
-
-  var previous = 0
-  for index, number in @numbers(process) {
-    invariant previous == @number_at(process, index - 1) and @rises_up_to(process, index)
-
-    if number <= previous {
-      send = @log(process)[index].kind.named_send()
-      found = Impossible {
-        event: EventId(process, number),
-        fault: if index == 0 {
-          :unnumbered(send)
-        } else {
-          :out_of_order(EventId(process, previous), send)
-        },
-      }
-
-      return found
-    }
-
-    previous = number
-  }
-
-  none
 }
 
 // The line with this number, if it's logged.
@@ -159,33 +118,11 @@ pub spec fn PartialLogs.is_numbered(self) -> Bool {
   every process: Text { @rises_up_to(process, @log(process).size) }
 }
 
-spec fn PartialLogs.rises_up_to(self, process: Text, size: Int) -> Bool {
+pub spec fn PartialLogs.rises_up_to(self, process: Text, size: Int) -> Bool {
   every index in 0..size {
     @number_at(process, index) >= 1
       and every earlier in 0..index { @number_at(process, earlier) < @number_at(process, index) }
   }
-}
-
-// The rejection names the first line of its log that's out of order, the one before it and its
-// send.
-pub spec fn PartialLogs.is_misnumbered(self, found: Impossible) -> Bool {
-  any index in 0..@log(found.event.process).size { @is_misnumbered_at(found, index) }
-}
-
-spec fn PartialLogs.is_misnumbered_at(self, found: Impossible, index: Int) -> Bool {
-  EventId { process, number } = found.event
-  line = @log(process).get(index) else return false
-  number == @number_at(process, index)
-    and number <= @number_at(process, index - 1)
-    and @rises_up_to(process, index)
-    and found.fault.send() == (if line.kind is :receive(send) { some(send) } else { none })
-    and match found.fault {
-      :unnumbered(_) => index == 0
-      :out_of_order(previous, _) => index > 0
-        and previous.process == process
-        and previous.number == @number_at(process, index - 1)
-      else => false
-    }
 }
 
 // Before a log starts, that's 0.

@@ -18,7 +18,6 @@ pub proof fn precedes_in_log(logs: PartialLogs, process: Text, index: Int) {
 
   number = logs.number_at(process, index)
   previous = EventId { process, number: number - 1 }
-  claim logs.index_of(logs.id_at(process, index)) == index
   claim logs.has(previous) == (index > 0 and logs.number_at(process, index - 1) == number - 1)
   claim if logs.has(previous) { logs.index_of(previous) == index - 1 }
   claim (number == 1) == (index == 0 and logs.number_at(process, index - 1) == number - 1)
