@@ -5,8 +5,8 @@ import ./counters { Counters, Order }
 import ./definitions/cuts_of_partial_logs { is_allowed, is_cut_after, is_cut_before, stops_unheard }
 import ./definitions/missing_events { are_sorted_and_apart, is_listed, is_missing }
 import ./definitions/partial_rules {
-  agrees, has_heard_of, is_at_fault, is_coherent, is_first_misinformed, is_first_rule_fault,
-  is_possible,
+  agrees, has_heard_of, is_at_fault, is_fifth_rule_fault, is_first_rule_fault, is_possible,
+  obeys_first_four_rules,
 }
 import ./events { Event, EventId, Impossible, NoSuchEvent }
 import ./history { NearestCuts }
@@ -31,8 +31,8 @@ pub fn PartialHistory.of(take events: List<Event>) -> PartialHistory fails Impos
   claim terminates
   claim succeeds == is_possible(given)
   claim if fails Impossible { event, fault } {
-    if is_coherent(given) {
-      is_first_misinformed(given, event, fault)
+    if obeys_first_four_rules(given) {
+      is_fifth_rule_fault(given, event, fault)
     } else if given.is_numbered() {
       is_at_fault(given, event, fault)
     } else {

@@ -53,9 +53,9 @@ pub fn sends_of_ring(processes: Int, laps: Int) -> List<Event> {
 }
 
 // The order in which the logs are joined, and in which each stamp lists its counters.
-pub type Order = as_written | sorted | reversed | shuffled
+pub type Arrangement = as_written | sorted | reversed | shuffled
 
-pub fn arranged(take lines: List<Event>, order: Order) -> List<Event> {
+pub fn arranged(take lines: List<Event>, order: Arrangement) -> List<Event> {
   if order == :as_written { return lines }
 
   var rng = random.new(1), processes = Set.of(lines.map(line => line.process)).keys()
@@ -72,7 +72,7 @@ pub fn arranged(take lines: List<Event>, order: Order) -> List<Event> {
   lines
 }
 
-fn arrange(edit names: [Text], order: Order, edit rng: random.Rng) {
+fn arrange(edit names: [Text], order: Arrangement, edit rng: random.Rng) {
   match order {
     :as_written => {}
     :sorted => names.sort()

@@ -2,7 +2,7 @@
 // ten seconds to load, however its logs are joined and its counters listed.
 
 import vclock { Event, EventId, PartialHistory }
-import ./shapes { Order, arranged, sends_of_ring, without_coordinator, without_server }
+import ./shapes { Arrangement, arranged, sends_of_ring, without_coordinator, without_server }
 
 fn main() -> u8 {
   match Env.args() {
@@ -39,7 +39,7 @@ fn with_count_of_n7(count: Int) -> List<Event> {
 }
 
 fn check(written: [Event], expected: Str) {
-  for order in Order.all {
+  for order in Arrangement.all {
     lines = arranged(written, order)
     start = Clock.monotonic()
     found = verdict(lines)

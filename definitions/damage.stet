@@ -4,7 +4,7 @@
 import ../events { EventId, Impossible }
 import ../whole/logs { Logs }
 import ./clock_rule { is_well_stamped }
-import ./fair_blame { is_misnumbered }
+import ./fair_blame { is_out_of_place }
 
 // Any number of lines may be lost, repeated or moved, or have a new kind or a new stamp. What's
 // ruled out is a line that has both, and still gives its own place. It may be a perfect forgery,
@@ -12,7 +12,7 @@ import ./fair_blame { is_misnumbered }
 pub spec fn is_unforged(original: Logs, damaged: Logs) -> Bool {
   every id: EventId {
     if damaged.has(id) {
-      is_misnumbered(damaged, id)
+      is_out_of_place(damaged, id)
         or keeps_kind(original, damaged, id)
         or keeps_stamp(original, damaged, id)
     }
@@ -49,7 +49,7 @@ pub spec fn is_beside_damage(original: Logs, damaged: Logs, found: Impossible) -
 spec fn is_in_place_before(logs: Logs, id: EventId) -> Bool {
   every earlier: EventId {
     if earlier.process == id.process and earlier.number < id.number {
-      not is_misnumbered(logs, earlier)
+      not is_out_of_place(logs, earlier)
     }
   }
 }

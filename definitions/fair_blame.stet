@@ -45,7 +45,7 @@ pub spec fn is_origin(logs: Logs, id: EventId) -> Bool {
 
 // Even in a cycle, the earlier lines of its log obey the rule, unless the event contradicts itself.
 pub spec fn is_first_in_its_log(logs: Logs, id: EventId) -> Bool {
-  is_contradiction(logs, id) or is_well_stamped_before(logs, id)
+  contradicts_itself(logs, id) or is_well_stamped_before(logs, id)
 }
 
 pub spec fn is_well_stamped_before(logs: Logs, id: EventId) -> Bool {
@@ -60,14 +60,14 @@ spec fn has_misled_a_receipt(logs: Logs, process: Text) -> Bool {
   any receipt: EventId {
     logs.send_of(receipt) is some(send)
       and send.process == process
-      and is_reused(logs, send)
+      and goes_back_to(logs, send)
       and not is_well_stamped(logs, receipt)
       and has_sound_causes(logs, receipt)
   }
 }
 
 // Further on in the log, its clock has gone back to this number or to one before it.
-pub spec fn is_reused(logs: Logs, id: EventId) -> Bool {
+pub spec fn goes_back_to(logs: Logs, id: EventId) -> Bool {
   any later: EventId {
     logs.has(later)
       and later.process == id.process
@@ -101,7 +101,7 @@ spec fn is_receipt_of(logs: Logs, id: EventId, message: EventId) -> Bool {
 pub spec fn has_sound_causes(logs: Logs, id: EventId) -> Bool {
   opaque
 
-  any cut: Counters { is_sound(logs, cut) and has_causes(logs, cut, id) }
+  any cut: Counters { is_sound(logs, cut) and holds_causes(logs, cut, id) }
 }
 
 // Each event in the cut is well stamped, and has its send in the cut too.
@@ -116,12 +116,12 @@ pub spec fn is_sound(logs: Logs, cut: Counters) -> Bool {
 
 // The cut has the events before this one in its log, and the send's log as far as the send. If the
 // send is missing, it has all of that log, so that a lost line there would have been found.
-pub spec fn has_causes(logs: Logs, cut: Counters, id: EventId) -> Bool {
+pub spec fn holds_causes(logs: Logs, cut: Counters, id: EventId) -> Bool {
   cut.get(id.process) == id.number - 1
-    and if logs.send_of(id) is some(send) { is_reached(logs, cut, send) }
+    and if logs.send_of(id) is some(send) { reaches(logs, cut, send) }
 }
 
-pub spec fn is_reached(logs: Logs, cut: Counters, id: EventId) -> Bool {
+pub spec fn reaches(logs: Logs, cut: Counters, id: EventId) -> Bool {
   cut.get(id.process) >= min(id.number, logs.log(id.process).size)
 }
 
@@ -151,45 +151,44 @@ pub spec fn is_waiting(logs: Logs, id: EventId, receipt: EventId, sends: [EventI
 }
 
 // The line is wrong, whatever the other lines say.
-pub spec fn is_contradiction(logs: Logs, id: EventId) -> Bool {
-  is_misnumbered(logs, id)
+pub spec fn contradicts_itself(logs: Logs, id: EventId) -> Bool {
+  is_out_of_place(logs, id)
     or (logs.send_of(id) is some(send)
       and (send == id or logs.heard(id, send.process) < send.number))
 }
 
-pub spec fn is_misnumbered(logs: Logs, id: EventId) -> Bool {
+pub spec fn is_out_of_place(logs: Logs, id: EventId) -> Bool {
   logs.has(id) and logs.heard(id, id.process) != id.number
 }
 
-// A lost line makes all the later ones misnumbered too, and they aren't the ones to name.
+// A lost line puts all the later ones out of place too, and they aren't the ones to name.
 pub spec fn is_first_contradiction(logs: Logs, id: EventId) -> Bool {
-  is_contradiction(logs, id) and every earlier: EventId {
+  contradicts_itself(logs, id) and every earlier: EventId {
     if earlier.process == id.process and earlier.number < id.number {
-      not is_misnumbered(logs, earlier)
+      not is_out_of_place(logs, earlier)
     }
   }
 }
 
 pub spec fn has_no_contradiction(logs: Logs) -> Bool {
-  every id: EventId { not is_contradiction(logs, id) }
+  every id: EventId { not contradicts_itself(logs, id) }
 }
 
 // A line that a stray pushed out of place isn't blamed, unless a hidden contradiction leaves that
 // in doubt. The stray is blamed if no line that contradicts itself could have made the cycle.
 pub spec fn is_blamed_in_cycle(logs: Logs, id: EventId) -> Bool {
-  (is_first_contradiction(logs, id)
-      and (not follows_stray(logs, id) or has_hidden_contradiction(logs)))
+  (is_first_contradiction(logs, id) and (not follows_stray(logs, id) or hides_contradiction(logs)))
     or (is_stray(logs, id) and has_no_leading_contradiction(logs))
 }
 
-pub spec fn has_hidden_contradiction(logs: Logs) -> Bool {
-  any id: EventId { is_contradiction(logs, id) and is_well_stamped(logs, id) }
+pub spec fn hides_contradiction(logs: Logs) -> Bool {
+  any id: EventId { contradicts_itself(logs, id) and is_well_stamped(logs, id) }
 }
 
 // Each line that contradicts itself comes after one in its log that breaks the rule.
 pub spec fn has_no_leading_contradiction(logs: Logs) -> Bool {
   every id: EventId {
-    not (is_contradiction(logs, id) and is_well_stamped_before(logs, id))
+    not (contradicts_itself(logs, id) and is_well_stamped_before(logs, id))
   }
 }
 

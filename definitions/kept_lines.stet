@@ -13,13 +13,13 @@ pub spec fn kept_lines(events: [Event]) -> [Event] {
 
 // The first line with this one's process and number is just like it.
 pub spec fn is_repeat(earlier: [Event], line: Event) -> Bool {
-  any place, first in earlier { is_first_with(earlier, line.id(), place) and first == line }
+  any index, first in earlier { is_first_with(earlier, line.id(), index) and first == line }
 }
 
-pub spec fn is_first_with(lines: [Event], id: EventId, place: Int) -> Bool {
-  0 <= place < lines.size
-    and has_id(lines[place], id)
-    and every before in 0..place { not has_id(lines[before], id) }
+pub spec fn is_first_with(lines: [Event], id: EventId, index: Int) -> Bool {
+  0 <= index < lines.size
+    and has_id(lines[index], id)
+    and every before in 0..index { not has_id(lines[before], id) }
 }
 
 pub spec fn has_id(line: Event, id: EventId) -> Bool {

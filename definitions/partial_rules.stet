@@ -1,23 +1,24 @@
 // The rules that partial logs have to obey, and what each fault says. The first rule, that numbers
-// rise along a log, is `is_numbered` in partial_logs.stet. Nothing here is compiled.
+// rise along a log, is `PartialLogs.is_numbered`, since looking a line up depends on it.
 
 import ../events { EventId, Fault }
 import ../partial/partial_logs { PartialLogs }
 
+// All five rules hold.
 pub spec fn is_possible(logs: PartialLogs) -> Bool {
-  is_coherent(logs) and every id: EventId {
-    if logs.has(id) { hears_from_sends(logs, id) }
+  obeys_first_four_rules(logs) and every id: EventId {
+    if logs.has(id) { obeys_fifth_rule(logs, id) }
   }
 }
 
 // The first four rules hold, so the stamps put the lines in a causal order.
-pub spec fn is_coherent(logs: PartialLogs) -> Bool {
+pub spec fn obeys_first_four_rules(logs: PartialLogs) -> Bool {
   logs.is_numbered() and every id: EventId {
-    if logs.has(id) { obeys_rules(logs, id) }
+    if logs.has(id) { obeys_rules_two_to_four(logs, id) }
   }
 }
 
-pub spec fn obeys_rules(logs: PartialLogs, id: EventId) -> Bool {
+pub spec fn obeys_rules_two_to_four(logs: PartialLogs, id: EventId) -> Bool {
   agrees(logs, id) and names_possible_send(logs, id) and follows_causes(logs, id)
 }
 
@@ -41,7 +42,7 @@ pub spec fn names_possible_send(logs: PartialLogs, id: EventId) -> Bool {
 
 // The fourth rule.
 pub spec fn follows_causes(logs: PartialLogs, id: EventId) -> Bool {
-  if are_causes_logged(logs, id) {
+  if not is_beside_gap(logs, id) {
     every process: Text {
       logs.heard(id, process) == should_have_heard(logs, id, process)
     }
@@ -49,7 +50,7 @@ pub spec fn follows_causes(logs: PartialLogs, id: EventId) -> Bool {
 }
 
 // The fifth rule. News only leaves a process in a send.
-pub spec fn hears_from_sends(logs: PartialLogs, id: EventId) -> Bool {
+pub spec fn obeys_fifth_rule(logs: PartialLogs, id: EventId) -> Bool {
   every process: Text {
     process == id.process
       or logs.could_be_send(EventId { process, number: logs.heard(id, process) })
@@ -65,12 +66,13 @@ pub spec fn is_stamped_before(logs: PartialLogs, first: EventId, second: EventId
     and every process: Text { logs.heard(first, process) <= logs.heard(second, process) }
 }
 
-pub spec fn are_causes_logged(logs: PartialLogs, id: EventId) -> Bool {
-  (id.number == 1 or logs.has(just_before(id)))
-    and if logs.send_of(id) is some(send) { logs.has(send) }
+// The event just before the line is missing, or its send is.
+pub spec fn is_beside_gap(logs: PartialLogs, id: EventId) -> Bool {
+  (id.number != 1 and not logs.has(just_before(id)))
+    or (logs.send_of(id) is some(send) and not logs.has(send))
 }
 
-pub spec fn just_before(id: EventId) -> EventId { EventId { ..id, number: max(id.number - 1, 0) } }
+spec fn just_before(id: EventId) -> EventId { EventId { ..id, number: max(id.number - 1, 0) } }
 
 pub spec fn should_have_heard(logs: PartialLogs, id: EventId, process: Text) -> Int {
   send = logs.send_of(id) else just_before(id)
@@ -84,7 +86,7 @@ pub spec fn should_have_heard(logs: PartialLogs, id: EventId, process: Text) -> 
 // The line is just what a working clock would stamp, given its causes. If it breaks the second rule
 // even so, it only inherited that.
 pub spec fn is_faithful(logs: PartialLogs, id: EventId) -> Bool {
-  are_causes_logged(logs, id)
+  not is_beside_gap(logs, id)
     and follows_causes(logs, id)
     and if logs.send_of(id) is some(send) {
       logs.event(send).kind == :send and logs.heard(send, id.process) < id.number
@@ -113,10 +115,11 @@ spec fn is_first_rule_fault_at(logs: PartialLogs, id: EventId, fault: Fault, ind
     }
 }
 
-// The line that's named breaks a rule and isn't faithful, and its fault is true and gives its send.
+// The line that's named breaks the second, third or fourth rule and isn't faithful, and its fault
+// is true and gives its send.
 pub spec fn is_at_fault(logs: PartialLogs, id: EventId, fault: Fault) -> Bool {
   logs.has(id)
-    and not obeys_rules(logs, id)
+    and not obeys_rules_two_to_four(logs, id)
     and not is_faithful(logs, id)
     and fault.send() == logs.send_of(id)
     and is_true_of(logs, fault, id)
@@ -129,7 +132,7 @@ spec fn is_true_of(logs: PartialLogs, fault: Fault, id: EventId) -> Bool {
     :not_a_send(send) => logs.has(send) and logs.event(send).kind != :send
     :received_before_sent(send) => logs.has(send) and has_heard_of(logs, send, id)
     :unheard_send(send) => not has_heard_of(logs, id, send)
-    :wrong_stamp(found, expected, _) => are_causes_logged(logs, id) and every process: Text {
+    :wrong_stamp(found, expected, _) => not is_beside_gap(logs, id) and every process: Text {
       found.get(process) == logs.heard(id, process)
         and expected.get(process) == should_have_heard(logs, id, process)
     }
@@ -143,16 +146,16 @@ spec fn is_true_of(logs: PartialLogs, fault: Fault, id: EventId) -> Bool {
 }
 
 // The line that's named breaks the fifth rule, and has heard of no other that does.
-pub spec fn is_first_misinformed(logs: PartialLogs, id: EventId, fault: Fault) -> Bool {
-  shows_unsent_news(logs, id, fault) and not is_faithful(logs, id) and every other: EventId {
+pub spec fn is_fifth_rule_fault(logs: PartialLogs, id: EventId, fault: Fault) -> Bool {
+  shows_fifth_rule_broken(logs, id, fault) and not is_faithful(logs, id) and every other: EventId {
     if logs.has(other) and other != id and has_heard_of(logs, id, other) {
-      hears_from_sends(logs, other)
+      obeys_fifth_rule(logs, other)
     }
   }
 }
 
 // The fault gives the line's send, and a line of another process that shows the rule to be broken.
-pub spec fn shows_unsent_news(logs: PartialLogs, id: EventId, fault: Fault) -> Bool {
+pub spec fn shows_fifth_rule_broken(logs: PartialLogs, id: EventId, fault: Fault) -> Bool {
   :heard_up_to_non_send(news, send) = fault else return false
   logs.has(id)
     and send == logs.send_of(id)

@@ -1,5 +1,5 @@
 // What someone can tell from the text that's printed. If an id or a stamp can be read back from its
-// text, no other one prints like it. Nothing here is compiled.
+// text, no other one prints like it.
 
 // The text has no control character, and no line or paragraph separator.
 pub spec fn is_one_line(text: [u8]) -> Bool {

@@ -4,7 +4,7 @@ import ../counters { Counters }
 import ../definitions/chains { Chain, is_chain, is_linked }
 import ../definitions/clock_rule { is_possible, is_well_stamped }
 import ../definitions/damage { is_beside_damage, is_unforged, points_to_damage }
-import ../definitions/fair_blame { has_causes, has_sound_causes, is_sound }
+import ../definitions/fair_blame { has_sound_causes, holds_causes, is_sound }
 import ../definitions/renaming { Renaming, is_renamed, names_either_place }
 import ../events { Event, EventId, Impossible }
 import ../history { History }
@@ -68,7 +68,7 @@ pub proof fn nothing_was_inherited(logs: Logs, cause: EventId, id: EventId) {
   claim is_well_stamped(logs, cause)
 
   prove every cut: Counters {
-    if is_sound(logs, cut) and has_causes(logs, cut, id) { is_well_stamped(logs, cause) }
+    if is_sound(logs, cut) and holds_causes(logs, cut, id) { is_well_stamped(logs, cause) }
   } by {
     prove every chain: Chain {
       if is_chain(logs, chain.events, cause, id) { is_well_stamped(logs, cause) }

@@ -1,31 +1,34 @@
 // The check of the fifth rule of partial logs, that news only leaves a process in a send.
 
 import ../definitions/partial_rules {
-  agrees, has_heard_of, is_coherent, is_first_misinformed, is_possible,
+  agrees, has_heard_of, is_fifth_rule_fault, is_possible, obeys_first_four_rules,
 }
 import ../events { Event, EventId, Impossible }
-import ../proofs/fifth_rule_lemmas { brings_unsent_news, has_no_origin, is_first_of_log, is_origin }
+import ../proofs/fifth_rule_lemmas {
+  breaks_fifth_rule_beside_gap, fifth_rule_holds, first_fault_is_not_inherited,
+  is_first_fault_of_log,
+}
 import ../proofs/partial_log_lemmas { is_found_at }
-import ./partial_line_check { has_causes }
+import ./partial_line_check { is_beside_gap }
 import ./partial_logs { PartialLogs, Place }
 
 // Finds a line that counts another process up to a line that isn't a send, and has heard of no
 // other line that does.
-pub fn find_unsent_news(logs: PartialLogs) -> Impossible? {
-  proved require is_coherent(logs)
+pub fn find_fifth_rule_fault(logs: PartialLogs) -> Impossible? {
+  proved require obeys_first_four_rules(logs)
   claim (result is none) == is_possible(logs)
-  claim if result is some(found) { is_first_misinformed(logs, found.event, found.fault) }
+  claim if result is some(found) { is_fifth_rule_fault(logs, found.event, found.fault) }
 
   var earliest: Impossible? = none
   for process, _ in logs.lines.by_process {
-    invariant if earliest is some(found) { is_first_of_log(logs, found) }
+    invariant if earliest is some(found) { is_first_fault_of_log(logs, found) }
     invariant every id: EventId {
-      if brings_unsent_news(logs, id) and not _rest.has(id.process) {
+      if breaks_fifth_rule_beside_gap(logs, id) and not _rest.has(id.process) {
         earliest is some(found) and (id == found.event or not has_heard_of(logs, found.event, id))
       }
     }
 
-    found = find_in_log(logs, process) else continue
+    found = find_fifth_rule_fault_in(logs, process) else continue
     if earliest is some(other)
         and logs.line(other.event) is some(line)
         and line.stamp.get(process) < found.event.number {
@@ -36,28 +39,35 @@ pub fn find_unsent_news(logs: PartialLogs) -> Impossible? {
     earliest = found
   }
 
-  proof if earliest is some(found) { is_origin(logs, found) } else { has_no_origin(logs) }
+  proof if earliest is some(found) {
+    first_fault_is_not_inherited(logs, found)
+  } else {
+    fifth_rule_holds(logs)
+  }
+
   earliest
 }
 
-fn find_in_log(logs: PartialLogs, process: Str) -> Impossible? {
+fn find_fifth_rule_fault_in(logs: PartialLogs, process: Str) -> Impossible? {
   proved require logs.is_numbered()
   claim if result is some(found) {
-    found.event.process == process and is_first_of_log(logs, found)
+    found.event.process == process and is_first_fault_of_log(logs, found)
   } else {
-    every id: EventId { id.process != process or not brings_unsent_news(logs, id) }
+    every id: EventId {
+      id.process != process or not breaks_fifth_rule_beside_gap(logs, id)
+    }
   }
 
   for index, line in logs.log(process) {
     invariant every earlier in 0..index {
-      not brings_unsent_news(logs, logs.id_at(process, earlier))
+      not breaks_fifth_rule_beside_gap(logs, logs.id_at(process, earlier))
     }
 
     // Any other line has just the counters of its causes, so it can't be the first to break the
     // rule.
     proof is_found_at(logs, process, index)
-    if has_causes(logs, Place { process, index }) { continue }
-    if unsent_news(logs, process, line) is some(news) {
+    if not is_beside_gap(logs, Place { process, index }) { continue }
+    if first_non_send(logs, process, line) is some(news) {
       return Impossible {
         event: EventId(process, line.stamp.get(process)),
         fault: :heard_up_to_non_send(news, line.kind.named_send()),
@@ -70,7 +80,7 @@ fn find_in_log(logs: PartialLogs, process: Str) -> Impossible? {
 
 // Of the lines of other processes that this one's counters stop at, the first by name that isn't a
 // send.
-fn unsent_news(logs: PartialLogs, process: Str, line: Event) -> EventId? {
+fn first_non_send(logs: PartialLogs, process: Str, line: Event) -> EventId? {
   proved require logs.is_numbered()
   claim if result is some(news) {
     news.process != process

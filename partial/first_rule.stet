@@ -11,13 +11,13 @@ pub fn find_first_rule_fault(logs: PartialLogs) -> Impossible? {
   claim if result is some(found) { is_first_rule_fault(logs, found.event, found.fault) }
 
   for process, _ in logs.lines.by_process {
-    if find_in_log(logs, process) is some(found) { return found }
+    if find_first_rule_fault_in(logs, process) is some(found) { return found }
   }
 
   none
 }
 
-fn find_in_log(logs: PartialLogs, process: Str) -> Impossible? {
+fn find_first_rule_fault_in(logs: PartialLogs, process: Str) -> Impossible? {
   claim (result is none) == logs.rises_up_to(process, logs.log(process).size)
   claim if result is some(found) { is_first_rule_fault(logs, found.event, found.fault) }
 

@@ -1,7 +1,7 @@
 // Chooses which line of partial logs to name, once some line has failed its check.
 
 import ../counters { Counters, at_most }
-import ../definitions/partial_rules { is_at_fault, is_coherent }
+import ../definitions/partial_rules { is_at_fault, obeys_first_four_rules }
 import ../events { EventId, Fault, Impossible }
 import ../proofs/partial_check_lemmas { all_pass, passes_up_to }
 import ../proofs/walk_lemmas { events_past, leaves_fewer }
@@ -13,7 +13,7 @@ import ./partial_logs { PartialLogs, Place }
 pub fn find_line_to_blame(logs: PartialLogs, take passed: Counters) -> Impossible? {
   proved require logs.is_numbered() and passes_up_to(logs, passed)
   claim terminates
-  claim (result is none) == is_coherent(logs)
+  claim (result is none) == obeys_first_four_rules(logs)
   claim if result is some(found) { is_at_fault(logs, found.event, found.fault) }
 
   // How many lines of each log have been checked, and how many have had their causes made goals.

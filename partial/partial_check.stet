@@ -4,10 +4,10 @@ import ../counters { Counters }
 import ../definitions/partial_rules { is_possible }
 import ../events { Impossible }
 import ../proofs/partial_check_lemmas { has_passed, passes_up_to }
-import ./fifth_rule { find_unsent_news }
+import ./fifth_rule { find_fifth_rule_fault }
 import ./first_rule { find_first_rule_fault }
 import ./partial_blame { find_line_to_blame }
-import ./partial_line_check { causes_of, fault_of, has_causes, reaches }
+import ./partial_line_check { causes_of, fault_of, is_beside_gap, reaches }
 import ./partial_logs { PartialLogs, Place }
 
 // Finds a line that its process's clock couldn't have stamped as it is.
@@ -20,7 +20,7 @@ pub fn find_impossible(logs: PartialLogs) -> Impossible? {
   passed = check_lines(logs)
   if find_line_to_blame(logs, passed) is some(found) { return found }
 
-  find_unsent_news(logs)
+  find_fifth_rule_fault(logs)
 }
 
 // Checks each line by the second, third and fourth rules, and returns how many at the start of each
@@ -41,7 +41,7 @@ fn check_lines(logs: PartialLogs) -> Counters {
     if fault_of(logs, place, last_beside_gap) is not none { continue }
 
     passed.set(process, index + 1)
-    if not has_causes(logs, place) { last_beside_gap = place }
+    if is_beside_gap(logs, place) { last_beside_gap = place }
   }
 
   passed

@@ -2,13 +2,12 @@
 
 import ../counters { Counters, at_most }
 import ../definitions/partial_rules {
-  are_causes_logged, has_heard_of, is_at_fault, is_stamped_before, names_possible_send,
-  should_have_heard,
+  has_heard_of, is_at_fault, is_stamped_before, names_possible_send, should_have_heard,
 }
 import ../events { Event, EventId, Fault }
 import ../proofs/partial_check_lemmas {
-  answers_for_causes, answers_for_past, covers_log, faithful_passes, has_passed, is_after_gap,
-  is_covered, passes,
+  answers_for_causes, answers_for_past, covers_log, faithful_passes, has_passed, is_covered,
+  is_line_beside_gap, passes,
 }
 import ../proofs/partial_log_lemmas { is_found_at, precedes_in_log }
 import ./partial_logs { PartialLogs, Place }
@@ -40,7 +39,7 @@ pub fn fault_of(logs: PartialLogs, place: Place, similar: Place? = none) -> Faul
     }
   }
 
-  if not has_causes(logs, place) { return fault_beside_gap(logs, id, line, similar) }
+  if is_beside_gap(logs, place) { return fault_beside_gap(logs, id, line, similar) }
 
   // A line with the right stamp has heard of just what its causes have, so they answer for it.
   expected.set(process, id.number)
@@ -56,7 +55,7 @@ pub fn fault_of(logs: PartialLogs, place: Place, similar: Place? = none) -> Faul
 // Nothing says what this line's stamp should be, but it has to agree with the lines that it has
 // heard of.
 fn fault_beside_gap(logs: PartialLogs, id: EventId, line: Event, similar: Place?) -> Fault? {
-  proved require is_after_gap(logs, id, line) and has_passed(logs, similar)
+  proved require is_line_beside_gap(logs, id, line) and has_passed(logs, similar)
   proved require if logs.send_of(id) is some(send) {
     send.number >= 1 and if logs.has(send) { logs.event(send).kind == :send }
   }
@@ -90,7 +89,7 @@ fn fault_beside_gap(logs: PartialLogs, id: EventId, line: Event, similar: Place?
 // The events before a line that has passed, if they're all before this line too. Those needn't be
 // compared again, even if neither line has heard of the other, as with two receipts of one send.
 fn shared_past(logs: PartialLogs, id: EventId, line: Event, similar: Place?) -> Counters? {
-  proved require is_after_gap(logs, id, line) and has_passed(logs, similar)
+  proved require is_line_beside_gap(logs, id, line) and has_passed(logs, similar)
   claim if result is some(past) { is_covered(logs, id, past) }
 
   other = try similar
@@ -110,7 +109,7 @@ fn find_clash(
   process: Str,
   edit covered: Counters,
 ) -> Fault? {
-  proved require is_after_gap(logs, id, line) and is_covered(logs, id, covered)
+  proved require is_line_beside_gap(logs, id, line) and is_covered(logs, id, covered)
   claim at_most(old covered, covered) and is_covered(logs, id, covered)
   claim if result is some(fault) {
     is_at_fault(logs, id, fault)
@@ -137,16 +136,16 @@ fn find_clash(
   none
 }
 
-// Whether the event just before a line and its send are logged, where it has them.
-pub fn has_causes(logs: PartialLogs, place: Place) -> Bool {
+// Whether the event just before a line is missing, or its send is.
+pub fn is_beside_gap(logs: PartialLogs, place: Place) -> Bool {
   proved require logs.is_numbered() and logs.has_place(place)
-  claim result == are_causes_logged(logs, logs.id_of(place))
+  claim result == partial_rules.is_beside_gap(logs, logs.id_of(place))
 
   Place { process, index } = place
   numbers = logs.numbers(process)
   previous = if index == 0 { 0 } else { numbers[index - 1] }
-  if previous != numbers[index] - 1 { return false }
-  if logs.log(process)[index].kind is :receive(send) { logs.line(send) is not none } else { true }
+  if previous != numbers[index] - 1 { return true }
+  logs.log(process)[index].kind is :receive(send) and logs.line(send) is none
 }
 
 // The lines of other logs that a line's check takes on trust.
@@ -155,15 +154,15 @@ pub fn causes_of(logs: PartialLogs, place: Place) -> List<EventId> {
 
   Place { process, index } = place
   line = logs.log(process)[index]
-  if has_causes(logs, place) {
-    if trusted_send(line) is some(send) { [send] } else { [] }
-  } else {
-    line.stamp.counts.filter_map((other, count) => if other == process {
-      none
-    } else {
-      EventId(other, count)
-    })
+  if not is_beside_gap(logs, place) {
+    return if trusted_send(line) is some(send) { [send] } else { [] }
   }
+
+  line.stamp.counts.filter_map((other, count) => if other == process {
+    none
+  } else {
+    EventId(other, count)
+  })
 }
 
 // A receipt that hasn't heard of its send is wrong whatever that says.

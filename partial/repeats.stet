@@ -15,18 +15,18 @@ pub fn without_repeats(take events: List<Event>) -> List<Event> {
     return events
   }
 
-  var kept = List<Event>(), first_places = Map<EventId, Size>()
+  var kept = List<Event>(), first_indexes = Map<EventId, Size>()
   for at, event in take events {
     invariant identical(kept, kept_lines((old events)[..at]))
     invariant every id: EventId {
-      if first_places.get(id) is some(place) {
-        is_first_with(kept, id, place)
+      if first_indexes.get(id) is some(index) {
+        is_first_with(kept, id, index)
       } else {
         every line in kept { not has_id(line, id) }
       }
     }
 
-    first = first_places.get_or_insert(event.id(), kept.size)
+    first = first_indexes.get_or_insert(event.id(), kept.size)
     if first == kept.size or kept[first] != event { kept.push(event) }
   }
 

@@ -4,7 +4,7 @@ import ../counters { Counters }
 import ../definitions/chains { is_chain }
 import ../definitions/clock_rule { is_well_stamped }
 import ../definitions/fair_blame {
-  has_causes, has_no_contradiction, has_sound_causes, is_faithful_receipt, is_reused, is_sound,
+  goes_back_to, has_no_contradiction, has_sound_causes, holds_causes, is_faithful_receipt, is_sound,
 }
 import ../events { EventId }
 import ../whole/logs { Logs }
@@ -17,7 +17,7 @@ pub proof fn chain_is_sound(
   last: EventId,
 ) {
   require is_sound(logs, cut) and is_chain(logs, events, first, last)
-  require has_causes(logs, cut, last) or last.number <= cut.get(last.process)
+  require holds_causes(logs, cut, last) or last.number <= cut.get(last.process)
   claim is_well_stamped(logs, first)
   decreases events.size
 
@@ -28,14 +28,14 @@ pub proof fn chain_is_sound(
 }
 
 pub proof fn shows_sound_causes(logs: Logs, cut: Counters, id: EventId) {
-  require is_sound(logs, cut) and has_causes(logs, cut, id)
+  require is_sound(logs, cut) and holds_causes(logs, cut, id)
   claim has_sound_causes(logs, id)
 }
 
-pub proof fn shows_reuse(logs: Logs, id: EventId, later: EventId) {
+pub proof fn shows_going_back(logs: Logs, id: EventId, later: EventId) {
   require logs.has(later) and later.process == id.process
   require logs.heard(later, id.process) <= id.number < later.number
-  claim is_reused(logs, id)
+  claim goes_back_to(logs, id)
 }
 
 // If a faithful receipt looks wrong, its message isn't in the place that it names. Nor is it before
@@ -44,6 +44,6 @@ pub proof fn faithful_is_misled(logs: Logs, id: EventId) {
   require not is_well_stamped(logs, id)
   require has_no_contradiction(logs) or has_sound_causes(logs, id)
   claim if is_faithful_receipt(logs, id) {
-    logs.send_of(id) is some(send) and is_reused(logs, send)
+    logs.send_of(id) is some(send) and goes_back_to(logs, send)
   }
 }

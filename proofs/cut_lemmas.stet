@@ -1,4 +1,4 @@
-// Why stamps are enough to find consistent cuts. Nothing here is compiled.
+// Why stamps are enough to find consistent cuts.
 
 import ../counters { Counters, at_most }
 import ../definitions/chains { is_chain }

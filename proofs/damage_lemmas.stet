@@ -6,8 +6,8 @@ import ../definitions/damage {
   is_beside_damage, is_intact, is_unforged, keeps_kind, keeps_stamp, points_to_damage,
 }
 import ../definitions/fair_blame {
-  Cycle, has_causes, has_cycle, has_no_leading_contradiction, has_sound_causes, is_contradiction,
-  is_deadlock, is_first_in_its_log, is_origin, is_sound, is_true_of, is_waiting,
+  Cycle, contradicts_itself, has_cycle, has_no_leading_contradiction, has_sound_causes,
+  holds_causes, is_deadlock, is_first_in_its_log, is_origin, is_sound, is_true_of, is_waiting,
 }
 import ../events { EventId, Impossible }
 import ../whole/logs { Logs }
@@ -32,7 +32,7 @@ pub proof fn origin_is_damaged(original: Logs, damaged: Logs, found: Impossible)
 
   if has_sound_causes(damaged, found.event) {
     prove every cut: Counters {
-      if is_sound(damaged, cut) and has_causes(damaged, cut, found.event) {
+      if is_sound(damaged, cut) and holds_causes(damaged, cut, found.event) {
         points_to_damage(original, damaged, found)
       }
     } by {
@@ -47,7 +47,7 @@ pub proof fn origin_is_damaged(original: Logs, damaged: Logs, found: Impossible)
 
 proof fn first_fault_is_damage(original: Logs, damaged: Logs, cut: Counters, found: Impossible) {
   require is_possible(original) and is_unforged(original, damaged)
-  require is_sound(damaged, cut) and has_causes(damaged, cut, found.event)
+  require is_sound(damaged, cut) and holds_causes(damaged, cut, found.event)
   require is_true_of(damaged, found.fault, found.event)
     and not is_well_stamped(damaged, found.event)
   claim points_to_damage(original, damaged, found)
@@ -143,5 +143,5 @@ proof fn is_not_waiting(
 
 proof fn is_no_contradiction(logs: Logs, id: EventId) {
   require is_possible(logs)
-  claim not is_contradiction(logs, id)
+  claim not contradicts_itself(logs, id)
 }

@@ -1,10 +1,9 @@
-// Why it's enough to compare a line with a few of those that it has heard of. Nothing here is
-// compiled.
+// Why it's enough to compare a line with a few of those that it has heard of.
 
 import ../counters { Counters, at_most }
 import ../definitions/partial_rules {
-  agrees, are_causes_logged, follows_causes, has_heard_of, is_coherent, is_faithful,
-  is_stamped_before, names_possible_send, obeys_rules,
+  agrees, follows_causes, has_heard_of, is_beside_gap, is_faithful, is_stamped_before,
+  names_possible_send, obeys_first_four_rules, obeys_rules_two_to_four,
 }
 import ../events { Event, EventId }
 import ../partial/partial_logs { PartialLogs, Place }
@@ -21,20 +20,20 @@ pub spec fn passes_up_to(logs: PartialLogs, checked: Counters) -> Bool {
 pub proof fn all_pass(logs: PartialLogs, checked: Counters) {
   require logs.is_numbered() and passes_up_to(logs, checked)
   require every process: Text { checked.get(process) >= logs.log(process).size }
-  claim is_coherent(logs)
+  claim obeys_first_four_rules(logs)
 
   prove every id: EventId {
-    if logs.has(id) { obeys_rules(logs, id) }
+    if logs.has(id) { obeys_rules_two_to_four(logs, id) }
   } by {
     passing_is_enough(logs, id)
   }
 }
 
-pub spec fn is_after_gap(logs: PartialLogs, id: EventId, line: Event) -> Bool {
+pub spec fn is_line_beside_gap(logs: PartialLogs, id: EventId, line: Event) -> Bool {
   logs.is_numbered()
     and logs.has(id)
     and identical(line, logs.event(id))
-    and not are_causes_logged(logs, id)
+    and is_beside_gap(logs, id)
 }
 
 // Every line within these counts is stamped before this one, if those that are can be trusted.
@@ -100,19 +99,19 @@ pub spec fn passes(logs: PartialLogs, id: EventId) -> Bool {
     and if causes_agree(logs, id) { agrees(logs, id) }
 }
 
-pub spec fn causes_agree(logs: PartialLogs, id: EventId) -> Bool {
+spec fn causes_agree(logs: PartialLogs, id: EventId) -> Bool {
   every other: EventId {
     if logs.has(other) and is_stamped_before(logs, other, id) { agrees(logs, other) }
   }
 }
 
 // That trust is safe, since no line is stamped before itself, however indirectly.
-pub proof fn passing_is_enough(logs: PartialLogs, id: EventId) {
+proof fn passing_is_enough(logs: PartialLogs, id: EventId) {
   require logs.has(id) and every other: EventId {
     if logs.has(other) { passes(logs, other) }
   }
 
-  claim obeys_rules(logs, id)
+  claim obeys_rules_two_to_four(logs, id)
   decreases total_heard(logs, id, logs.lines.by_process.keys())
 
   prove every other: EventId {

@@ -1,4 +1,4 @@
-// Why what's printed is one line, and reads back. Nothing here is compiled.
+// Why what's printed is one line, and reads back.
 
 import ../definitions/printed_text {
   count_among, escape_size, is_entry, is_one_line, quoted_size, read_name, spells, unescaped,

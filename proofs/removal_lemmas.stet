@@ -7,8 +7,8 @@ import ../definitions/cuts_of_partial_logs {
   holds_stamp, is_allowed, is_cut_after, is_cut_before, is_inside,
 }
 import ../definitions/partial_rules {
-  follows_causes, has_heard_of, hears_from_sends, is_stamped_before, names_possible_send,
-  obeys_rules,
+  follows_causes, has_heard_of, is_stamped_before, names_possible_send, obeys_fifth_rule,
+  obeys_rules_two_to_four,
 }
 import ../events { Event, EventId }
 import ../laws/removal_laws { is_part_of }
@@ -56,7 +56,7 @@ pub proof fn part_is_possible(logs: Logs, rest: PartialLogs) {
   claim partial_rules.is_possible(rest)
 
   prove every id: EventId {
-    if rest.has(id) { obeys_rules(rest, id) }
+    if rest.has(id) { obeys_rules_two_to_four(rest, id) }
   } by {
     stays_faithful(logs, rest, id)
     prove every other: EventId {
@@ -69,7 +69,7 @@ pub proof fn part_is_possible(logs: Logs, rest: PartialLogs) {
   }
 
   prove every id: EventId {
-    if rest.has(id) { hears_from_sends(rest, id) }
+    if rest.has(id) { obeys_fifth_rule(rest, id) }
   } by {
     prove every news: EventId {
       if rest.has(news)

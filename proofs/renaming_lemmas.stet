@@ -3,9 +3,9 @@
 import ../counters { Counters }
 import ../definitions/clock_rule { is_possible, is_well_stamped }
 import ../definitions/fair_blame {
-  could_come_from, could_tell, has_causes, has_cycle, has_hidden_contradiction,
-  has_no_contradiction, has_sound_causes, is_blamed_in_cycle, is_contradiction,
-  is_first_contradiction, is_misnumbered, is_origin, is_reused, is_sound, is_stray, is_true_of,
+  contradicts_itself, could_come_from, could_tell, goes_back_to, has_cycle, has_no_contradiction,
+  has_sound_causes, hides_contradiction, holds_causes, is_blamed_in_cycle, is_first_contradiction,
+  is_origin, is_out_of_place, is_sound, is_stray, is_true_of,
 }
 import ../definitions/renaming { Renaming, is_renamed, is_same_line, names_either_place, old_place }
 import ../events { EventId, Impossible }
@@ -28,7 +28,7 @@ pub proof fn origin_is_either_place(
   shows_numbers(original, damaged, renaming)
   if has_sound_causes(damaged, id) {
     prove every cut: Counters {
-      if is_sound(damaged, cut) and has_causes(damaged, cut, id) {
+      if is_sound(damaged, cut) and holds_causes(damaged, cut, id) {
         names_either_place(found, renaming)
       }
     } by {
@@ -38,24 +38,24 @@ pub proof fn origin_is_either_place(
     stray_is_renamed(original, damaged, renaming, id)
   } else if has_cycle(damaged) and is_blamed_in_cycle(damaged, id) {
     hides_no_contradiction(original, damaged, renaming)
-    if not is_misnumbered(damaged, renaming.to) { renamed_is_stray(original, damaged, renaming) }
+    if not is_out_of_place(damaged, renaming.to) { renamed_is_stray(original, damaged, renaming) }
     first_contradiction_is_near(original, damaged, renaming, id)
   } else if has_no_contradiction(damaged) {
-    if not is_misnumbered(damaged, renaming.to) { renamed_is_stray(original, damaged, renaming) }
+    if not is_out_of_place(damaged, renaming.to) { renamed_is_stray(original, damaged, renaming) }
   } else {
     first_contradiction_is_near(original, damaged, renaming, id)
 
     // The send is before the renamed line, so only that line's own counter can seem to reuse it.
     prove every receipt: EventId {
       if damaged.send_of(receipt) is some(send)
-          and is_reused(damaged, send)
+          and goes_back_to(damaged, send)
           and has_sound_causes(damaged, receipt) {
-        is_misnumbered(damaged, renaming.to)
+        is_out_of_place(damaged, renaming.to)
       }
     } by {
       prove every cut: Counters {
-        if is_sound(damaged, cut) and has_causes(damaged, cut, receipt) {
-          is_misnumbered(damaged, renaming.to)
+        if is_sound(damaged, cut) and holds_causes(damaged, cut, receipt) {
+          is_out_of_place(damaged, renaming.to)
         }
       } by {
         sound_cut_stops_short(original, damaged, renaming, cut)
@@ -64,7 +64,7 @@ pub proof fn origin_is_either_place(
   }
 }
 
-spec fn after(id: EventId) -> EventId {
+spec fn just_after(id: EventId) -> EventId {
   EventId { ..id, number: min(id.number + 1, Int.max_value()) }
 }
 
@@ -88,7 +88,7 @@ proof fn shows_numbers(original: Logs, damaged: Logs, renaming: Renaming) {
 proof fn unmoved_is_sound(original: Logs, damaged: Logs, renaming: Renaming, id: EventId) {
   require is_possible(original) and is_renamed(original, damaged, renaming)
   require damaged.has(id) and is_unmoved(renaming, id)
-  claim not is_contradiction(damaged, id)
+  claim not contradicts_itself(damaged, id)
   claim if damaged.send_of(id) is some(send) { original.has(send) }
   claim is_well_stamped(damaged, id)
     or (damaged.send_of(id) is some(send) and not is_unmoved(renaming, send))
@@ -107,7 +107,7 @@ proof fn unmoved_is_sound(original: Logs, damaged: Logs, renaming: Renaming, id:
 // the lines before it. None of those, and none of its own causes, had heard of it.
 proof fn renamed_is_stray(original: Logs, damaged: Logs, renaming: Renaming) {
   require is_possible(original) and is_renamed(original, damaged, renaming)
-  require not is_misnumbered(damaged, renaming.to)
+  require not is_out_of_place(damaged, renaming.to)
   claim is_stray(damaged, renaming.to)
 
   Renaming { from, to } = renaming
@@ -175,7 +175,7 @@ proof fn first_fault_is_either_place(
   found: Impossible,
 ) {
   require is_possible(original) and is_renamed(original, damaged, renaming)
-  require is_sound(damaged, cut) and has_causes(damaged, cut, found.event)
+  require is_sound(damaged, cut) and holds_causes(damaged, cut, found.event)
   require is_true_of(damaged, found.fault, found.event)
     and not is_well_stamped(damaged, found.event)
   claim names_either_place(found, renaming)
@@ -193,15 +193,15 @@ proof fn stray_is_renamed(original: Logs, damaged: Logs, renaming: Renaming, id:
 
   shows_numbers(original, damaged, renaming)
   renamed_breaks_rule(original, damaged, renaming)
-  if after(id) == renaming.to { cause_is_sound(original, damaged, renaming, id) }
+  if just_after(id) == renaming.to { cause_is_sound(original, damaged, renaming, id) }
 }
 
 proof fn hides_no_contradiction(original: Logs, damaged: Logs, renaming: Renaming) {
   require is_possible(original) and is_renamed(original, damaged, renaming)
-  claim not has_hidden_contradiction(damaged)
+  claim not hides_contradiction(damaged)
 
   prove every id: EventId {
-    if is_well_stamped(damaged, id) { not is_contradiction(damaged, id) }
+    if is_well_stamped(damaged, id) { not contradicts_itself(damaged, id) }
   } by {
     unmoved_is_sound(original, damaged, renaming, id)
   }
@@ -217,7 +217,7 @@ proof fn first_contradiction_is_near(
   require is_first_contradiction(damaged, id)
   claim id == renaming.from
     or id == renaming.to
-    or (id == after(renaming.to) and not is_misnumbered(damaged, renaming.to))
+    or (id == just_after(renaming.to) and not is_out_of_place(damaged, renaming.to))
 
   shows_numbers(original, damaged, renaming)
   if is_unmoved(renaming, id) { unmoved_is_sound(original, damaged, renaming, id) }

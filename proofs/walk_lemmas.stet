@@ -4,7 +4,7 @@ import ../counters { Counters, at_most }
 import ../definitions/clock_rule { is_well_stamped }
 import ../definitions/consistent_cuts { fits }
 import ../definitions/fair_blame {
-  has_cycle, has_sound_causes, is_reached, is_sound, is_true_of, is_waiting, is_well_stamped_before,
+  has_cycle, has_sound_causes, is_sound, is_true_of, is_waiting, is_well_stamped_before, reaches,
 }
 import ../events { EventId, Impossible }
 import ../whole/logs { Logs }
@@ -30,7 +30,7 @@ pub spec fn is_on_course(logs: Logs, walk: Walk) -> Bool {
     }
 }
 
-pub spec fn is_well_stamped_up_to(logs: Logs, cut: Counters) -> Bool {
+spec fn is_well_stamped_up_to(logs: Logs, cut: Counters) -> Bool {
   every id: EventId {
     if 1 <= id.number <= cut.get(id.process) { is_well_stamped(logs, id) }
   }
@@ -69,7 +69,7 @@ spec fn next_after(cut: Counters, process: Text) -> EventId {
 }
 
 // Each goal but the last is held up by a receipt, whose send is the next goal.
-pub spec fn are_waiting(logs: Logs, checked: Counters, goals: [EventId]) -> Bool {
+spec fn are_waiting(logs: Logs, checked: Counters, goals: [EventId]) -> Bool {
   fits(logs, checked) and every at in 1..goals.size {
     receipt = next_after(checked, goals[at - 1].process)
     receipt.number <= goals[at - 1].number and logs.send_of(receipt) == goals[at]
@@ -77,17 +77,12 @@ pub spec fn are_waiting(logs: Logs, checked: Counters, goals: [EventId]) -> Bool
 }
 
 // The send of each receipt that was put off has been checked, or else is still a goal.
-pub spec fn are_followed(
-  logs: Logs,
-  checked: Counters,
-  followed: Counters,
-  goals: [EventId],
-) -> Bool {
+spec fn are_followed(logs: Logs, checked: Counters, followed: Counters, goals: [EventId]) -> Bool {
   fits(logs, checked) and every process: Text {
     followed.get(process) <= checked.get(process) + 1
       and if followed.get(process) > checked.get(process)
           and logs.send_of(next_after(checked, process)) is some(send) {
-            is_reached(logs, checked, send) or goals.has(send)
+            reaches(logs, checked, send) or goals.has(send)
           }
   }
 }

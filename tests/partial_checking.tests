@@ -2,7 +2,7 @@ import vclock { Event, EventId, History, Impossible, Kind, PartialHistory }
 import ./loaders { verdict }
 import ./partial_model { new_lines, offenders }
 import ./runs { Process, Run, Step }
-import ./samples { kept, line, nine_lines, only, receipt_of, without }
+import ./samples { line, nine_lines, only, receipt_of, remaining, without }
 
 test "a log that's lost isn't listed" {
   history = PartialHistory.of(without("bob#1 bob#2 bob#3"))
@@ -20,13 +20,13 @@ expect PartialHistory.of([]).processes().is_empty()
 
 test "whichever lines are removed, the rest are accepted and read back" (
   steps: [Step; 24],
-  keeps: [Bool; 24],
+  stays: [Bool; 24],
 ) {
   run = Run.of(steps)
-  lines = kept(run.events, keeps)
+  lines = remaining(run.events, stays)
   history = PartialHistory.of(lines)
   for index, id in run.ids {
-    expect history.event(id) == if keeps[index] { run.events[index] } else { none }
+    expect history.event(id) == if stays[index] { run.events[index] } else { none }
   }
 
   for process in Process.all {
@@ -66,7 +66,7 @@ test "a line has to count itself" {
     == "bob#0 is logged after bob#2, but its number isn't higher"
 }
 
-test "the strict check still rejects logs with a lost send" {
+test "History.of rejects logs with a lost send" {
   lines = without("bob#1 bob#2 bob#3")
   _ = History.of(lines) catch e {
     expect "{e}" == "carol#2 receives from bob#2, which isn't in any log"
@@ -133,10 +133,10 @@ fn agrees_with_the_rules(given: [Event]) {
 
 test "a changed counter is rejected exactly when it breaks a rule" (
   steps: [Step; 14],
-  keeps: [Bool; 14],
+  stays: [Bool; 14],
   process: Process,
 ) {
-  lines = kept(Run.of(steps).events, keeps)
+  lines = remaining(Run.of(steps).events, stays)
   for index in 0..lines.size {
     for count in 0..7 {
       var damaged = copy lines
@@ -148,10 +148,10 @@ test "a changed counter is rejected exactly when it breaks a rule" (
 
 test "a changed kind is rejected exactly when it breaks a rule" (
   steps: [Step; 14],
-  keeps: [Bool; 14],
+  stays: [Bool; 14],
   sender: Process,
 ) {
-  lines = kept(Run.of(steps).events, keeps)
+  lines = remaining(Run.of(steps).events, stays)
   kinds: List<Kind> = [:local, :send]
   for kind in kinds + List.filled_by(6, number => receipt_of(sender.name, number)) {
     for index in 0..lines.size {

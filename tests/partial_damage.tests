@@ -3,9 +3,9 @@
 
 import vclock { Event, EventId, Impossible, Kind, PartialHistory }
 import ./loaders { rejection }
-import ./partial_model { breaks_a_rule }
+import ./partial_model { breaks_one_of_first_four }
 import ./runs { Process, Run, Step }
-import ./samples { kept, line, only, receipt_of, without }
+import ./samples { line, only, receipt_of, remaining, without }
 
 test "a wrong send is blamed, and not its receipt in a log that's given earlier" {
   lines = without("bob#1 bob#2 bob#3 carol#3") + [line("carol", :send, 1, 1, 3)]
@@ -44,12 +44,12 @@ test "a wrong stamp after a gap can go unnoticed, or get the next line named" {
   }
 }
 
-// Whether the line before this one and its send are among the lines, where it has them.
-fn has_causes(lines: [Event], checked: Event) -> Bool {
+// Whether the lines lack the event just before this one, or its send.
+fn is_beside_gap(lines: [Event], checked: Event) -> Bool {
   ids = lines.map(other => other.id())
   number = checked.id().number
-  (number == 1 or ids.has(EventId(checked.process, number - 1)))
-    and if checked.kind is :receive(send) { ids.has(send) } else { true }
+  (number != 1 and not ids.has(EventId(checked.process, number - 1)))
+    or (checked.kind is :receive(send) and not ids.has(send))
 }
 
 test "a line whose stamp was changed is the one that's named, unless it's beside missing lines" (
@@ -60,7 +60,7 @@ test "a line whose stamp was changed is the one that's named, unless it's beside
 ) {
   lines = dropping(Run.of(steps).events, drops)
   for index, original in lines {
-    if original.process == process.name or not has_causes(lines, original) { continue }
+    if original.process == process.name or is_beside_gap(lines, original) { continue }
     for count in [0, 1, 2, 4, 99] {
       if original.stamp.get(process.name) == count { continue }
       var damaged = copy lines
@@ -75,7 +75,7 @@ test "a line whose stamp was changed is the one that's named, unless it's beside
 }
 
 fn dropping(events: [Event], drops: [u8]) -> List<Event> {
-  kept(
+  remaining(
     events,
     List.filled_by(events.size, at => not drops.any(drop => Int(drop) % events.size == at)),
   )
@@ -110,9 +110,9 @@ test "wherever a stamp was changed, a rejection names that line or the next in i
 
       // If it breaks a rule itself, it's only passed over for another line beside a gap.
       expect found.event == original.id()
-        or not breaks_a_rule(damaged, index)
+        or not breaks_one_of_first_four(damaged, index)
         or (count > original.stamp.get(process.name)
-          and damaged.any(other => other.id() == found.event and not has_causes(damaged, other)))
+          and damaged.any(other => other.id() == found.event and is_beside_gap(damaged, other)))
     }
   }
 }
@@ -130,7 +130,7 @@ test "a line whose kind was changed is named, unless only those that heard of it
       var damaged = copy lines
       damaged[index].kind = kind
       found = rejection(:partial, damaged, first) else continue
-      if breaks_a_rule(damaged, index) {
+      if breaks_one_of_first_four(damaged, index) {
         expect found.event == original.id()
       } else if damaged.any(other => other.kind == :receive(original.id())) {
         expect found.fault == :not_a_send(original.id())
@@ -141,7 +141,7 @@ test "a line whose kind was changed is named, unless only those that heard of it
   }
 }
 
-test "with no line missing, two changed stamps get the rejection that the strict check gives" (
+test "with no line missing, two changed stamps get the rejection that History.of gives" (
   steps: [Step; 12],
   first: Process,
   process: Process,

@@ -2,7 +2,7 @@ import vclock { Event, EventId, EventRange, PartialHistory, Stamp }
 import ./loaders { verdict }
 import ./partial_model { has_heard_of }
 import ./runs { Process, Run, Step }
-import ./samples { kept, line, nine_lines, without }
+import ./samples { line, nine_lines, remaining, without }
 
 fn missing(lines: [Event]) -> List<Text> {
   PartialHistory.of(lines).missing().map(range => "{range}")
@@ -43,9 +43,9 @@ test "ranges are sorted by their names, and not by how those print or were given
 
 test "what's missing is what was heard of and isn't logged, in the longest ranges" (
   steps: [Step; 32],
-  keeps: [Bool; 32],
+  stays: [Bool; 32],
 ) {
-  lines = kept(Run.of(steps).events, keeps)
+  lines = remaining(Run.of(steps).events, stays)
   var expected = List<EventRange>()
   for process in Process.all {
     for number in 1..=steps.size {

@@ -19,7 +19,7 @@ pub fn new_lines(given: [Event]) -> List<Event> {
 }
 
 // Whether the line at this index breaks one of the first four rules.
-pub fn breaks_a_rule(lines: [Event], index: Int) -> Bool {
+pub fn breaks_one_of_first_four(lines: [Event], index: Int) -> Bool {
   line = lines[index]
   before = lines[..index].last_where(other => other.process == line.process)
   line.id().number <= (before?.stamp.get(line.process) else 0)
@@ -56,7 +56,7 @@ fn has_wrong_stamp(lines: [Event], line: Event) -> Bool {
 
 // The logged lines of other processes that aren't sends, and that this line's counters stop at. By
 // the fifth rule there are none.
-pub fn unsent_news(lines: [Event], line: Event) -> List<EventId> {
+pub fn fifth_rule_breaches(lines: [Event], line: Event) -> List<EventId> {
   lines
     .filter(other => other.process != line.process and other.kind != :send)
     .map(other => other.id())
@@ -65,12 +65,14 @@ pub fn unsent_news(lines: [Event], line: Event) -> List<EventId> {
 
 // The lines that a rejection may name. There are none if the logs should be accepted.
 pub fn offenders(lines: [Event]) -> List<Event> {
-  indexes = List.filled_by(lines.size, index => index).filter(index => breaks_a_rule(lines, index))
+  indexes = List
+    .filled_by(lines.size, index => index)
+    .filter(index => breaks_one_of_first_four(lines, index))
   if not indexes.is_empty() { return indexes.map(index => lines[index]) }
 
-  misinformed = lines.filter(line => not unsent_news(lines, line).is_empty())
-  misinformed.filter(
-    line => not misinformed.any(other => other != line and has_heard_of(line, other.id()))
+  breakers = lines.filter(line => not fifth_rule_breaches(lines, line).is_empty())
+  breakers.filter(
+    line => not breakers.any(other => other != line and has_heard_of(line, other.id()))
   )
 }
 

@@ -1,6 +1,6 @@
 import vclock { EventId, History, NoSuchEvent, PartialHistory }
 import ./runs { Run, Step }
-import ./samples { kept, nine_lines, without }
+import ./samples { nine_lines, remaining, without }
 
 test "lines compare even if the log between them is lost" {
   history = PartialHistory.of(without("bob#1 bob#2 bob#3"))
@@ -27,7 +27,7 @@ test "a question about an event that isn't logged is refused, even if it's been 
   expect history.compare(event, EventId("bob", 2)) fails NoSuchEvent { event }
 }
 
-test "with every line, each comparison is the strict one" {
+test "with every line, each comparison is that of the whole logs" {
   whole = History.of(nine_lines())
   partial = PartialHistory.of(nine_lines())
   for first in nine_lines() {
@@ -39,19 +39,19 @@ test "with every line, each comparison is the strict one" {
 
 test "whichever lines are removed, one precedes another exactly when a chain linked them" (
   steps: [Step; 24],
-  keeps: [Bool; 24],
+  stays: [Bool; 24],
 ) {
   run = Run.of(steps)
   whole = History.of(run.events)
-  partial = PartialHistory.of(kept(run.events, keeps))
+  partial = PartialHistory.of(remaining(run.events, stays))
   for j, second in run.ids {
     causes = run.causes_of(j)
     for i, first in run.ids {
-      if keeps[i] and keeps[j] {
+      if stays[i] and stays[j] {
         expect partial.precedes(first, second) == causes.has(i)
         expect partial.compare(first, second) == whole.compare(first, second)
       } else {
-        event = if keeps[i] { second } else { first }
+        event = if stays[i] { second } else { first }
         expect partial.compare(first, second) fails NoSuchEvent { event }
       }
     }

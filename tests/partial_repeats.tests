@@ -5,7 +5,7 @@ import vclock { Event, EventId, NearestCuts, PartialHistory, VectorClock }
 import ./loaders { verdict }
 import ./partial_model { new_lines }
 import ./runs { Process, Run, Step }
-import ./samples { counts, kept, line, nine_lines, only }
+import ./samples { counts, line, nine_lines, only, remaining }
 
 fn bob_2_twice() -> List<Event> {
   only("alice#1 alice#2 alice#3 bob#1 bob#2 bob#2 bob#3 carol#1 carol#2 carol#3")
@@ -58,7 +58,7 @@ test "the lines that are kept have their stamps checked" {
     == `carol#3 is stamped {alice: 2, bob: 2, carol: 3}, but should be {alice: 1, bob: 2, carol: 3}`
 }
 
-test "the strict check still rejects a repeat" {
+test "History.of rejects a repeat" {
   expect verdict(:whole, bob_2_twice())
     == `bob#3 is stamped {alice: 1, bob: 2}, but should be {alice: 1, bob: 3}`
 }
@@ -104,11 +104,11 @@ fn repeating(lines: [Event], repeats: [Repeat]) -> List<Event> {
 
 test "whichever lines are given again, no answer changes but the count" (
   steps: [Step; 16],
-  keeps: [Bool; 16],
+  stays: [Bool; 16],
   repeats: [Repeat; 12],
 ) {
   run = Run.of(steps)
-  lines = kept(run.events, keeps)
+  lines = remaining(run.events, stays)
   once = PartialHistory.of(lines)
   longer = repeating(lines, repeats)
   again = PartialHistory.of(longer)
@@ -126,11 +126,11 @@ test "whichever lines are given again, no answer changes but the count" (
 
 test "repeats don't change what's said of damaged logs" (
   steps: [Step; 14],
-  keeps: [Bool; 14],
+  stays: [Bool; 14],
   repeats: [Repeat; 8],
   process: Process,
 ) {
-  lines = kept(Run.of(steps).events, keeps)
+  lines = remaining(Run.of(steps).events, stays)
   for index in 0..lines.size {
     for count in 0..5 {
       var damaged = copy lines

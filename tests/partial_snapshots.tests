@@ -1,7 +1,7 @@
 import vclock { Cut, EventId, History, NearestCuts, NoSuchEvent, PartialHistory }
 import ./partial_model { nearest_cuts }
 import ./runs { Run, Step, includes }
-import ./samples { counts, kept, nine_lines, without }
+import ./samples { counts, nine_lines, remaining, without }
 
 fn between(before: Cut, after: Cut) -> NearestCuts { NearestCuts { before, after } }
 
@@ -51,7 +51,7 @@ test "with no lines, only the empty cut is allowed" {
   expect history.nearest_cuts(counts(1, 0, 0)) fails NoSuchEvent { event: EventId("alice", 1) }
 }
 
-test "with every line, each cut gets the strict answer" {
+test "with every line, each cut gets the answer of the whole logs" {
   whole = History.of(nine_lines())
   partial = PartialHistory.of(nine_lines())
   proposed = counts(each(0..5), each(0..5), each(0..5))
@@ -69,10 +69,10 @@ test "with every line, each cut gets the strict answer" {
 // The run is short, since this tries every cut of it.
 test "whichever lines are removed, the cuts follow the rules and are true of the whole logs" (
   steps: [Step; 12],
-  keeps: [Bool; 12],
+  stays: [Bool; 12],
 ) {
   run = Run.of(steps)
-  lines = kept(run.events, keeps)
+  lines = remaining(run.events, stays)
   whole = History.of(run.events)
   partial = PartialHistory.of(lines)
   for proposed in run.all_cuts() {

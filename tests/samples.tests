@@ -52,11 +52,11 @@ pub fn without(names: Str) -> List<Event> {
   nine_lines().filter(event => not names.words().has("{event.id()}"))
 }
 
-// The lines of a generated run that are marked to be kept.
-pub fn kept(events: [Event], keeps: [Bool]) -> List<Event> {
+// The lines of a generated run that are marked to stay.
+pub fn remaining(events: [Event], stays: [Bool]) -> List<Event> {
   var lines = List<Event>()
   for index, event in events {
-    if keeps[index] { lines.push(event) }
+    if stays[index] { lines.push(event) }
   }
 
   lines

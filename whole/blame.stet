@@ -2,11 +2,11 @@
 
 import ../definitions/clock_rule { is_possible, is_well_stamped }
 import ../definitions/fair_blame {
-  has_no_contradiction, is_at_fault, is_blamed_in_cycle, is_contradiction, is_first_contradiction,
-  is_first_in_its_log, is_origin, is_reused, is_stray, is_well_stamped_before,
+  has_no_contradiction, is_at_fault, is_blamed_in_cycle, is_first_contradiction,
+  is_first_in_its_log, is_origin, is_stray, is_well_stamped_before,
 }
 import ../events { EventId, Impossible }
-import ../proofs/blame_lemmas { faithful_is_misled, shows_reuse }
+import ../proofs/blame_lemmas { faithful_is_misled, shows_going_back }
 import ./line_check { contradicts_itself, fault_of }
 import ./logs { Logs }
 import ./strays { find_stray_before, hides_contradiction }
@@ -57,7 +57,7 @@ fn find_fault_in_cycle(logs: Logs) -> Impossible? {
 
     invariant every id: EventId {
       if not _rest.has(id.process)
-          and is_contradiction(logs, id)
+          and fair_blame.contradicts_itself(logs, id)
           and not is_well_stamped(logs, id) {
         stray is not none and not is_well_stamped_before(logs, id)
       }
@@ -76,7 +76,8 @@ fn find_fault_in_cycle(logs: Logs) -> Impossible? {
 // those sends looks wrong, since it names an earlier line. So the fault is in the sender's log.
 fn find_fault_of_sender(logs: Logs, receipt: EventId) -> Impossible? {
   require logs.has(receipt)
-  claim (result is not none) == (logs.send_of(receipt) is some(send) and is_reused(logs, send))
+  claim (result is not none)
+    == (logs.send_of(receipt) is some(send) and fair_blame.goes_back_to(logs, send))
   claim if result is some(found) {
     is_at_fault(logs, found)
       and is_first_contradiction(logs, found.event)
@@ -88,12 +89,12 @@ fn find_fault_of_sender(logs: Logs, receipt: EventId) -> Impossible? {
 }
 
 fn goes_back_to(logs: Logs, id: EventId) -> Bool {
-  claim result == is_reused(logs, id)
+  claim result == fair_blame.goes_back_to(logs, id)
 
   for index, event in logs.log(id.process) {
     // Line n is at index n - 1, so the lines after this event start at its number.
     if index >= id.number and event.stamp.get(id.process) <= id.number {
-      proof shows_reuse(logs, id, EventId { ..id, number: index + 1 })
+      proof shows_going_back(logs, id, EventId { ..id, number: index + 1 })
       return true
     }
   }
@@ -110,7 +111,9 @@ fn find_contradiction_in(logs: Logs, process: Str) -> Impossible? {
   }
 
   claim every id: EventId {
-    if id.process == process and is_contradiction(logs, id) and not is_well_stamped(logs, id) {
+    if id.process == process
+        and fair_blame.contradicts_itself(logs, id)
+        and not is_well_stamped(logs, id) {
       result is some(found) and found.event.number <= id.number
     }
   }
@@ -118,7 +121,7 @@ fn find_contradiction_in(logs: Logs, process: Str) -> Impossible? {
   for index in 0..logs.log(process).size {
     invariant every id: EventId {
       if id.process == process and id.number <= index {
-        not is_contradiction(logs, id) or is_well_stamped(logs, id)
+        not fair_blame.contradicts_itself(logs, id) or is_well_stamped(logs, id)
       }
     }
 

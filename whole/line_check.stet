@@ -2,7 +2,7 @@
 
 import ../counters { Counters }
 import ../definitions/clock_rule { is_well_stamped }
-import ../definitions/fair_blame { is_contradiction, is_true_of }
+import ../definitions/fair_blame { is_true_of }
 import ../events { EventId, Fault }
 import ./logs { Logs }
 
@@ -31,7 +31,7 @@ pub fn fault_of(logs: Logs, id: EventId) -> Fault? {
 // The event's stamp gives it another place in its log, or hasn't heard of the send that it names.
 pub fn contradicts_itself(logs: Logs, id: EventId) -> Bool {
   require logs.has(id)
-  claim result == is_contradiction(logs, id)
+  claim result == fair_blame.contradicts_itself(logs, id)
 
   event = logs.event(id)
   if event.stamp.get(id.process) != id.number { return true }

@@ -4,8 +4,7 @@
 import ../counters { Counters, at_most }
 import ../definitions/clock_rule { is_well_stamped }
 import ../definitions/fair_blame {
-  could_come_from, could_tell, follows_stray, has_hidden_contradiction, is_at_fault,
-  is_contradiction, is_well_stamped_before,
+  could_come_from, could_tell, follows_stray, is_at_fault, is_well_stamped_before,
 }
 import ../events { EventId, Impossible }
 import ./line_check { contradicts_itself, fault_of }
@@ -97,17 +96,18 @@ fn told_to(logs: Logs, id: EventId) -> Counters {
 
 // A receipt of a line that's out of place can contradict itself, and still obey the rule.
 pub fn hides_contradiction(logs: Logs) -> Bool {
-  claim result == has_hidden_contradiction(logs)
+  claim result == fair_blame.hides_contradiction(logs)
 
   for process, log in logs.by_process {
     invariant every id: EventId {
-      _rest.has(id.process) or not (is_contradiction(logs, id) and is_well_stamped(logs, id))
+      _rest.has(id.process)
+        or not (fair_blame.contradicts_itself(logs, id) and is_well_stamped(logs, id))
     }
 
     for index in 0..log.size {
       invariant every id: EventId {
         if id.process == process and id.number <= index {
-          not (is_contradiction(logs, id) and is_well_stamped(logs, id))
+          not (fair_blame.contradicts_itself(logs, id) and is_well_stamped(logs, id))
         }
       }
 

@@ -3,6 +3,7 @@
 
 import ../counters { Counters, at_most }
 import ../definitions/clock_rule { is_possible }
+import ../definitions/fair_blame
 import ../events { EventId, Fault, Impossible }
 import ../proofs/blame_lemmas { shows_sound_causes }
 import ../proofs/walk_lemmas {
@@ -53,13 +54,13 @@ fn Walk.check_up_to(edit self, logs: Logs, last: EventId) -> Impossible? {
     is_on_course(logs, self)
       and @goals.is_empty()
       and at_most(old @checked, @checked)
-      and reaches(logs, @checked, last)
+      and fair_blame.reaches(logs, @checked, last)
   }
 
   @goals.push(last)
   while @goals.last() is some(goal) {
     invariant is_on_course(logs, self) and at_most(old @checked, @checked)
-    invariant reaches(logs, @checked, last) or @goals.first() == last
+    invariant fair_blame.reaches(logs, @checked, last) or @goals.first() == last
     decreases (events_past(logs, @checked), events_past(logs, @followed), @goals.size)
 
     if reaches(logs, @checked, goal) {

@@ -2,9 +2,9 @@
 
 import vclock { Event, EventId, PartialHistory }
 import ./loaders { rejection, verdict }
-import ./partial_model { offenders, unsent_news }
+import ./partial_model { fifth_rule_breaches, offenders }
 import ./runs { Process, Run, Step }
-import ./samples { kept, line, receipt_of }
+import ./samples { line, receipt_of, remaining }
 
 test "a receipt can't have heard of a step that came after its sender's last send" {
   step = line("bob", :local, 0, 2, 0)
@@ -37,7 +37,7 @@ test "the line that first heard of a step is named, and not one that it told" {
 // With their receipts gone too, only the fifth rule can tell that these were sends.
 test "whichever sends become steps, a line that was the first to hear of one is named" (
   steps: [Step; 48],
-  keeps: [Bool; 48],
+  stays: [Bool; 48],
   changes: [Bool; 48],
   first: Process,
 ) {
@@ -48,11 +48,11 @@ test "whichever sends become steps, a line that was the first to hear of one is 
 
   became_steps = events.filter(event => event.kind == :local).map(event => event.id())
   lines =
-    kept(events, keeps).filter(event => not became_steps.any(id => event.kind == :receive(id)))
+    remaining(events, stays).filter(event => not became_steps.any(id => event.kind == :receive(id)))
   allowed = offenders(lines)
   if rejection(:partial, lines, first) is some(found) {
     named = allowed.first_where(event => event.id() == found.event) else panic("named {found}")
-    news = unsent_news(lines, named).sorted_by(id => id.process[..])
+    news = fifth_rule_breaches(lines, named).sorted_by(id => id.process[..])
     expect "{found}".ends_with(" has heard of events up to {news[0]}, which isn't a send")
   } else {
     expect allowed.is_empty()
