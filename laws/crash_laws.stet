@@ -4,7 +4,7 @@ import ../events { Event }
 import ../history { History }
 import ../partial/partial_logs { PartialLogs }
 import ../partial_history { PartialHistory }
-import ../proofs/crash_lemmas { only_lost_sends_mislead }
+import ../proofs/crash_lemmas { only_lost_sends_break_rule, only_lost_sends_mislead }
 import ../proofs/repeat_lemmas { numbered_lines_are_kept }
 import ../stamping { CannotResume }
 import ../whole/logs { Logs }
@@ -17,7 +17,13 @@ pub fn blames_only_lost_sends(steps: [Step], joined: [Event]) -> ProofOnly<Bool>
   claim succeeds and result
 
   run = play(steps)
+  given = Logs.of(joined)
   _ = History.of(joined) catch found {
+    // This keeps the proof quick.
+    proof if is_interleaving(joined, run.logs) {
+      only_lost_sends_break_rule(run, given, found.event)
+    }
+
     return proof_only(
       not is_interleaving(joined, run.logs)
         or (found.fault.send() is some(send) and run.has_lost(send)),

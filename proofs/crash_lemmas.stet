@@ -1,10 +1,20 @@
-// Why only a lost send can get partial logs rejected after a crash.
+// Why only a lost send can get logs rejected after a crash.
 
+import ../definitions/clock_rule { is_well_stamped }
 import ../definitions/partial_rules { is_faithful }
 import ../events { EventId }
 import ../laws/player { Run }
 import ../partial/partial_logs { PartialLogs }
+import ../whole/logs { Logs }
 import ./partial_log_lemmas { is_found_at }
+
+pub proof fn only_lost_sends_break_rule(run: Run, given: Logs, id: EventId) {
+  require run.is_explained() and given.has(id)
+  require every process: Text { identical(given.log(process), run.logs.log(process)) }
+  claim is_well_stamped(given, id) or (given.send_of(id) is some(send) and run.has_lost(send))
+
+  prove run.explains(id)
+}
 
 // Such logs have no gaps, so each line's number is its place, as it is in whole logs.
 pub proof fn only_lost_sends_mislead(run: Run, given: PartialLogs, id: EventId) {
