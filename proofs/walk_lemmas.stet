@@ -6,7 +6,7 @@ import ../definitions/consistent_cuts { fits }
 import ../definitions/fair_blame {
   has_cycle, has_sound_causes, is_sound, is_true_of, is_waiting, is_well_stamped_before, reaches,
 }
-import ../events { EventId, Impossible }
+import ../events { EventId, Impossible, Kind }
 import ../whole/logs { Logs }
 import ../whole/walk { Walk }
 
@@ -36,10 +36,11 @@ spec fn is_well_stamped_up_to(logs: Logs, cut: Counters) -> Bool {
   }
 }
 
-// It's the next line to check on the way to the last goal.
-pub spec fn is_due(logs: Logs, walk: Walk, next: EventId) -> Bool {
+// It's the next line to check on the way to the last goal, and it's of this kind.
+pub spec fn is_due(logs: Logs, walk: Walk, next: EventId, kind: Kind) -> Bool {
   goal = walk.goals.last() else return false
   logs.has(next)
+    and logs.event(next).kind == kind
     and next.process == goal.process
     and walk.checked.get(next.process) + 1 == next.number <= goal.number
 }
