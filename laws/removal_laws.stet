@@ -7,7 +7,7 @@ import ../history { History }
 import ../partial/partial_logs { PartialLogs }
 import ../partial_history { PartialHistory }
 import ../proofs/removal_lemmas {
-  cuts_are_consistent, cuts_match, filters_commute, part_is_possible, rest_is_part,
+  cuts_are_consistent, cuts_match, part_is_possible, rest_is_filtered, rest_is_part,
 }
 import ../proofs/repeat_lemmas { numbered_lines_are_kept }
 import ../whole/logs { Logs }
@@ -25,17 +25,7 @@ pub fn accepts_the_rest(events: [Event], removed: Set<EventId>) -> Loaded? fails
   whole = History.of(events) catch _ { return none }
   lines = without(events, removed)
   rest = PartialLogs.of(Logs.of(lines))
-  prove every process: Text {
-    identical(
-      rest.log(process),
-      whole.logs.log(process).filter(event => not removed.has(event.id())),
-    )
-  } by {
-    filters_commute(events, process, removed)
-    prove identical(rest.log(process), lines.filter(event => event.process == process))
-    prove identical(whole.log(process), events.filter(event => event.process == process))
-  }
-
+  proof rest_is_filtered(events, removed, lines, whole.logs, rest)
   proof rest_is_part(whole.logs, rest, removed)
   proof part_is_possible(whole.logs, rest)
   proof numbered_lines_are_kept(rest, lines)

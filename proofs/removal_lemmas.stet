@@ -17,7 +17,28 @@ import ../whole/logs { Logs }
 import ./chain_lemmas { heard_is_sent, stamps_match_chains }
 import ./cut_lemmas { stamp_is_least_cut }
 
-pub proof fn filters_commute(events: [Event], process: Text, removed: Set<EventId>) {
+// Removing lines from the joined logs removes just those lines from each log.
+pub proof fn rest_is_filtered(
+  events: [Event],
+  removed: Set<EventId>,
+  lines: [Event],
+  logs: Logs,
+  rest: PartialLogs,
+) {
+  require identical(lines, events.filter(event => not removed.has(event.id())))
+  require every process: Text {
+    identical(logs.log(process), events.filter(event => event.process == process))
+      and identical(rest.log(process), lines.filter(event => event.process == process))
+  }
+
+  claim every process: Text {
+    identical(rest.log(process), logs.log(process).filter(event => not removed.has(event.id())))
+  } by {
+    filters_commute(events, process, removed)
+  }
+}
+
+proof fn filters_commute(events: [Event], process: Text, removed: Set<EventId>) {
   claim identical(
     events.filter(event => not removed.has(event.id())).filter(event => event.process == process),
     events.filter(event => event.process == process).filter(event => not removed.has(event.id())),
