@@ -131,6 +131,8 @@ fn find_clash(
   }
 
   prove is_stamped_before(logs, other, id)
+
+  // That line answers for all that it has heard of.
   proof answers_for_causes(logs, id, other)
   covered.merge(earlier.stamp)
   none

@@ -12,8 +12,6 @@ pub proof fn only_lost_sends_break_rule(run: Run, given: Logs, id: EventId) {
   require run.is_explained() and given.has(id)
   require every process: Text { identical(given.log(process), run.logs.log(process)) }
   claim is_well_stamped(given, id) or (given.send_of(id) is some(send) and run.has_lost(send))
-
-  prove run.explains(id)
 }
 
 // Such logs have no gaps, so each line's number is its place, as it is in whole logs.

@@ -66,7 +66,6 @@ pub proof fn splits_log(logs: PartialLogs, process: Text, cut: Counters, count: 
   }
 
   if count > 0 { is_found_at(logs, process, count - 1) }
-  if count < log.size { is_found_at(logs, process, count) }
   prove every id: EventId {
     if is_early(logs, cut, id) and id.process == process {
       count > 0 and holds_stamp(logs, log[count - 1].stamp, id)

@@ -52,14 +52,6 @@ pub proof fn origin_is_either_place(
           and has_sound_causes(damaged, receipt) {
         is_out_of_place(damaged, renaming.to)
       }
-    } by {
-      prove every cut: Counters {
-        if is_sound(damaged, cut) and holds_causes(damaged, cut, receipt) {
-          is_out_of_place(damaged, renaming.to)
-        }
-      } by {
-        sound_cut_stops_short(original, damaged, renaming, cut)
-      }
     }
   }
 }
@@ -121,7 +113,6 @@ proof fn renamed_is_stray(original: Logs, damaged: Logs, renaming: Renaming) {
   }
 
   prove could_come_from(damaged, to, from.process)
-  renamed_breaks_rule(original, damaged, renaming)
 
   prove every earlier: EventId {
     if earlier.process == to.process and 1 <= earlier.number < to.number {

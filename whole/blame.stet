@@ -31,6 +31,8 @@ pub fn find_impossible(logs: Logs) -> Impossible? {
   suspect = try find_suspect(logs)
   if suspect.has_met_cycle and find_fault_in_cycle(logs) is some(found) { return found }
   if find_fault_of_sender(logs, suspect.found.event) is some(found) { return found }
+
+  // A faithful receipt only looks wrong if its sender's clock went back, and it didn't.
   proof faithful_is_misled(logs, suspect.found.event)
   suspect.found
 }
@@ -119,12 +121,6 @@ fn find_contradiction_in(logs: Logs, process: Str) -> Impossible? {
   }
 
   for index in 0..logs.log(process).size {
-    invariant every id: EventId {
-      if id.process == process and id.number <= index {
-        not fair_blame.contradicts_itself(logs, id) or is_well_stamped(logs, id)
-      }
-    }
-
     id = EventId(process, index + 1)
     if contradicts_itself(logs, id) and fault_of(logs, id) is some(fault) {
       return Impossible { event: id, fault }

@@ -31,6 +31,7 @@ pub fn find_suspect(logs: Logs) -> Suspect? {
 
   var walk = Walk { checked: Counters.zero(), followed: Counters.zero() }
   for process, log in logs.by_process {
+    // Each log starts from where the walk through the last one stopped.
     invariant is_on_course(logs, walk) and walk.goals.is_empty()
     invariant every done: Text {
       _rest.has(done) or walk.checked.get(done) >= logs.log(done).size
@@ -95,6 +96,8 @@ fn Walk.put_off(edit self, logs: Logs, next: EventId, kind: Kind) -> Bool {
   if @followed.get(next.process) >= next.number { return false }
   @followed.set(next.process, next.number)
   @goals.push(send)
+
+  // This is why the walk ends.
   proof leaves_fewer(logs, old @followed, @followed, next.process)
   true
 }
